@@ -1,0 +1,56 @@
+// All of the declared operations, and the calls that link them.
+import json { Json }
+import ./operation { Call, Name, Operation }
+
+pub const max_operations = 2_000
+pub const max_calls = 20_000
+
+// A call, and where it's made. Steps are numbered from 1.
+pub data Link { from: Name, step: Int, call: Call }
+
+pub type Catalog {
+  pub readonly operations: Map<Name, Operation>,
+  pub readonly links: List<Link>,  // every call of every operation
+}
+
+// Operations to add or replace, and others to remove, all at once.
+pub data Change is Json { put: Map<Name, Operation> = Map(), remove: List<Name> = [] }
+
+pub type Invalid =
+  | undeclared_callee(Link)
+  | nothing_to_remove(Name)
+  | put_and_removed(Name)
+  | too_large
+
+pub fn Catalog.of(take operations: Map<Name, Operation>) -> Catalog {
+  links = links_of(operations)
+  if operations.size > max_operations or links.size > max_calls { fail Invalid.too_large }
+  if links.first_where(link => not operations.has(link.call.to)) is some(link) {
+    fail Invalid.undeclared_callee(link)
+  }
+
+  Catalog { operations, links }
+}
+
+fn links_of(operations: Map<Name, Operation>) -> List<Link> {
+  var links = List<Link>()
+  for from, operation in operations {
+    for index, step in operation.steps {
+      for call in step { links.push(Link { from, step: index + 1, call }) }
+    }
+  }
+
+  links
+}
+
+pub fn Catalog.after(self, change: Change) -> Catalog {
+  for name in change.remove {
+    if change.put.has(name) { fail Invalid.put_and_removed(name) }
+    if not @operations.has(name) { fail Invalid.nothing_to_remove(name) }
+  }
+
+  var operations = copy @operations
+  for name in change.remove { _ = operations.swap_remove(name) }
+  for name, operation in change.put { operations[name] = operation }
+  Catalog.of(operations)
+}
