@@ -7,4 +7,5 @@ limits src/main.stet
 
   // One file says which rows a statement can reach.
   only src/access may use server/tables
+  only src/storage may use src/access.writable_operations, src/access.writable_calls
   nobody may use db.unchecked

@@ -5,13 +5,18 @@ import json { Json }
 import keys
 import sql { Row }
 import server/auth
-import server/http { Staff }
+import server/http { SignedIn, Staff }
 import server/tables
+import server/verbs
 
 // In order of rank, since the library knows a role by its number. Its `Staff` is an admin.
 pub type Role = reviewer | engineer | admin
 pub Role is Json
 pub Role is Row
+
+// An engineer or an admin.
+pub type Engineer = verbs.HasRole<Text, 1>
+expect Int(Role.engineer) == 1
 
 data TokenOwner is Row { id: Int, role: Role }
 
@@ -41,3 +46,26 @@ Accounts is tables.OfMember {
 pub fn accounts(admin: Staff<Text>) -> sql.Writable<Accounts, sql.Everyone> {
   Accounts.whole().for_staff(admin)
 }
+
+// There's one catalog. Anyone who's signed in may read it, and engineers may change it.
+
+pub type Operations {}
+Operations is tables.Shared { name = "operation" }
+
+pub type Calls {}
+Calls is tables.Shared { name = "operation_call" }
+
+pub type CatalogLock {}
+CatalogLock is tables.Shared { name = "catalog_lock" }
+
+pub fn operations(_: SignedIn<Text>) -> sql.Rows<Operations> { Operations.rows().read_only() }
+
+pub fn calls(_: SignedIn<Text>) -> sql.Rows<Calls> { Calls.rows().read_only() }
+
+pub fn writable_operations(_: Engineer) -> sql.Writable<Operations, sql.Everyone> {
+  Operations.rows()
+}
+
+pub fn writable_calls(_: Engineer) -> sql.Writable<Calls, sql.Everyone> { Calls.rows() }
+
+pub fn catalog_lock(_: Engineer) -> sql.Writable<CatalogLock, sql.Everyone> { CatalogLock.rows() }

@@ -20,5 +20,27 @@ pub Migrations is db.Schema {
           token_hash bytea unique)
         """,
     ),
+    db.step(
+      "create_catalog",
+      """
+        create table catalog_lock (id integer primary key check (id = 1));
+        insert into catalog_lock values (1);
+        create table operation (
+          name text collate "C" primary key,
+          moves_money boolean not null,
+          work_ms bigint not null check (work_ms >= 0));
+        create table operation_call (
+          caller text collate "C" not null references operation on delete cascade,
+          step integer not null,
+          place integer not null,
+          callee text collate "C" not null references operation deferrable initially deferred,
+          timeout_ms bigint not null check (timeout_ms >= 1),
+          attempts integer not null check (attempts >= 1),
+          backoff_ms bigint not null check (backoff_ms >= 0),
+          key text not null check (key in ('forward', 'new', 'drop')),
+          primary key (caller, step, place));
+        create index operation_call_by_callee on operation_call (callee)
+        """,
+    ),
   ]
 }

@@ -12,9 +12,11 @@ import server/http
 import ./access { Role }
 import ./accounts
 import ./database
+import ./declarations
 
 fn add_routes(edit router: http.Router<Text>) {
   accounts.add_routes(edit router)
+  declarations.add_routes(edit router)
   router.health("/healthz", () => true)
 }
 
@@ -33,9 +35,9 @@ fn main() {
   // Check the settings first, since a migration can't be undone.
   http_config.validate(host)
 
-  // Transactions behave as if they ran one at a time, across all copies of the server. So what a
-  // handler has checked is still true when it commits.
-  var opened = db.open_from_settings(db.all_serializable())
+  // Each change reads the whole catalog, so serializable ones would always conflict. They take
+  // turns under a lock instead (storage.stet).
+  var opened = db.open_from_settings(db.all_read_committed())
   opened.migrate<database.Migrations>()
 
   cores.each(config.core_count(port), _ => {

@@ -2,8 +2,11 @@
 import json
 import keys { FakeKeys }
 import server/db { Schema }
-import server/scenarios { TestClient, anonymous, as_user }
+import server/scenarios { Reply, TestClient, anonymous, as_user, kill, start }
 import server/test_db
+import ./catalog { Change }
+import ./operation { Name, Operation }
+import ./samples { bank, call, service }
 
 with scenarios
 
@@ -46,5 +49,98 @@ test "a token ends when it's replaced, or its account is removed" {
     expect admin().post("/accounts/1/token", "").status() == 201
     expect admin().delete("/accounts/2").status() == 204
     expect ada.get("/accounts").status() == 401 and bola.get("/accounts").status() == 401
+  })
+}
+
+fn put(client: TestClient, name: Str, declared: Operation) -> Reply {
+  client.put("/operations/{name}", json.encode(declared))
+}
+
+fn change_of(operations: [(Name, Operation)], remove: [Name] = []) -> Text {
+  json.encode(Change { put: Map.of_pairs(operations), remove: copy remove })
+}
+
+fn declare(operations: [(Name, Operation)]) {
+  expect admin().post("/changes", change_of(operations)).status() == 204
+}
+
+test "an operation reads back as it was last declared, even after a restart" {
+  with_server(() => {
+    ada = hire("ada", :engineer)
+    declare([("bank", bank(30)), ("fx", service()), ("pay", service([[call("fx", 9)]]))])
+    pay = service([[call("fx", 2, :drop, 70, 5), call("bank", 3, :new)], [call("fx")]], 12)
+    expect put(ada, "pay", pay).status() == 204
+
+    kill()
+    start([])
+    expect ada.get("/operations/pay").body == json.encode(pay)
+    expect ada.get("/operations/bank").body == `{"moves_money":true,"work_ms":30,"steps":[]}`
+    expect ada.get("/operations/nobody").status() == 404
+
+    first = ada.get("/operations?limit=2")
+    expect first.json_at("items")
+      == `[{"name":"bank","moves_money":true},{"name":"fx","moves_money":false}]`
+    expect ada.get("/operations?after={first.text_at("next")}").text_at("items.0.name") == "pay"
+  })
+}
+
+test "a callee can be replaced while it's called, but not removed" {
+  with_server(() => {
+    declare([("bank", bank()), ("pay", service([[call("bank")]]))])
+    expect put(admin(), "bank", bank(5)).status() == 204
+    expect admin().get("/operations/pay").text_at("steps.0.0.to") == "bank"
+
+    refused = admin().delete("/operations/bank")
+    expect refused.status() == 409 and refused.text_at("code") == "undeclared_callee"
+    expect admin().post("/changes", change_of([], ["bank", "pay"])).status() == 204
+    expect admin().delete("/operations/bank").status() == 404
+    expect admin().get("/operations").int_at("items.size") == 0
+  })
+}
+
+test "a change with one bad part saves nothing" {
+  with_server(() => {
+    typo = change_of([("bank", bank()), ("pay", service([[call("bnak")]]))])
+    expect admin().post("/changes", typo).text_at("error")
+      == "pay calls bnak, which would not be declared"
+    expect admin().post("/changes", change_of([("bank", bank())], ["bank"])).status() == 400
+
+    declared = json.encode(bank())
+    for body in [
+      `{"put":{"Bank":` + declared + "}}",
+      `{"put":{"bank":` + declared + `,"bank":` + declared + "}}",
+      `{"put":{"bank":{"moves_money":true,"work_ms":1,"step":[]}}}`,
+    ] {
+      expect admin().post("/changes", body).status() == 400
+    }
+
+    expect admin().get("/operations").int_at("items.size") == 0
+  })
+}
+
+test "a reviewer can read the catalog but not change it, and a stranger can do neither" {
+  with_server(() => {
+    declare([("bank", bank())])
+    remi = hire("remi", :reviewer)
+    for (client, status) in [(remi, 403), (anonymous(), 401)] {
+      expect put(client, "bank", service()).status() == status
+      expect client.delete("/operations/bank").status() == status
+      expect client.post("/changes", change_of([], ["bank"])).status() == status
+    }
+
+    for path in ["/operations", "/operations/bank"] {
+      expect remi.get(path).status() == 200 and anonymous().get(path).status() == 401
+    }
+  })
+}
+
+test "a change that's sent again under its key doesn't undo a later one" {
+  with_server(() => {
+    ada = hire("ada", :engineer).with_header("idempotency-key", "k")
+    _ = simulate(only: [:lost_reply], () => put(ada, "bank", bank(1)))
+    expect put(ada, "bank", bank(1)).status() == 204
+    declare([("bank", bank(2))])
+    expect put(ada, "bank", bank(1)).status() == 204
+    expect ada.get("/operations/bank").int_at("work_ms") == 2
   })
 }

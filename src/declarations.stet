@@ -1,0 +1,76 @@
+// The routes that declare operations, and read them back.
+import error
+import json { Json }
+import sql { Row }
+import server/db { Page, Tx }
+import server/http { SignedIn }
+import server/owned
+import server/verbs { Verbs }
+import ./access { Engineer }
+import ./catalog { Change, Invalid }
+import ./operation { Name, Operation }
+import ./storage
+
+pub fn add_routes(edit router: http.Router<Text>) {
+  router.read("GET /operations", list_operations)
+  router.query("GET /operations/:name", show_operation)
+
+  // A body can hold the largest catalog.
+  router.with(http.Options { max_body: 8 << 20 }, group => {
+    group.change("PUT /operations/:name", put_operation)
+    group.change("DELETE /operations/:name", remove_operation)
+    group.change("POST /changes", make_change)
+  })
+}
+
+data Listed is Json, Row { name: Text, moves_money: Bool }
+
+fn list_operations(reader: SignedIn<Text>, paging: owned.Wanted<100>) -> Page<Listed> {
+  db.page<Listed>(access.operations(reader), "name", paging.page())
+}
+
+fn show_operation(reader: SignedIn<Text>, edit tx: Tx, name: Name) -> Operation {
+  error.found(storage.find(edit tx, reader, name))
+}
+
+fn put_operation(
+  engineer: Engineer,
+  edit tx: Tx,
+  name: Name,
+  declared: Operation,
+) -> http.Response {
+  make_change(engineer, edit tx, Change { put: Map.of_pairs([(name, declared)]) })
+}
+
+fn remove_operation(engineer: Engineer, edit tx: Tx, name: Name) -> http.Response {
+  make_change(engineer, edit tx, Change { remove: [name] })
+}
+
+fn make_change(engineer: Engineer, edit tx: Tx, change: Change) -> http.Response {
+  storage.apply(edit tx, engineer, change) catch Invalid(reason) { return refuse_invalid(reason) }
+  http.empty(204)
+}
+
+// The library's errors have the same two fields.
+data Refused is Json { error: Text, code: Text }
+
+fn refuse(status: u16, code: Str, message: Str) -> http.Response {
+  http.json(status, json.encode(Refused { error: message, code }))
+}
+
+fn refuse_invalid(reason: Invalid) -> http.Response {
+  match reason {
+    :undeclared_callee(link) => refuse(
+      409,
+      "undeclared_callee",
+      "{link.from} calls {link.call.to}, which would not be declared",
+    )
+    :nothing_to_remove(name) => refuse(404, "nothing_to_remove", "{name} isn't declared")
+    :put_and_removed(name) => refuse(400, "put_and_removed", "{name} can't be both put and removed")
+    :too_large => refuse(
+      409,
+      "too_large",
+      "the catalog can hold {catalog.max_operations} operations and {catalog.max_calls} calls",
+    )
+  }
+}
