@@ -6,11 +6,12 @@ pub const max_operations = 2_000
 pub const max_calls = 20_000
 
 // A call, and where it's made. Steps are numbered from 1.
-pub data Link { from: Name, step: Int, call: Call }
+pub data Link is Json { from: Name, step: Int, call: Call }
 
 pub type Catalog {
   pub readonly operations: Map<Name, Operation>,
   pub readonly links: List<Link>,  // every call of every operation
+  outgoing: Map<Name, List<Link>>,
 }
 
 // Operations to add or replace, and others to remove, all at once.
@@ -29,7 +30,8 @@ pub fn Catalog.of(take operations: Map<Name, Operation>) -> Catalog {
     fail Invalid.undeclared_callee(link)
   }
 
-  Catalog { operations, links }
+  outgoing = links.group_by(link => link.from)
+  Catalog { operations, links, outgoing }
 }
 
 fn links_of(operations: Map<Name, Operation>) -> List<Link> {
@@ -41,6 +43,18 @@ fn links_of(operations: Map<Name, Operation>) -> List<Link> {
   }
 
   links
+}
+
+pub fn Catalog.links_from(self, name: Name) -> [Link] { @outgoing.get(name) else [] }
+
+pub fn Catalog.moves_money(self, name: Name) -> Bool {
+  @operations.get(name) is some(declared) and declared.moves_money
+}
+
+// Whether these are declared calls, each made by the callee of the one before it.
+pub spec fn Catalog.is_route(self, route: [Link]) -> Bool {
+  (every link in route { @links.has(link) })
+    and every at in 1..route.size { route[at].from == route[at - 1].call.to }
 }
 
 pub fn Catalog.after(self, change: Change) -> Catalog {

@@ -7,9 +7,9 @@ import server/http { SignedIn }
 import server/owned
 import server/verbs { Verbs }
 import ./access { Engineer }
-import ./catalog { Change, Invalid }
+import ./catalog { Change, Invalid, Link }
 import ./operation { Name, Operation }
-import ./storage
+import ./storage { CouldChargeTwice }
 
 pub fn add_routes(edit router: http.Router<Text>) {
   router.read("GET /operations", list_operations)
@@ -47,7 +47,14 @@ fn remove_operation(engineer: Engineer, edit tx: Tx, name: Name) -> http.Respons
 }
 
 fn make_change(engineer: Engineer, edit tx: Tx, change: Change) -> http.Response {
-  storage.apply(edit tx, engineer, change) catch Invalid(reason) { return refuse_invalid(reason) }
+  storage.apply(edit tx, engineer, change) catch e {
+    return match e {
+      Invalid(reason) => refuse_invalid(reason)
+      CouldChargeTwice(found) => refuse_unsafe(found.route)
+      error.Error(other) => fail other
+    }
+  }
+
   http.empty(204)
 }
 
@@ -73,4 +80,14 @@ fn refuse_invalid(reason: Invalid) -> http.Response {
       "the catalog can hold {catalog.max_operations} operations and {catalog.max_calls} calls",
     )
   }
+}
+
+data RefusedAsUnsafe is Json { error: Text, code: Text, route: List<Link> }
+
+fn refuse_unsafe(route: [Link]) -> http.Response {
+  http.json(409, json.encode(RefusedAsUnsafe {
+    error: "a retry could reach {route[route.size - 1].call.to}, which moves money, without its duplicate key",
+    code: "could_charge_twice",
+    route: copy route,
+  }))
 }

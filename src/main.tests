@@ -1,6 +1,7 @@
 // These tests run the real server beside an empty database, on a simulated network and clock.
 import json
 import keys { FakeKeys }
+import tasks
 import server/db { Schema }
 import server/scenarios { Reply, TestClient, anonymous, as_user, kill, start }
 import server/test_db
@@ -142,5 +143,50 @@ test "a change that's sent again under its key doesn't undo a later one" {
     declare([("bank", bank(2))])
     expect put(ada, "bank", bank(1)).status() == 204
     expect ada.get("/operations/bank").int_at("work_ms") == 2
+  })
+}
+
+test "a change that could charge twice is refused with its route, whichever end it's at" {
+  with_server(() => {
+    app = service([[call("gateway", 3, :new)]])
+    declare([("app", app), ("gateway", service([[call("bank")]])), ("bank", bank())])
+
+    refused = put(admin(), "gateway", service([[call("bank", 1, :new)]]))
+    expect refused.status() == 409 and refused.text_at("code") == "could_charge_twice"
+    expect refused.int_at("route.size") == 2 and refused.text_at("route.0.from") == "app"
+    expect refused.json_at("route.1")
+      == `{"from":"gateway","step":1,"call":{"to":"bank","timeout_ms":1000,"attempts":1,"backoff_ms":0,"key":"new"}}`
+    expect admin().get("/operations/gateway").text_at("steps.0.0.key") == "forward"
+
+    declare([("gateway", service([[call("bank", 1, :drop)]])), ("bank", service())])
+    expect put(admin(), "bank", bank()).text_at("code") == "could_charge_twice"
+
+    declare([("app", service([[call("gateway")]])), ("bank", bank())])
+    expect put(admin(), "app", app).text_at("code") == "could_charge_twice"
+  })
+}
+
+test "of two changes at once that are only unsafe together, just one is saved" {
+  with_server(() => {
+    engineers = [hire("ada", :engineer), hire("bola", :engineer)]
+    changes = [
+      ("app", service([[call("gateway", 3)]])),
+      ("gateway", service([[call("bank", 1, :drop)]])),
+    ]
+    declare([
+      ("app", service([[call("gateway")]])),
+      ("gateway", service([[call("bank")]])),
+      ("bank", bank()),
+    ])
+
+    statuses = simulate(only: [], () => {
+      tasks.map_index(2, i => put(engineers[i], changes[i].0, changes[i].1).status())
+    })
+
+    expect statuses.sorted() == [204, 409]
+    for i, (name, declared) in changes {
+      expect (admin().get("/operations/{name}").body == json.encode(declared))
+        == (statuses[i] == 204)
+    }
   })
 }

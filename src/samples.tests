@@ -21,3 +21,40 @@ pub fn bank(work_ms: Milliseconds = 0) -> Operation { Operation { moves_money: t
 pub fn catalog_of(operations: [(Name, Operation)]) -> Catalog {
   Catalog.of(Map.of_pairs(operations))
 }
+
+// A small catalog to generate. With five operations, routes often meet and go round in circles.
+pub data Sketch { operations: [SketchedOperation; 5], calls: [SketchedCall?; 9], may_circle: Bool }
+
+pub type Small = Int where 0 <= it <= 4
+
+pub data SketchedOperation { moves_money: Bool, work_ms: Small }
+
+pub data SketchedCall {
+  from: Small,
+  to: Small,
+  is_parallel: Bool,
+  retries: Int where 0 <= it <= 2,
+  timeout_ms: Int where 1 <= it <= 30,
+  backoff_ms: Small,
+  key: KeyUse,
+}
+
+pub fn Sketch.catalog(self) -> Catalog {
+  var operations =
+    @operations.map(each => Operation { moves_money: each.moves_money, work_ms: each.work_ms })
+  for slot in @calls {
+    drawn = slot else continue
+    if drawn.from == drawn.to and not @may_circle { continue }
+    from = if @may_circle { drawn.from } else { min(drawn.from, drawn.to) }
+    to = if @may_circle { drawn.to } else { max(drawn.from, drawn.to) }
+    made = call(Name("op{to}"), drawn.retries + 1, drawn.key, drawn.timeout_ms, drawn.backoff_ms)
+    edit steps = operations[from].steps
+    if drawn.is_parallel and steps.pop() is some(last) {
+      steps.push(last + [made])
+    } else {
+      steps.push([made])
+    }
+  }
+
+  catalog_of(List.filled_by(5, at => (Name("op{at}"), operations[at])))
+}

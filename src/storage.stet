@@ -5,7 +5,8 @@ import server/db { Tx }
 import server/http { SignedIn }
 import server/row
 import ./access { Engineer }
-import ./catalog { Catalog, Change }
+import ./catalog { Catalog, Change, Link }
+import ./duplicate_key
 import ./operation { Attempts, Call, KeyUse, Milliseconds, Name, Operation, Step, Timeout }
 
 data OperationRow is Row { name: Name, moves_money: Bool, work_ms: Milliseconds }
@@ -58,10 +59,13 @@ fn CallRow.declared(self) -> Call {
   }
 }
 
+pub data CouldChargeTwice { route: List<Link> }
+
 // Saves the change, or fails with the reason that it's refused.
 pub fn apply(edit tx: Tx, engineer: Engineer, change: Change) {
   lock(edit tx, engineer)
-  _ = load(edit tx, engineer.caller).after(change)
+  changed = load(edit tx, engineer.caller).after(change)
+  if duplicate_key.unsafe_route(changed) is some(route) { fail CouldChargeTwice { route } }
   write(edit tx, engineer, change)
 }
 
