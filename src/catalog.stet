@@ -1,4 +1,5 @@
 // All of the declared operations, and the calls that link them.
+import graph
 import json { Json }
 import ./operation { Call, Name, Operation }
 
@@ -50,6 +51,18 @@ pub fn Catalog.links_from(self, name: Name) -> [Link] { @outgoing.get(name) else
 pub fn Catalog.moves_money(self, name: Name) -> Bool {
   @operations.get(name) is some(declared) and declared.moves_money
 }
+
+// Operations that can reach each other are in one group, which comes after the groups that it
+// calls.
+fn Catalog.groups(self) -> List<List<Name>> {
+  graph.strongly_connected_components(
+    @operations.keys(),
+    @links.map(link => (link.from, link.call.to)),
+  )
+}
+
+// Each operation comes after its callees, unless they're on a circle together.
+pub fn Catalog.callees_first(self) -> List<Name> { @groups().flat_map(group => group) }
 
 // Whether these are declared calls, each made by the callee of the one before it.
 pub spec fn Catalog.is_route(self, route: [Link]) -> Bool {

@@ -13,10 +13,12 @@ import ./access { Role }
 import ./accounts
 import ./database
 import ./declarations
+import ./reports
 
 fn add_routes(edit router: http.Router<Text>) {
   accounts.add_routes(edit router)
   declarations.add_routes(edit router)
+  reports.add_routes(edit router)
   router.health("/healthz", () => true)
 }
 

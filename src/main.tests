@@ -190,3 +190,35 @@ test "of two changes at once that are only unsafe together, just one is saved" {
     }
   })
 }
+
+// Three retries at each of four layers.
+fn declare_four_layers() {
+  declare([
+    ("app", service([[call("gateway", 4, :new, 30_000)]], 10)),
+    ("gateway", service([[call("ledger", 4, :forward, 10_000)]], 20)),
+    ("ledger", service([[call("switch", 4, :forward, 2000)]], 30)),
+    ("switch", service([[call("bank", 4, :forward, 500, 100)]], 40)),
+    ("bank", bank(600)),
+  ])
+}
+
+test "estimates are listed with the largest flood first, a page at a time" {
+  with_server(() => {
+    declare_four_layers()
+    declare([("poll", service([[call("poll")]]))])
+    remi = hire("remi", :reviewer)
+
+    listed = remi.get("/estimates")
+    expect listed.json_at("items.0")
+      == `{"operation":"poll","total_calls":"unbounded","no_failure_ms":"unbounded","worst_wait_ms":"unbounded","worst_busy_ms":"unbounded"}`
+    expect listed.json_at("items.1")
+      == `{"operation":"app","total_calls":"340","no_failure_ms":"700","worst_wait_ms":"120010","worst_busy_ms":"130030"}`
+
+    page = remi.get("/estimates?offset=2&limit=2")
+    expect page.int_at("total") == 6 and page.int_at("items.size") == 2
+    expect page.text_at("items.0.operation") == "gateway"
+    expect remi.get("/estimates?offset=7").body == `{"total":6,"items":[]}`
+    expect remi.get("/estimates?offset=-1").status() == 400
+    expect anonymous().get("/estimates").status() == 401
+  })
+}

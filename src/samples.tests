@@ -58,3 +58,21 @@ pub fn Sketch.catalog(self) -> Catalog {
 
   catalog_of(List.filled_by(5, at => (Name("op{at}"), operations[at])))
 }
+
+// The operations that are one call or more away, found the slow way.
+pub fn called_from(catalog: Catalog, name: Name) -> Set<Name> {
+  var found = Set<Name>()
+  for _ in 0..catalog.operations.size {
+    for link in catalog.links {
+      if link.from == name or found.has(link.from) { found.add(link.call.to) }
+    }
+  }
+
+  found
+}
+
+pub fn is_on_circle(catalog: Catalog, name: Name) -> Bool { called_from(catalog, name).has(name) }
+
+pub fn leads_to_circle(catalog: Catalog, name: Name) -> Bool {
+  called_from(catalog, name).any(callee => is_on_circle(catalog, callee))
+}

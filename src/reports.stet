@@ -1,0 +1,69 @@
+// The routes that show reviewers what the catalog adds up to. Nothing here is stored, so a report
+// is always of the catalog as it is.
+import big { Integer }
+import json { Json }
+import server/db
+import server/http { Request, SignedIn }
+import server/verbs { Verbs }
+import ./catalog { Catalog }
+import ./estimates { Estimate }
+import ./operation { Name }
+import ./storage
+
+pub fn add_routes(edit router: http.Router<Text>) { router.read("GET /estimates", list_estimates) }
+
+fn current(reader: SignedIn<Text>) -> Catalog { db.snapshot(tx => storage.load(edit tx, reader)) }
+
+data Paging is http.Query { offset: Size = 0, limit: Int where 1 <= it <= 100 = 100 }
+data Listing<T> { total: Int, items: List<T> }
+Listing<T: Json> is Json
+
+// Only the page's items are shown, since one can be large.
+fn Paging.of<T, View>(self, all: [T], show: fn(T) -> View) -> Listing<View> {
+  Listing { total: all.size, items: all[min(@offset, all.size)..].first_items(@limit).map(show) }
+}
+
+// A figure is sent as text, since many JSON readers would round a large number.
+fn figure(amount: Integer?) -> Text {
+  if amount is some(exact) { exact.decimal() } else { "unbounded" }
+}
+
+data EstimateView is Json {
+  operation: Name,
+  total_calls: Text,
+  no_failure_ms: Text,
+  worst_wait_ms: Text,
+  worst_busy_ms: Text,
+}
+
+fn estimate_view(name: Name, known: Map<Name, Estimate>) -> EstimateView {
+  found = known.get(name)
+  EstimateView {
+    operation: name,
+    total_calls: figure(found?.total_calls),
+    no_failure_ms: figure(found?.no_failure_ms),
+    worst_wait_ms: figure(found?.worst_wait_ms),
+    worst_busy_ms: figure(found?.worst_busy_ms),
+  }
+}
+
+// The largest floods come first.
+fn list_estimates(
+  reader: SignedIn<Text>,
+  request: Request,
+  paging: Paging,
+) -> Listing<EstimateView> {
+  catalog = current(reader)
+  request.compute(() => {
+    known = estimates.estimate_all(catalog)
+    var names = catalog.operations.keys()
+    names.sort_with((a, b) => makes_more_calls(a, b, known))
+    paging.of(names, name => estimate_view(name, known))
+  })
+}
+
+fn makes_more_calls(a: Name, b: Name, known: Map<Name, Estimate>) -> Bool {
+  of_b = known.get(b) else return false
+  of_a = known.get(a) else return true
+  of_a.total_calls.compare(of_b.total_calls) > 0
+}
