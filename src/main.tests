@@ -222,3 +222,22 @@ test "estimates are listed with the largest flood first, a page at a time" {
     expect anonymous().get("/estimates").status() == 401
   })
 }
+
+test "three retries at each of four layers reach the bank 256 times" {
+  with_server(() => {
+    declare_four_layers()
+    remi = hire("remi", :reviewer)
+    app = remi.get("/estimates/app")
+    expect app.text_at("total_calls") == "340"
+    expect List.filled_by(5, at => app.text_at("chain.{at}.runs")) == ["1", "4", "16", "64", "256"]
+    expect app.json_at("chain.4") == `{"operation":"bank","moves_money":true,"runs":"256"}`
+    expect remi.get("/estimates/nobody").status() == 404
+    expect anonymous().get("/estimates/app").status() == 401
+
+    declare([("switch", service([[call("bank"), call("ledger")]]))])
+    circling = remi.get("/estimates/app")
+    expect circling.text_at("worst_wait_ms") == "unbounded"
+    expect List.filled_by(5, at => circling.text_at("chain.{at}.runs"))
+      == ["1", "4", "unbounded", "unbounded", "unbounded"]
+  })
+}

@@ -1,16 +1,22 @@
 // The routes that show reviewers what the catalog adds up to. Nothing here is stored, so a report
 // is always of the catalog as it is.
 import big { Integer }
+import error
+import format
 import json { Json }
 import server/db
 import server/http { Request, SignedIn }
 import server/verbs { Verbs }
 import ./catalog { Catalog }
+import ./counts
 import ./estimates { Estimate }
 import ./operation { Name }
 import ./storage
 
-pub fn add_routes(edit router: http.Router<Text>) { router.read("GET /estimates", list_estimates) }
+pub fn add_routes(edit router: http.Router<Text>) {
+  router.read("GET /estimates", list_estimates)
+  router.read("GET /estimates/:name", show_chain)
+}
 
 fn current(reader: SignedIn<Text>) -> Catalog { db.snapshot(tx => storage.load(edit tx, reader)) }
 
@@ -66,4 +72,23 @@ fn makes_more_calls(a: Name, b: Name, known: Map<Name, Estimate>) -> Bool {
   of_b = known.get(b) else return false
   of_a = known.get(a) else return true
   of_a.total_calls.compare(of_b.total_calls) > 0
+}
+
+data Reached is Json { operation: Name, moves_money: Bool, runs: Text }
+data ChainView is Json { estimate: format.Flat<EstimateView>, chain: List<Reached> }
+
+fn show_chain(reader: SignedIn<Text>, request: Request, name: Name) -> ChainView {
+  catalog = current(reader)
+  if not catalog.operations.has(name) { fail error.not_found() }
+  request.compute(() => {
+    found = counts.count_from(catalog, name)
+    ChainView {
+      estimate: format.Flat(estimate_view(name, estimates.estimate_all(catalog))),
+      chain: found.reached.map(operation => Reached {
+        operation,
+        moves_money: catalog.moves_money(operation),
+        runs: figure(found.runs.get(operation)),
+      }),
+    }
+  })
 }
