@@ -64,6 +64,14 @@ fn Catalog.groups(self) -> List<List<Name>> {
 // Each operation comes after its callees, unless they're on a circle together.
 pub fn Catalog.callees_first(self) -> List<Name> { @groups().flat_map(group => group) }
 
+// The members of each circular chain, in order of their names. Circles that share a member are one.
+pub fn Catalog.circles(self) -> List<List<Name>> {
+  @groups()
+    .filter(group => @links_from(group[0]).any(link => group.has(link.call.to)))
+    .map(group => group.sorted())
+    .sorted()
+}
+
 // Whether these are declared calls, each made by the callee of the one before it.
 pub spec fn Catalog.is_route(self, route: [Link]) -> Bool {
   (every link in route { @links.has(link) })

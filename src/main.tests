@@ -241,3 +241,36 @@ test "three retries at each of four layers reach the bank 256 times" {
       == ["1", "4", "unbounded", "unbounded", "unbounded"]
   })
 }
+
+test "a reviewer sees impossible timeouts, and callers that give up too early" {
+  with_server(() => {
+    declare_four_layers()
+    found = hire("remi", :reviewer).get("/findings/timeouts")
+    rows = List.filled_by(found.int_at("total"), at => {
+      ["problem", "from", "call.timeout_ms", "callee.worst_wait_ms"]
+        .map(field => found.json_at("items.{at}.{field}"))
+        .join(" ")
+    })
+
+    expect rows == [
+      `"impossible" "switch" 500 "600"`,
+      `"gives_up_early" "app" 30000 "40020"`,
+      `"gives_up_early" "ledger" 2000 "2340"`,
+    ]
+    expect anonymous().get("/findings/timeouts").status() == 401
+  })
+}
+
+test "a circle is reported with its members until it's broken" {
+  with_server(() => {
+    declare_four_layers()
+    remi = hire("remi", :reviewer)
+    declare([("switch", service([[call("bank")], [call("gateway")]]))])
+    expect remi.get("/findings/circles").body
+      == `{"total":1,"items":[{"members":["gateway","ledger","switch"]}]}`
+
+    declare_four_layers()
+    expect remi.get("/findings/circles").int_at("total") == 0
+    expect anonymous().get("/findings/circles").status() == 401
+  })
+}

@@ -7,15 +7,18 @@ import json { Json }
 import server/db
 import server/http { Request, SignedIn }
 import server/verbs { Verbs }
-import ./catalog { Catalog }
+import ./catalog { Catalog, Link }
 import ./counts
 import ./estimates { Estimate }
 import ./operation { Name }
 import ./storage
+import ./timeouts
 
 pub fn add_routes(edit router: http.Router<Text>) {
   router.read("GET /estimates", list_estimates)
   router.read("GET /estimates/:name", show_chain)
+  router.read("GET /findings/circles", list_circles)
+  router.read("GET /findings/timeouts", list_timeouts)
 }
 
 fn current(reader: SignedIn<Text>) -> Catalog { db.snapshot(tx => storage.load(edit tx, reader)) }
@@ -90,5 +93,30 @@ fn show_chain(reader: SignedIn<Text>, request: Request, name: Name) -> ChainView
         runs: figure(found.runs.get(operation)),
       }),
     }
+  })
+}
+
+data CircleView is Json { members: List<Name> }
+
+fn list_circles(reader: SignedIn<Text>, request: Request, paging: Paging) -> Listing<CircleView> {
+  catalog = current(reader)
+  request.compute(() => paging.of(catalog.circles(), members => CircleView { members }))
+}
+
+data TimeoutView is Json {
+  problem: timeouts.Problem,
+  link: format.Flat<Link>,
+  callee: EstimateView,
+}
+
+fn list_timeouts(reader: SignedIn<Text>, request: Request, paging: Paging) -> Listing<TimeoutView> {
+  catalog = current(reader)
+  request.compute(() => {
+    known = estimates.estimate_all(catalog)
+    paging.of(timeouts.find(catalog, known), found => TimeoutView {
+      problem: found.problem,
+      link: format.Flat(found.link),
+      callee: estimate_view(found.link.call.to, known),
+    })
   })
 }
