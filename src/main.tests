@@ -274,3 +274,21 @@ test "a circle is reported with its members until it's broken" {
     expect anonymous().get("/findings/circles").status() == 401
   })
 }
+
+test "a reviewer sees where the key is lost, before anyone adds a retry" {
+  with_server(() => {
+    declare([
+      ("app", service([[call("sms", 3, :drop)], [call("ussd", 1, :drop)]])),
+      ("ussd", service([[call("bank")]])),
+      ("sms", service()),
+      ("bank", bank()),
+    ])
+
+    found = hire("remi", :reviewer).get("/findings/lost-keys")
+    expect found.int_at("total") == 2 and found.int_at("items.0.step") == 2
+    expect found.json_at("items.0.path_to_money") == `["app","ussd","bank"]`
+    expect found.text_at("items.1.call.to") == "sms"
+      and found.json_at("items.1.path_to_money") == "null"
+    expect anonymous().get("/findings/lost-keys").status() == 401
+  })
+}

@@ -10,6 +10,7 @@ import server/verbs { Verbs }
 import ./catalog { Catalog, Link }
 import ./counts
 import ./estimates { Estimate }
+import ./lost_keys
 import ./operation { Name }
 import ./storage
 import ./timeouts
@@ -19,6 +20,7 @@ pub fn add_routes(edit router: http.Router<Text>) {
   router.read("GET /estimates/:name", show_chain)
   router.read("GET /findings/circles", list_circles)
   router.read("GET /findings/timeouts", list_timeouts)
+  router.read("GET /findings/lost-keys", list_lost_keys)
 }
 
 fn current(reader: SignedIn<Text>) -> Catalog { db.snapshot(tx => storage.load(edit tx, reader)) }
@@ -117,6 +119,24 @@ fn list_timeouts(reader: SignedIn<Text>, request: Request, paging: Paging) -> Li
       problem: found.problem,
       link: format.Flat(found.link),
       callee: estimate_view(found.link.call.to, known),
+    })
+  })
+}
+
+data LostKeyView { link: format.Flat<Link>, path_to_money: List<Name>? }
+LostKeyView is Json { writes_null = true }
+
+fn list_lost_keys(
+  reader: SignedIn<Text>,
+  request: Request,
+  paging: Paging,
+) -> Listing<LostKeyView> {
+  catalog = current(reader)
+  request.compute(() => {
+    lost = lost_keys.find(catalog)
+    paging.of(lost.links, link => LostKeyView {
+      link: format.Flat(link),
+      path_to_money: lost.path_to_money(link),
     })
   })
 }
