@@ -15,8 +15,8 @@ pub fn add_routes(edit router: http.Router<Text>) {
   router.read("GET /operations", list_operations)
   router.query("GET /operations/:name", show_operation)
 
-  // A body can hold the largest catalog.
-  router.with(http.Options { max_body: 8 << 20 }, group => {
+  // A body can hold the largest catalog. The fullest takes about 0.1 s to read.
+  router.with(http.Options { max_body: 8 << 20, cpu: 2s }, group => {
     group.change("PUT /operations/:name", put_operation)
     group.change("DELETE /operations/:name", remove_operation)
     group.change("POST /changes", make_change)

@@ -1,0 +1,170 @@
+#!/usr/bin/env python3
+"""Sends the largest catalogs through every route of two copies of the built server."""
+import json
+import os
+import subprocess
+import sys
+import time
+import urllib.error
+import urllib.request
+from concurrent.futures import ThreadPoolExecutor
+
+TOKEN = "a token that's only for this test"
+PORTS = [int(os.environ["PORT"]), int(os.environ["PORT"]) + 1]
+OPERATIONS, CALLS, ATTEMPTS, LONGEST_MS = 2000, 20000, 1000, 30 * 24 * 3600 * 1000
+NAMES = [f"{at:04}".rjust(80, "x") for at in range(OPERATIONS)]
+
+if hasattr(sys, "set_int_max_str_digits"):
+    sys.set_int_max_str_digits(0)
+
+
+def send(method, path, body=None, port=PORTS[0]):
+    request = urllib.request.Request(
+        f"http://127.0.0.1:{port}{path}",
+        data=None if body is None else json.dumps(body).encode(),
+        headers={"authorization": f"Bearer {TOKEN}", "content-type": "application/json"},
+        method=method,
+    )
+    began = time.monotonic()
+    try:
+        reply = urllib.request.urlopen(request, timeout=60)
+    except urllib.error.HTTPError as refusal:
+        reply = refusal
+    text = reply.read()
+    print(f"{method} {path[:24]} {reply.status} {len(text)} bytes {time.monotonic() - began:.2f} s")
+    return reply.status, json.loads(text) if text.startswith(b"{") else None
+
+
+def get(path):
+    status, body = send("GET", path)
+    assert status == 200, (path, status, body)
+    return body
+
+
+def declare(operations):
+    status, body = send("POST", "/changes", {"put": operations})
+    assert status == 204, (status, body)
+
+
+def call(to, attempts=1, key="forward"):
+    return {"to": to, "timeout_ms": LONGEST_MS, "attempts": attempts, "backoff_ms": LONGEST_MS, "key": key}
+
+
+def operation(calls, moves_money=False):
+    return {"moves_money": moves_money, "work_ms": LONGEST_MS, "steps": [[made] for made in calls]}
+
+
+def chain(width, attempts, key):
+    """Each operation calls the next `width` times, and the last one moves money."""
+    callers = {name: operation([call(to, attempts, key)] * width) for name, to in zip(NAMES, NAMES[1:])}
+    return {**callers, NAMES[-1]: operation([], moves_money=True)}
+
+
+def deepest_flood():
+    operations = chain(10, ATTEMPTS, "forward")
+    declare(operations)
+    runs = [(10 * ATTEMPTS) ** depth for depth in range(OPERATIONS)]
+    top = get(f"/estimates/{NAMES[0]}")
+    assert [int(reached["runs"]) for reached in top["chain"]] == runs
+    assert int(top["total_calls"]) == sum(runs) - 1
+    assert get("/estimates")["items"][0]["total_calls"] == top["total_calls"]
+    assert get("/findings/timeouts")["total"] == 10 * (OPERATIONS - 2)
+    assert get(f"/operations/{NAMES[0]}") == operations[NAMES[0]]
+    assert len(get("/operations")["items"]) == 100
+
+    assert send("PUT", "/operations/extra", operation([]))[1]["code"] == "too_large"
+    assert send("PUT", f"/operations/{NAMES[0]}", operation([call(NAMES[1])] * 21))[1]["code"] == "too_large"
+    assert send("DELETE", f"/operations/{NAMES[1]}")[1]["code"] == "undeclared_callee"
+
+    with ThreadPoolExecutor(8) as pool:
+        assert all(found == top for found in pool.map(get, [f"/estimates/{NAMES[0]}"] * 8))
+
+
+def many_writers():
+    """The catalog is full, so each holds the lock for as long as any small change can."""
+    def rewrite(at):
+        return send("PUT", f"/operations/{NAMES[at]}", operation([call(NAMES[at + 1], 2)] * 10), PORTS[at % 2])[0]
+
+    with ThreadPoolExecutor(40) as pool:
+        assert list(pool.map(rewrite, range(40))) == [204] * 40
+
+
+def longest_circle():
+    declare({NAMES[-1]: operation([call(NAMES[0])] * 10, moves_money=True)})
+    assert get("/findings/circles")["items"] == [{"members": NAMES}]
+    assert {reached["runs"] for reached in get(f"/estimates/{NAMES[0]}")["chain"]} == {"unbounded"}
+
+
+def longest_lost_key():
+    declare(chain(10, 1, "drop"))
+    lost = get("/findings/lost-keys")
+    assert lost["total"] == 10 * (OPERATIONS - 1) and lost["items"][0]["path_to_money"] == NAMES
+
+    status, refusal = send("PUT", f"/operations/{NAMES[0]}", operation([call(NAMES[1], 2)]))
+    assert status == 409 and [link["from"] for link in refusal["route"]] == NAMES[:-1]
+
+
+def widest_operation():
+    hub = operation([call(NAMES[1 + at % (OPERATIONS - 1)], ATTEMPTS) for at in range(CALLS)])
+    declare({NAMES[0]: hub, **{name: operation([], moves_money=True) for name in NAMES[1:]}})
+    assert send("PUT", f"/operations/{NAMES[0]}", hub)[0] == 204
+    assert get(f"/operations/{NAMES[0]}") == hub
+    assert int(get(f"/estimates/{NAMES[0]}")["total_calls"]) == CALLS * ATTEMPTS
+
+    status, _ = send("POST", "/changes", {"remove": NAMES})
+    assert status == 204 and get("/estimates")["total"] == 0
+
+
+def fullest_bodies():
+    """Small items fill a body with far more than a catalog can hold."""
+    tiny = {"to": "a", "timeout_ms": 1, "attempts": 1, "key": "new"}
+    leaf = {"moves_money": False, "work_ms": 0}
+    for change in [{"a": operation([tiny] * 135_000)}, {f"{at}": leaf for at in range(160_000)}]:
+        assert send("POST", "/changes", {"put": change})[1]["code"] == "too_large"
+    assert send("POST", "/changes", {"put": {"a": operation([{}] * 1_300_000)}})[0] == 400
+
+    declare({"a": leaf})
+    assert send("POST", "/changes", {"remove": ["a"] * 1_600_000})[0] == 204
+
+
+def race_between_copies():
+    """Each copy gets a change that's only unsafe along with the other's."""
+    changes = [
+        ("/operations/app", operation([call("gateway", 3)]), PORTS[0]),
+        ("/operations/gateway", operation([call("bank", key="drop")]), PORTS[1]),
+    ]
+    for _ in range(10):
+        declare({"app": operation([call("gateway")]), "gateway": operation([call("bank")]), "bank": operation([], True)})
+        with ThreadPoolExecutor(2) as pool:
+            assert sorted(pool.map(lambda change: send("PUT", *change)[0], changes)) == [204, 409]
+
+
+def wait_for(port):
+    for _ in range(600):
+        try:
+            if send("GET", "/healthz", port=port)[0] == 200:
+                return
+        except OSError:
+            pass
+        time.sleep(0.1)
+    sys.exit("the server didn't start")
+
+
+servers = [
+    subprocess.Popen([os.environ["PROGRAM"]], env={**os.environ, "PORT": str(port), "ADMIN_TOKEN": TOKEN})
+    for port in PORTS
+]
+try:
+    for port in PORTS:
+        wait_for(port)
+    deepest_flood()
+    many_writers()
+    longest_circle()
+    longest_lost_key()
+    widest_operation()
+    fullest_bodies()
+    race_between_copies()
+finally:
+    for server in servers:
+        server.terminate()
+        server.wait()
