@@ -14,6 +14,10 @@ pub type Catalog {
   pub readonly links: List<Link>,  // every call of every operation
   outgoing: Map<Name, List<Link>>,
 }
+  claim every link in @links { @operations.has(link.from) and @operations.has(link.call.to) }
+  claim every name: Name {
+    (@outgoing.get(name) else []) == @links.filter(link => link.from == name)
+  }
 
 // Operations to add or replace, and others to remove, all at once.
 pub data Change is Json { put: Map<Name, Operation> = Map(), remove: List<Name> = [] }
@@ -36,6 +40,15 @@ pub fn Catalog.of(take operations: Map<Name, Operation>) -> Catalog {
 }
 
 fn links_of(operations: Map<Name, Operation>) -> List<Link> {
+  claim every link in result { operations.has(link.from) }
+
+  // No declared call is left out.
+  claim every from, operation in operations {
+    every step in operation.steps {
+      every call in step { result.any(link => link.from == from and link.call == call) }
+    }
+  }
+
   var links = List<Link>()
   for from, operation in operations {
     for index, step in operation.steps {
@@ -46,7 +59,11 @@ fn links_of(operations: Map<Name, Operation>) -> List<Link> {
   links
 }
 
-pub fn Catalog.links_from(self, name: Name) -> [Link] { @outgoing.get(name) else [] }
+pub fn Catalog.links_from(self, name: Name) -> [Link] {
+  claim result == @links.filter(link => link.from == name)
+
+  @outgoing.get(name) else []
+}
 
 pub fn Catalog.moves_money(self, name: Name) -> Bool {
   @operations.get(name) is some(declared) and declared.moves_money

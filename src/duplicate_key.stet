@@ -63,15 +63,29 @@ fn Visit.through(self, call: Call) -> Visit {
 
 // Returns a shortest route that could charge twice, if there is one.
 pub fn unsafe_route(catalog: Catalog) -> List<Link>? {
-  visits = visit_all(catalog).keys()
-  end = try visits.first_where(
-    visit => visit.arrival == :duplicated and catalog.moves_money(visit.name)
-  )
-  route_to(catalog, visits, end)
+  claim if result is none {
+    every route: [Link] { not could_charge_twice(catalog, route) }
+  }
+
+  claim if result is some(route) { could_charge_twice(catalog, route) }
+
+  visited = visit_all(catalog)
+  visits = visited.keys()
+  found =
+    visits.first_where(visit => visit.arrival == :duplicated and catalog.moves_money(visit.name))
+  if found is some(end) { return route_to(catalog, visits, end) }
+
+  prove every route: [Link] { not could_charge_twice(catalog, route) } by {
+    unsafe_end_is_visited(catalog, visited, route)
+  }
+
+  none
 }
 
 // The visits are in order of their distance from a start.
 fn visit_all(catalog: Catalog) -> Set<Visit> {
+  claim is_complete(catalog, result)
+
   starts = catalog.operations.keys().map(name => Visit { name, arrival: :keyed })
   graph.reachable(
     starts,
@@ -79,21 +93,116 @@ fn visit_all(catalog: Catalog) -> Set<Visit> {
   )
 }
 
-// Walks back from `end`, each time to the earliest visit that leads to it.
-fn route_to(catalog: Catalog, visits: [Visit], end: Visit) -> List<Link> {
-  var first_way_to = Map<Visit, (Visit, Link)>()
+// For each visit that a call leads to, the earliest visit that makes one, and that call.
+fn first_ways(catalog: Catalog, visits: [Visit]) -> Map<Visit, (Visit, Link)> {
+  claim every visit, way in result { is_way(catalog, way.0, way.1, visit) }
+
+  var ways = Map<Visit, (Visit, Link)>()
   for visit in visits {
     for link in catalog.links_from(visit.name) {
-      _ = first_way_to.get_or_insert_by(visit.through(link.call), () => (visit, link))
+      next = visit.through(link.call)
+      if not ways.has(next) { ways[next] = (visit, link) }
     }
   }
 
+  ways
+}
+
+fn route_to(catalog: Catalog, visits: [Visit], end: Visit) -> List<Link> {
+  proved require end.arrival == :duplicated and catalog.moves_money(end.name)
+  claim could_charge_twice(catalog, result)
+
+  ways = first_ways(catalog, visits)
   var route = List<Link>(), at = end
   while at.arrival != :keyed {
-    (before, link) = first_way_to.get(at) else panic("only a start has no way to it")
-    route.insert(0, link)
+    invariant leads(catalog, at, route, end)
+
+    (before, link) = ways.get(at) else panic("only a start has no way to it")
+    proof arrival_with_first(before.arrival, link, route, route.size)
+    route = [link] + route
     at = before
   }
 
+  proof arrival_follows_rule(route, route.size)
   route
+}
+
+// ## Why the search follows the rule
+
+// What the route's first `count` calls bring to the operation that they end at.
+spec fn arrival_after(start: Arrival, route: [Link], count: Int) -> Arrival {
+  if not 0 < count <= route.size { return start }
+  call = route[count - 1].call
+  next_arrival(arrival_after(start, route, count - 1), call.key, call.attempts > 1)
+}
+
+proof fn arrival_follows_rule(route: [Link], count: Int) {
+  require 0 <= count <= route.size
+
+  spec arrival = arrival_after(:keyed, route, count)
+  claim (arrival == :duplicated) == retry_loses_key(route, count)
+  claim if arrival != :duplicated {
+    (arrival == :repeated) == any at in 0..count { route[at].call.attempts > 1 }
+  }
+
+  claim if arrival != :duplicated { (arrival == :keyless) == not sends_key(route, count - 1) }
+
+  if count > 0 { arrival_follows_rule(route, count - 1) }
+}
+
+spec fn is_complete(catalog: Catalog, visited: Set<Visit>) -> Bool {
+  (every name, _ in catalog.operations { visited.has(Visit { name, arrival: :keyed }) })
+    and every visit in visited {
+      every link in catalog.links {
+        if link.from == visit.name { visited.has(visit.through(link.call)) }
+      }
+    }
+}
+
+proof fn route_is_visited(catalog: Catalog, visited: Set<Visit>, route: [Link], count: Int) {
+  require is_complete(catalog, visited), catalog.is_route(route), 0 < count <= route.size
+  claim visited.has(Visit {
+    name: route[count - 1].call.to,
+    arrival: arrival_after(:keyed, route, count),
+  })
+
+  if count > 1 { route_is_visited(catalog, visited, route, count - 1) }
+  prove visited.has(Visit {
+    name: route[count - 1].from,
+    arrival: arrival_after(:keyed, route, count - 1),
+  })
+}
+
+proof fn unsafe_end_is_visited(catalog: Catalog, visited: Set<Visit>, route: [Link]) {
+  require is_complete(catalog, visited)
+  claim if could_charge_twice(catalog, route) {
+    visited.has(Visit { name: route[route.size - 1].call.to, arrival: :duplicated })
+  }
+
+  if could_charge_twice(catalog, route) {
+    route_is_visited(catalog, visited, route, route.size)
+    arrival_follows_rule(route, route.size)
+  }
+}
+
+spec fn is_way(catalog: Catalog, from: Visit, link: Link, to: Visit) -> Bool {
+  catalog.links.has(link) and link.from == from.name and from.through(link.call) == to
+}
+
+spec fn leads(catalog: Catalog, from: Visit, route: [Link], to: Visit) -> Bool {
+  catalog.is_route(route)
+    and arrival_after(from.arrival, route, route.size) == to.arrival
+    and if route.size == 0 {
+      from.name == to.name
+    } else {
+      route[0].from == from.name and route[route.size - 1].call.to == to.name
+    }
+}
+
+proof fn arrival_with_first(start: Arrival, first: Link, rest: [Link], count: Int) {
+  require 0 <= count <= rest.size
+  claim arrival_after(start, [first] + rest, count + 1)
+    == arrival_after(next_arrival(start, first.call.key, first.call.attempts > 1), rest, count)
+
+  if count > 0 { arrival_with_first(start, first, rest, count - 1) }
 }
