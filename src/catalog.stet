@@ -95,6 +95,10 @@ pub spec fn Catalog.is_route(self, route: [Link]) -> Bool {
     and every at in 1..route.size { route[at].from == route[at - 1].call.to }
 }
 
+pub spec fn Catalog.is_circle(self, route: [Link]) -> Bool {
+  route.size > 0 and @is_route(route) and route[route.size - 1].call.to == route[0].from
+}
+
 pub fn Catalog.after(self, change: Change) -> Catalog {
   for name in change.remove {
     if change.put.has(name) { fail Invalid.put_and_removed(name) }

@@ -11,13 +11,42 @@ pub data Estimate {
   worst_busy_ms: Integer,  // until its whole chain is idle, since giving up doesn't stop a callee
 }
 
+spec fn is_exact(catalog: Catalog, known: Map<Name, Estimate>, name: Name) -> Bool {
+  links = catalog.links.filter(link => link.from == name)
+  (every link in links { known.has(link.call.to) })
+    and total_of(known, name) >= 0
+    and total_of(known, name) == links.sum(link => calls_by(link, known))
+}
+
+// Each attempt is a call, and sets off all of the callee's.
+spec fn calls_by(link: Link, known: Map<Name, Estimate>) -> Int {
+  link.call.attempts * (1 + total_of(known, link.call.to))
+}
+
+spec fn total_of(known: Map<Name, Estimate>, name: Name) -> Int {
+  if known.get(name) is some(found) { found.total_calls.value() } else { 0 }
+}
+
 // An operation that's on a circle, or leads to one, has no entry. Each needs its callees' first,
 // and on a circle none can be first.
 pub fn estimate_all(catalog: Catalog) -> Map<Name, Estimate> {
+  claim every name, _ in result { is_exact(catalog, result, name) }
+  claim every route: [Link] {
+    if catalog.is_circle(route) { not result.has(route[0].from) }
+  } by {
+    if catalog.is_circle(route) { calls_shrink_along(catalog, result, route, route.size) }
+  }
+
   var known = Map<Name, Estimate>()
   for name in catalog.callees_first() {
-    if catalog.links_from(name).all(link => known.has(link.call.to)) {
+    invariant every estimated, _ in known { is_exact(catalog, known, estimated) }
+
+    if not known.has(name) and catalog.links_from(name).all(link => known.has(link.call.to)) {
+      spec before = known
       known[name] = estimate(catalog, name, known)
+      prove every estimated, _ in known { is_exact(catalog, known, estimated) } by {
+        sum_is_kept(catalog.links.filter(link => link.from == estimated), before, known)
+      }
     }
   }
 
@@ -25,6 +54,8 @@ pub fn estimate_all(catalog: Catalog) -> Map<Name, Estimate> {
 }
 
 fn estimate(catalog: Catalog, name: Name, known: Map<Name, Estimate>) -> Estimate {
+  claim result.total_calls.value() == catalog.links_from(name).sum(link => calls_by(link, known))
+
   declared = catalog.operations[name]
   Estimate {
     total_calls: total_calls(catalog.links_from(name), known),
@@ -35,6 +66,8 @@ fn estimate(catalog: Catalog, name: Name, known: Map<Name, Estimate>) -> Estimat
 }
 
 fn total_calls(links: [Link], known: Map<Name, Estimate>) -> Integer {
+  claim result.value() == links.sum(link => calls_by(link, known))
+
   var total = Integer.from_int(0)
   for link in links {
     total = total.add(known[link.call.to].total_calls.add_int(1).mul_int(link.call.attempts))
@@ -89,4 +122,40 @@ fn last_attempt_ms(call: Call) -> Int { (call.attempts - 1) * (call.timeout_ms +
 
 fn raise(edit highest: Integer, candidate: Integer) {
   if candidate.compare(highest) > 0 { highest = candidate }
+}
+
+// A caller makes more calls than its callee does, so a route can't come back to where it began.
+proof fn calls_shrink_along(
+  catalog: Catalog,
+  known: Map<Name, Estimate>,
+  route: [Link],
+  count: Int,
+) {
+  require every name, _ in known { is_exact(catalog, known, name) }
+  require catalog.is_route(route), 0 < count <= route.size
+
+  spec end = route[count - 1].call.to
+  claim if known.has(route[0].from) {
+    known.has(end) and total_of(known, end) < total_of(known, route[0].from)
+  }
+
+  if count > 1 { calls_shrink_along(catalog, known, route, count - 1) }
+  spec link = route[count - 1]
+  if known.has(route[0].from) {
+    spec links = catalog.links.filter(other => other.from == link.from)
+    prove is_exact(catalog, known, link.from) and links.has(link)
+    prove every other in links { calls_by(other, known) > total_of(known, other.call.to) >= 0 }
+    prove calls_by(link, known) <= links.sum(other => calls_by(other, known))
+  }
+}
+
+proof fn sum_is_kept(links: [Link], before: Map<Name, Estimate>, after: Map<Name, Estimate>) {
+  require every name, _ in before { total_of(after, name) == total_of(before, name) >= 0 }
+  claim if every link in links { before.has(link.call.to) } {
+    links.sum(link => calls_by(link, after)) == links.sum(link => calls_by(link, before)) >= 0
+  }
+
+  if every link in links { before.has(link.call.to) } {
+    sum_same(links, link => calls_by(link, after), link => calls_by(link, before))
+  }
 }
