@@ -1,7 +1,7 @@
 // All of the declared operations, and the calls that link them.
 import graph
 import json { Json }
-import ./operation { Call, Name, Operation }
+import ./operation { Call, Name, Operation, Step }
 
 pub const max_operations = 2_000
 pub const max_calls = 20_000
@@ -14,10 +14,22 @@ pub type Catalog {
   pub readonly links: List<Link>,  // every call of every operation
   outgoing: Map<Name, List<Link>>,
 }
+  claim lists_every_call(@links, @operations)
   claim every link in @links { @operations.has(link.from) and @operations.has(link.call.to) }
   claim every name: Name {
     (@outgoing.get(name) else []) == @links.filter(link => link.from == name)
   }
+
+// Each operation's links are just the calls that it declares, once each and in order.
+spec fn lists_every_call(links: [Link], operations: Map<Name, Operation>) -> Bool {
+  every name, declared in operations {
+    calls_by(name, links) == declared.steps.flat_map(step => step)
+  }
+}
+
+spec fn calls_by(name: Name, links: [Link]) -> [Call] {
+  links.filter(link => link.from == name).map(link => link.call)
+}
 
 // Operations to add or replace, and others to remove, all at once.
 pub data Change is Json { put: Map<Name, Operation> = Map(), remove: List<Name> = [] }
@@ -29,6 +41,8 @@ pub type Invalid =
   | too_large
 
 pub fn Catalog.of(take operations: Map<Name, Operation>) -> Catalog {
+  claim if succeeds { identical(result.operations, old operations) }
+
   links = links_of(operations)
   if operations.size > max_operations or links.size > max_calls { fail Invalid.too_large }
   if links.first_where(link => not operations.has(link.call.to)) is some(link) {
@@ -41,19 +55,41 @@ pub fn Catalog.of(take operations: Map<Name, Operation>) -> Catalog {
 
 fn links_of(operations: Map<Name, Operation>) -> List<Link> {
   claim every link in result { operations.has(link.from) }
-
-  // No declared call is left out.
-  claim every from, operation in operations {
-    every step in operation.steps {
-      every call in step { result.any(link => link.from == from and link.call == call) }
-    }
-  }
+  claim lists_every_call(result, operations)
 
   var links = List<Link>()
   for from, operation in operations {
-    for index, step in operation.steps {
-      for call in step { links.push(Link { from, step: index + 1, call }) }
+    invariant every link in links { operations.has(link.from) and not _rest.has(link.from) }
+    invariant every name, declared in operations {
+      _rest.has(name) or calls_by(name, links) == declared.steps.flat_map(step => step)
     }
+
+    added = links_in(from, operation.steps)
+    prove links.filter(link => link.from == from) == []
+    prove added.filter(link => link.from == from) == added
+    prove every name: Name {
+      calls_by(name, links + added)
+        == if name == from { added.map(link => link.call) } else { calls_by(name, links) }
+    } by {
+      prove name == from or added.filter(link => link.from == name) == []
+    }
+
+    links.append(added)
+  }
+
+  links
+}
+
+fn links_in(from: Name, steps: [Step]) -> List<Link> {
+  claim every link in result { link.from == from }
+  claim result.map(link => link.call) == steps.flat_map(step => step)
+
+  var links = List<Link>()
+  for index, calls in steps {
+    invariant every link in links { link.from == from }
+    invariant links.map(link => link.call) == steps[..index].flat_map(step => step)
+
+    links.append(calls.map(call => Link { from, step: index + 1, call }))
   }
 
   links
@@ -100,13 +136,47 @@ pub spec fn Catalog.is_circle(self, route: [Link]) -> Bool {
 }
 
 pub fn Catalog.after(self, change: Change) -> Catalog {
+  claim every name: Name {
+    if succeeds {
+      result.operations.get(name)
+        == if change.remove.has(name) {
+          none
+        } else if change.put.has(name) {
+          change.put.get(name)
+        } else {
+          @operations.get(name)
+        }
+    }
+  }
+
   for name in change.remove {
     if change.put.has(name) { fail Invalid.put_and_removed(name) }
     if not @operations.has(name) { fail Invalid.nothing_to_remove(name) }
   }
 
   var operations = copy @operations
-  for name in change.remove { _ = operations.swap_remove(name) }
-  for name, operation in change.put { operations[name] = operation }
+  for at, name in change.remove {
+    invariant every other: Name {
+      operations.get(other)
+        == if change.remove[..at].has(other) { none } else { @operations.get(other) }
+    }
+
+    _ = operations.swap_remove(name)
+  }
+
+  spec kept = operations
+  for name, operation in change.put {
+    invariant every other: Name {
+      operations.get(other)
+        == if change.put.has(other) and not _rest.has(other) {
+          change.put.get(other)
+        } else {
+          kept.get(other)
+        }
+    }
+
+    operations[name] = operation
+  }
+
   Catalog.of(operations)
 }

@@ -27,10 +27,24 @@ spec fn total_of(known: Map<Name, Estimate>, name: Name) -> Int {
   if known.get(name) is some(found) { found.total_calls.value() } else { 0 }
 }
 
+spec fn has_worst_wait(catalog: Catalog, name: Name, found: Estimate) -> Bool {
+  catalog.operations.get(name) is some(declared)
+    and found.worst_wait_ms.value()
+      == declared.work_ms + declared.steps.sum(step => slowest_of(step))
+}
+
+// A call can wait out each attempt's timeout, with a pause between one attempt and the next.
+spec fn slowest_of(calls: [Call]) -> Int {
+  last = calls.last() else return 0
+  wait = last.attempts * last.timeout_ms + (last.attempts - 1) * last.backoff_ms
+  max(wait, slowest_of(calls[..calls.size - 1]))
+}
+
 // An operation that's on a circle, or leads to one, has no entry. Each needs its callees' first,
 // and on a circle none can be first.
 pub fn estimate_all(catalog: Catalog) -> Map<Name, Estimate> {
   claim every name, _ in result { is_exact(catalog, result, name) }
+  claim every name, found in result { has_worst_wait(catalog, name, found) }
   claim every route: [Link] {
     if catalog.is_circle(route) { not result.has(route[0].from) }
   } by {
@@ -39,6 +53,7 @@ pub fn estimate_all(catalog: Catalog) -> Map<Name, Estimate> {
 
   var known = Map<Name, Estimate>()
   for name in catalog.callees_first() {
+    invariant every estimated, found in known { has_worst_wait(catalog, estimated, found) }
     invariant every estimated, _ in known { is_exact(catalog, known, estimated) }
 
     if not known.has(name) and catalog.links_from(name).all(link => known.has(link.call.to)) {
@@ -55,6 +70,7 @@ pub fn estimate_all(catalog: Catalog) -> Map<Name, Estimate> {
 
 fn estimate(catalog: Catalog, name: Name, known: Map<Name, Estimate>) -> Estimate {
   claim result.total_calls.value() == catalog.links_from(name).sum(link => calls_by(link, known))
+  claim has_worst_wait(catalog, name, result)
 
   declared = catalog.operations[name]
   Estimate {
@@ -89,6 +105,8 @@ fn no_failure_ms(declared: Operation, known: Map<Name, Estimate>) -> Integer {
 
 // A reply can always be lost, so a quick callee doesn't shorten the worst case.
 fn worst_wait_ms(declared: Operation) -> Integer {
+  claim result.value() == declared.work_ms + declared.steps.sum(step => slowest_of(step))
+
   var elapsed = Integer.from_int(declared.work_ms)
   for step in declared.steps { elapsed = elapsed.add_int(step_wait_ms(step)) }
   elapsed
@@ -109,6 +127,8 @@ fn worst_busy_ms(declared: Operation, known: Map<Name, Estimate>) -> Integer {
 }
 
 fn step_wait_ms(step: Step) -> Int {
+  claim result == slowest_of(step)
+
   var slowest = 0
   for call in step {
     slowest = max(slowest, last_attempt_ms(call) + call.timeout_ms)

@@ -14,6 +14,11 @@ import ./accounts
 import ./database
 import ./declarations
 import ./reports
+import ./storage
+
+// No route can write to the catalog without the checks that `apply` makes.
+claim never uses access.writable_operations except [storage.apply]
+claim never uses access.writable_calls except [storage.apply]
 
 fn add_routes(edit router: http.Router<Text>) {
   accounts.add_routes(edit router)

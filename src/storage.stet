@@ -63,6 +63,13 @@ pub data CouldChargeTwice { route: List<Link> }
 
 // Saves the change, or fails with the reason that it's refused.
 pub fn apply(edit tx: Tx, engineer: Engineer, change: Change) {
+  claim before load(_, _) { lock returned _ }
+  claim before write(_, _, saved) {
+    last load returned current
+      and last Catalog.after(current, saved) returned checked
+      and last duplicate_key.unsafe_route(checked) returned none
+  }
+
   lock(edit tx, engineer)
   changed = load(edit tx, engineer.caller).after(change)
   if duplicate_key.unsafe_route(changed) is some(route) { fail CouldChargeTwice { route } }

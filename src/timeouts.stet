@@ -23,8 +23,17 @@ fn problem_with(timeout_ms: Timeout, callee: Estimate?) -> Problem? {
   none
 }
 
+spec fn is_too_short(link: Link, known: Map<Name, Estimate>) -> Bool {
+  needs = known.get(link.call.to) else return true
+  link.call.timeout_ms < max(needs.no_failure_ms.value(), needs.worst_wait_ms.value())
+}
+
 // The impossible ones come first.
 pub fn find(catalog: Catalog, known: Map<Name, Estimate>) -> List<Finding> {
+  claim every link in catalog.links {
+    is_too_short(link, known) == result.any(finding => finding.link == link)
+  }
+
   var findings = catalog.links.filter_map(link => {
     Finding { link, problem: try problem_with(link.call.timeout_ms, known.get(link.call.to)) }
   })
