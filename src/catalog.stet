@@ -60,13 +60,14 @@ fn links_of(operations: Map<Name, Operation>) -> List<Link> {
   var links = List<Link>()
   for from, operation in operations {
     invariant every link in links { operations.has(link.from) and not _rest.has(link.from) }
+
+    // Each operation that's done has just its own calls, and later ones don't disturb them.
     invariant every name, declared in operations {
       _rest.has(name) or calls_by(name, links) == declared.steps.flat_map(step => step)
     }
 
     added = links_in(from, operation.steps)
     prove links.filter(link => link.from == from) == []
-    prove added.filter(link => link.from == from) == added
     prove every name: Name {
       calls_by(name, links + added)
         == if name == from { added.map(link => link.call) } else { calls_by(name, links) }
@@ -86,9 +87,6 @@ fn links_in(from: Name, steps: [Step]) -> List<Link> {
 
   var links = List<Link>()
   for index, calls in steps {
-    invariant every link in links { link.from == from }
-    invariant links.map(link => link.call) == steps[..index].flat_map(step => step)
-
     links.append(calls.map(call => Link { from, step: index + 1, call }))
   }
 

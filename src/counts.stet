@@ -107,14 +107,6 @@ proof fn sum_is_kept(links: [Link], before: Map<Name, Integer>, after: Map<Name,
     links.sum(link => link.call.attempts * value_of(after, link.from))
       == links.sum(link => link.call.attempts * value_of(before, link.from))
   }
-
-  if every link in links { before.has(link.from) } {
-    sum_same(
-      links,
-      link => link.call.attempts * value_of(after, link.from),
-      link => link.call.attempts * value_of(before, link.from),
-    )
-  }
 }
 
 // A member of a circle is called by another member, which is reached too and has no count.

@@ -167,10 +167,6 @@ proof fn route_is_visited(catalog: Catalog, visited: Set<Visit>, route: [Link], 
   })
 
   if count > 1 { route_is_visited(catalog, visited, route, count - 1) }
-  prove visited.has(Visit {
-    name: route[count - 1].from,
-    arrival: arrival_after(:keyed, route, count - 1),
-  })
 }
 
 proof fn unsafe_end_is_visited(catalog: Catalog, visited: Set<Visit>, route: [Link]) {

@@ -53,7 +53,6 @@ pub fn estimate_all(catalog: Catalog) -> Map<Name, Estimate> {
 
   var known = Map<Name, Estimate>()
   for name in catalog.callees_first() {
-    invariant every estimated, found in known { has_worst_wait(catalog, estimated, found) }
     invariant every estimated, _ in known { is_exact(catalog, known, estimated) }
 
     if not known.has(name) and catalog.links_from(name).all(link => known.has(link.call.to)) {
@@ -173,9 +172,5 @@ proof fn sum_is_kept(links: [Link], before: Map<Name, Estimate>, after: Map<Name
   require every name, _ in before { total_of(after, name) == total_of(before, name) >= 0 }
   claim if every link in links { before.has(link.call.to) } {
     links.sum(link => calls_by(link, after)) == links.sum(link => calls_by(link, before)) >= 0
-  }
-
-  if every link in links { before.has(link.call.to) } {
-    sum_same(links, link => calls_by(link, after), link => calls_by(link, before))
   }
 }
