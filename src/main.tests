@@ -3,7 +3,7 @@ import json
 import keys { FakeKeys }
 import tasks
 import server/db { Schema }
-import server/scenarios { Reply, TestClient, anonymous, as_user, kill, start }
+import server/scenarios { Reply, TestClient, anonymous, as_user, becomes_true, kill, start }
 import server/test_db
 import ./catalog { Change }
 import ./operation { Name, Operation }
@@ -290,5 +290,45 @@ test "a reviewer sees where the key is lost, before anyone adds a retry" {
     expect found.text_at("items.1.call.to") == "sms"
       and found.json_at("items.1.path_to_money") == "null"
     expect anonymous().get("/findings/lost-keys").status() == 401
+  })
+}
+
+test "a circle with no retry is accepted, and its lost key is shown" {
+  with_server(() => {
+    declare([("pay", service([[call("bank", 1, :new)], [call("pay")]])), ("bank", bank())])
+    expect admin().get("/findings/circles").json_at("items.0.members") == `["pay"]`
+    expect admin().get("/findings/lost-keys").json_at("items.0.path_to_money") == `["pay","bank"]`
+  })
+}
+
+// Half of this change would have the app's retries reach a gateway that drops the key.
+test "a change is saved whole or not at all, whatever fails" {
+  set_time_limit(5m)
+  with_server(() => {
+    before: List<(Name, Operation)> = [
+      ("app", service([[call("gateway", 3)]])),
+      ("gateway", service([[call("bank")]])),
+    ]
+    after: List<(Name, Operation)> = [
+      ("gateway", service([[call("bank", 1, :drop)]])),
+      ("app", service([[call("gateway")]])),
+    ]
+    declare(before + [(Name("bank"), bank())])
+
+    reply = simulate(() => admin().post("/changes", change_of(after)))
+    expect becomes_true(5m, () => admin().get("/operations").end is :status(200))
+    expect is_stored(after) or (is_stored(before) and reply.end is not :status(204))
+  })
+}
+
+fn is_stored(operations: [(Name, Operation)]) -> Bool {
+  operations.all(
+    ((name, declared)) => admin().get("/operations/{name}").body == json.encode(declared)
+  )
+}
+
+test "an account that the database couldn't hold is a bad request" {
+  with_server(() => {
+    expect admin().post("/accounts", `{"name":"a\u0000","role":"reviewer"}`).status() == 400
   })
 }
