@@ -112,9 +112,6 @@ fn Catalog.groups(self) -> List<List<Name>> {
   )
 }
 
-// Each operation comes after its callees, unless they're on a circle together.
-pub fn Catalog.callees_first(self) -> List<Name> { @groups().flat_map(group => group) }
-
 // The members of each circular chain, in order of their names. Circles that share a member are one.
 pub fn Catalog.circles(self) -> List<List<Name>> {
   @groups()

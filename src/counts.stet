@@ -1,6 +1,7 @@
 // How many times one request can make each operation in its chain run.
 import big { Integer }
 import graph
+import ./call_order
 import ./catalog { Catalog, Link }
 import ./operation { Name }
 
@@ -56,7 +57,7 @@ pub fn count_from(catalog: Catalog, entry: Name) -> Counts {
   reached = reached_from(catalog, entry)
   incoming = catalog.links.filter(link => reached.has(link.from)).group_by(link => link.call.to)
   var runs = Map<Name, Integer>()
-  for name in reverse catalog.callees_first() {
+  for name in reverse call_order.callees_first(catalog) {
     invariant every counted, _ in runs { adds_up(catalog, entry, reached, runs, counted) }
     invariant avoids_circles(catalog, runs)
 

@@ -1,7 +1,9 @@
 // How long each operation can take, and how many calls it can set off, through its whole chain.
 import big { Integer }
+import ./call_order
 import ./catalog { Catalog, Link }
 import ./operation { Call, Name, Operation, Step }
+import ./reach { leads_to_circle }
 
 // The figures are for one run of an operation. Some grow exponentially with the depth of its chain.
 pub data Estimate {
@@ -43,6 +45,10 @@ spec fn slowest_of(calls: [Call]) -> Int {
 // An operation that's on a circle, or leads to one, has no entry. Each needs its callees' first,
 // and on a circle none can be first.
 pub fn estimate_all(catalog: Catalog) -> Map<Name, Estimate> {
+  claim every name: Name {
+    result.has(name) == (catalog.operations.has(name) and not leads_to_circle(catalog, name))
+  }
+
   claim every name, _ in result { is_exact(catalog, result, name) }
   claim every name, found in result { has_worst_wait(catalog, name, found) }
   claim every route: [Link] {
@@ -52,9 +58,22 @@ pub fn estimate_all(catalog: Catalog) -> Map<Name, Estimate> {
   }
 
   var known = Map<Name, Estimate>()
-  for name in catalog.callees_first() {
+  order = call_order.callees_first(catalog)
+  for at, name in order {
+    invariant every other: Name {
+      known.has(other) == (order[..at].has(other) and not leads_to_circle(catalog, other))
+    }
+
     invariant every estimated, _ in known { is_exact(catalog, known, estimated) }
 
+    proof reach.leads_to_circle_by_a_callee(catalog, name)
+    proof reach.reaches_itself(catalog, name)
+    prove leads_to_circle(catalog, name) or every link in catalog.links {
+      if link.from == name { order[..at].has(link.call.to) and known.has(link.call.to) }
+    }
+
+    prove catalog.links_from(name).all(link => known.has(link.call.to))
+      == not leads_to_circle(catalog, name)
     if not known.has(name) and catalog.links_from(name).all(link => known.has(link.call.to)) {
       spec before = known
       known[name] = estimate(catalog, name, known)

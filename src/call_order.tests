@@ -1,0 +1,18 @@
+import ./samples { bank, call, catalog_of, service }
+
+test "each operation is listed once, after its callees, and a circle doesn't hold the search up" {
+  order = callees_first(catalog_of([
+    ("app", service([[call("pay"), call("bank")]])),
+    ("pay", service([[call("notify")], [call("bank")]])),
+    ("notify", service([[call("pay")]])),
+    ("bank", bank()),
+  ]))
+
+  expect order == ["notify", "bank", "pay", "app"]
+}
+
+test "the deepest chain is followed to its end" {
+  layers = List.filled_by(1999, at => (Name("op{at}"), service([[call(Name("op{at + 1}"))]])))
+  order = callees_first(catalog_of(layers + [(Name("op1999"), bank())]))
+  expect order == List.filled_by(2000, at => Name("op{1999 - at}"))
+}
