@@ -4,6 +4,7 @@ import graph
 import ./call_order
 import ./catalog { Catalog, Link }
 import ./operation { Name }
+import ./reach { is_past_circle, reaches }
 
 pub data Counts {
   reached: Set<Name>,        // the entry and all that it leads to, nearest first
@@ -48,25 +49,44 @@ spec fn avoids_circles(catalog: Catalog, runs: Map<Name, Integer>) -> Bool {
   }
 }
 
+spec fn is_bounded(catalog: Catalog, entry: Name, name: Name) -> Bool {
+  reaches(catalog, entry, name) and not is_past_circle(catalog, entry, name)
+}
+
 // Each operation needs its callers' counts first, and on a circle none can be first.
 pub fn count_from(catalog: Catalog, entry: Name) -> Counts {
   claim result.reached.has(entry) and is_closed(catalog, result.reached)
+  claim every name: Name { result.reached.has(name) == reaches(catalog, entry, name) }
+  claim every name, _ in catalog.operations {
+    result.runs.has(name) == is_bounded(catalog, entry, name)
+  }
+
   claim every name, _ in result.runs { adds_up(catalog, entry, result.reached, result.runs, name) }
   claim avoids_circles(catalog, result.runs)
 
   reached = reached_from(catalog, entry)
   incoming = catalog.links.filter(link => reached.has(link.from)).group_by(link => link.call.to)
   var runs = Map<Name, Integer>()
-  for name in reverse call_order.callees_first(catalog) {
+  order = call_order.callees_first(catalog)
+  for position, name in reverse order {
+    invariant every counted: Name {
+      if runs.has(counted) { is_bounded(catalog, entry, counted) }
+    }
+
+    invariant every other, _ in catalog.operations {
+      if is_bounded(catalog, entry, other) { order[..position].has(other) or runs.has(other) }
+    }
+
     invariant every counted, _ in runs { adds_up(catalog, entry, reached, runs, counted) }
     invariant avoids_circles(catalog, runs)
 
     if runs.has(name) or not reached.has(name) { continue }
 
     links = incoming.get(name) else []
+    prove links == calls_to(catalog, reached, name)
+    proof is_ready_if_bounded(catalog, entry, reached, runs, order, position)
     if links.all(link => runs.has(link.from)) {
       spec before = runs
-      prove links == calls_to(catalog, reached, name)
       runs[name] = calls_through(links, runs).add_int(if name == entry { 1 } else { 0 })
       prove every counted, _ in runs { adds_up(catalog, entry, reached, runs, counted) } by {
         sum_is_kept(calls_to(catalog, reached, counted), before, runs)
@@ -87,8 +107,30 @@ pub fn count_from(catalog: Catalog, entry: Name) -> Counts {
 
 fn reached_from(catalog: Catalog, entry: Name) -> Set<Name> {
   claim result.has(entry) and is_closed(catalog, result)
+  claim every name: Name { result.has(name) == reaches(catalog, entry, name) }
 
-  graph.reachable([entry], name => catalog.links_from(name).map(link => link.call.to))
+  reached = graph.reachable([entry], name => catalog.links_from(name).map(link => link.call.to))
+  prove every link in catalog.links {
+    if reached.has(link.from) { reached.has(link.call.to) }
+  } by {
+    prove catalog.links_from(link.from).has(link)
+  }
+
+  prove every name in reached.keys() { reaches(catalog, entry, name) } by {
+    prove every link in catalog.links { reaches(catalog, link.from, link.call.to) } by {
+      reach.link_reaches(catalog, link)
+    }
+
+    reach.all_are_reached(catalog, entry, reached.keys(), reached.size)
+  }
+
+  prove every name: Name {
+    if reaches(catalog, entry, name) { reached.has(name) }
+  } by {
+    reach.crosses_edge(catalog, reached, entry, name)
+  }
+
+  reached
 }
 
 fn calls_through(links: [Link], runs: Map<Name, Integer>) -> Integer {
@@ -100,6 +142,57 @@ fn calls_through(links: [Link], runs: Map<Name, Integer>) -> Integer {
   }
 
   total
+}
+
+// When an operation's turn comes, its callers all have counts, unless it's past a circle.
+proof fn is_ready_if_bounded(
+  catalog: Catalog,
+  entry: Name,
+  reached: Set<Name>,
+  runs: Map<Name, Integer>,
+  order: [Name],
+  at: Int,
+) {
+  require 0 <= at < order.size, call_order.has_callees_first(catalog, order), reached.has(order[at])
+  require every name: Name { reached.has(name) == reaches(catalog, entry, name) }
+  require every name: Name {
+    if runs.has(name) { is_bounded(catalog, entry, name) }
+  }
+
+  require every name, _ in catalog.operations {
+    if is_bounded(catalog, entry, name) { order[..at + 1].has(name) or runs.has(name) }
+  }
+
+  spec name = order[at]
+  spec is_ready = every link in calls_to(catalog, reached, name) { runs.has(link.from) }
+  claim if is_ready { is_bounded(catalog, entry, name) }
+  claim if is_bounded(catalog, entry, name) { is_ready or order[..at].has(name) }
+
+  reach.is_past_circle_by_a_caller(catalog, entry, name)
+  prove every link in catalog.links {
+    if link.call.to == name and is_past_circle(catalog, entry, link.from) {
+      calls_to(catalog, reached, name).has(link) and not runs.has(link.from)
+    }
+  } by {
+    prove every member: Name {
+      if reaches(catalog, entry, member) and reaches(catalog, member, link.from) {
+        reaches(catalog, entry, link.from)
+      }
+    } by {
+      reach.reaches_through(catalog, entry, member, link.from)
+    }
+  }
+
+  if is_bounded(catalog, entry, name) and not order[..at].has(name) {
+    prove every link in calls_to(catalog, reached, name) { runs.has(link.from) } by {
+      prove catalog.links.has(link)
+        and link.call.to == name
+        and is_bounded(catalog, entry, link.from)
+      reach.link_reaches(catalog, link)
+      prove not reaches(catalog, name, link.from)
+      prove every earlier in 0..at + 1 { order[earlier] != link.from }
+    }
+  }
 }
 
 proof fn sum_is_kept(links: [Link], before: Map<Name, Integer>, after: Map<Name, Integer>) {

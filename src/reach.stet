@@ -30,6 +30,15 @@ pub spec fn leads_to_circle(catalog: Catalog, name: Name) -> Bool {
   }
 }
 
+// Whether a request to `entry` can go round a circle on its way to this operation.
+pub spec fn is_past_circle(catalog: Catalog, entry: Name, name: Name) -> Bool {
+  any member: Name {
+    reaches(catalog, entry, member)
+      and is_on_circle(catalog, member)
+      and reaches(catalog, member, name)
+  }
+}
+
 // ## Lemmas
 
 pub proof fn route_reaches(catalog: Catalog, route: Route, from: Name, to: Name) {
@@ -115,5 +124,139 @@ pub proof fn leads_to_circle_by_a_callee(catalog: Catalog, name: Name) {
   } by {
     link_reaches(catalog, link)
     reaches_through(catalog, name, link.call.to, member)
+  }
+}
+
+proof fn has_last_call(catalog: Catalog, from: Name, to: Name) {
+  claim if from != to and reaches(catalog, from, to) {
+    any link in catalog.links { link.call.to == to and reaches(catalog, from, link.from) }
+  }
+
+  prove every route: Route {
+    if from != to and joins(catalog, route.links, from, to) {
+      any link in catalog.links { link.call.to == to and reaches(catalog, from, link.from) }
+    }
+  } by {
+    spec last = route.links.size - 1
+    route_reaches(catalog, Route { links: route.links[..last] }, from, route.links[last].from)
+  }
+}
+
+pub proof fn is_past_circle_by_a_caller(catalog: Catalog, entry: Name, name: Name) {
+  claim is_past_circle(catalog, entry, name) == any link in catalog.links {
+    link.call.to == name and is_past_circle(catalog, entry, link.from)
+  }
+
+  prove every member: Name {
+    if reaches(catalog, entry, member)
+        and is_on_circle(catalog, member)
+        and reaches(catalog, member, name) {
+      any link in catalog.links {
+        link.call.to == name and is_past_circle(catalog, entry, link.from)
+      }
+    }
+  } by {
+    has_last_call(catalog, member, name)
+    is_called_from_its_circle(catalog, member)
+  }
+
+  prove every link in catalog.links {
+    every member: Name {
+      if link.call.to == name and reaches(catalog, member, link.from) {
+        reaches(catalog, member, name)
+      }
+    }
+  } by {
+    link_reaches(catalog, link)
+    reaches_through(catalog, member, link.from, name)
+  }
+}
+
+proof fn is_called_from_its_circle(catalog: Catalog, name: Name) {
+  claim if is_on_circle(catalog, name) {
+    any link in catalog.links { link.call.to == name and reaches(catalog, name, link.from) }
+  }
+
+  prove every first in catalog.links {
+    if first.from == name and reaches(catalog, first.call.to, name) {
+      any link in catalog.links { link.call.to == name and reaches(catalog, name, link.from) }
+    }
+  } by {
+    reaches_itself(catalog, name)
+    link_reaches(catalog, first)
+    has_last_call(catalog, first.call.to, name)
+    prove every link in catalog.links {
+      if reaches(catalog, first.call.to, link.from) { reaches(catalog, name, link.from) }
+    } by {
+      reaches_through(catalog, name, first.call.to, link.from)
+    }
+  }
+}
+
+// A search that only follows calls finds nothing that its start doesn't reach.
+pub proof fn all_are_reached(catalog: Catalog, start: Name, found: [Name], count: Int) {
+  require 0 <= count <= found.size
+  require every at, name in found {
+    name == start or any earlier in 0..at { reaches(catalog, found[earlier], name) }
+  }
+
+  claim every at in 0..count { reaches(catalog, start, found[at]) }
+
+  if count > 0 {
+    all_are_reached(catalog, start, found, count - 1)
+    reaches_itself(catalog, start)
+    spec name = found[count - 1]
+    prove every earlier in 0..count - 1 {
+      if reaches(catalog, found[earlier], name) { reaches(catalog, start, name) }
+    } by {
+      reaches_through(catalog, start, found[earlier], name)
+    }
+  }
+}
+
+// A way into or out of a set has a call that crosses its edge.
+pub proof fn crosses_edge(catalog: Catalog, set: Set<Name>, from: Name, to: Name) {
+  claim if reaches(catalog, from, to) and set.has(from) != set.has(to) {
+    has_crossing(catalog, set, from, to)
+  }
+
+  prove every route: Route {
+    if joins(catalog, route.links, from, to) and set.has(from) != set.has(to) {
+      has_crossing(catalog, set, from, to)
+    }
+  } by {
+    route_crosses_edge(catalog, set, route.links, from, to, 0)
+  }
+}
+
+pub spec fn has_crossing(catalog: Catalog, set: Set<Name>, from: Name, to: Name) -> Bool {
+  any link in catalog.links {
+    set.has(link.from) == set.has(from)
+      and set.has(link.call.to) == set.has(to)
+      and reaches(catalog, from, link.from)
+      and reaches(catalog, link.call.to, to)
+  }
+}
+
+proof fn route_crosses_edge(
+  catalog: Catalog,
+  set: Set<Name>,
+  route: [Link],
+  from: Name,
+  to: Name,
+  at: Int,
+) {
+  require joins(catalog, route, from, to), set.has(from) != set.has(to)
+  require 0 <= at < route.size, set.has(route[at].from) == set.has(from)
+  claim has_crossing(catalog, set, from, to)
+  decreases route.size - at
+
+  spec link = route[at]
+  if set.has(link.call.to) == set.has(to) {
+    prove catalog.links.has(link)
+    route_reaches(catalog, Route { links: route[..at] }, from, link.from)
+    route_reaches(catalog, Route { links: route[at + 1..] }, link.call.to, to)
+  } else {
+    route_crosses_edge(catalog, set, route, from, to, at + 1)
   }
 }
