@@ -1,5 +1,4 @@
 // All of the declared operations, and the calls that link them.
-import graph
 import json { Json }
 import ./operation { Call, Name, Operation, Step }
 
@@ -101,23 +100,6 @@ pub fn Catalog.links_from(self, name: Name) -> [Link] {
 
 pub fn Catalog.moves_money(self, name: Name) -> Bool {
   @operations.get(name) is some(declared) and declared.moves_money
-}
-
-// Operations that can reach each other are in one group, which comes after the groups that it
-// calls.
-fn Catalog.groups(self) -> List<List<Name>> {
-  graph.strongly_connected_components(
-    @operations.keys(),
-    @links.map(link => (link.from, link.call.to)),
-  )
-}
-
-// The members of each circular chain, in order of their names. Circles that share a member are one.
-pub fn Catalog.circles(self) -> List<List<Name>> {
-  @groups()
-    .filter(group => @links_from(group[0]).any(link => group.has(link.call.to)))
-    .map(group => group.sorted())
-    .sorted()
 }
 
 // Whether these are declared calls, each made by the callee of the one before it.

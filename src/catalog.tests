@@ -1,4 +1,4 @@
-import ./samples { Sketch, bank, call, catalog_of, service }
+import ./samples { bank, call, catalog_of, service }
 
 fn shop() -> Catalog {
   catalog_of([("pay", service([[call("bank")]])), ("bank", bank())])
@@ -38,17 +38,4 @@ test "a catalog can be filled to its limits, and no further" {
 
   expect catalog_of([("a", service([List.filled(20_000, call("a"))]))]).links.size == 20_000
   expect catalog_of([("a", service([List.filled(20_001, call("a"))]))]) fails :too_large
-}
-
-test "a circle's members are those that reach each other" (sketch: Sketch) {
-  catalog = sketch.catalog()
-  circles = catalog.circles()
-  for name, _ in catalog.operations {
-    members = samples.called_from(catalog, name)
-      .keys()
-      .filter(other => samples.called_from(catalog, other).has(name))
-
-    expected: List<List<Name>> = if members.is_empty() { [] } else { [members.sorted()] }
-    expect circles.filter(circle => circle.has(name)) == expected
-  }
 }

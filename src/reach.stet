@@ -89,7 +89,7 @@ proof fn routes_join(
   claim joins(catalog, first + second, from, to)
 }
 
-proof fn has_first_call(catalog: Catalog, from: Name, to: Name) {
+pub proof fn has_first_call(catalog: Catalog, from: Name, to: Name) {
   claim if from != to and reaches(catalog, from, to) {
     any link in catalog.links { link.from == from and reaches(catalog, link.call.to, to) }
   }
@@ -210,6 +210,27 @@ pub proof fn all_are_reached(catalog: Catalog, start: Name, found: [Name], count
       if reaches(catalog, found[earlier], name) { reaches(catalog, start, name) }
     } by {
       reaches_through(catalog, start, found[earlier], name)
+    }
+  }
+}
+
+// The same, for a search that goes from callees to their callers.
+pub proof fn all_reach(catalog: Catalog, end: Name, found: [Name], count: Int) {
+  require 0 <= count <= found.size
+  require every at, name in found {
+    name == end or any earlier in 0..at { reaches(catalog, name, found[earlier]) }
+  }
+
+  claim every at in 0..count { reaches(catalog, found[at], end) }
+
+  if count > 0 {
+    all_reach(catalog, end, found, count - 1)
+    reaches_itself(catalog, end)
+    spec name = found[count - 1]
+    prove every earlier in 0..count - 1 {
+      if reaches(catalog, name, found[earlier]) { reaches(catalog, name, end) }
+    } by {
+      reaches_through(catalog, name, found[earlier], end)
     }
   }
 }

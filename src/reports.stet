@@ -8,6 +8,7 @@ import server/db
 import server/http { Request, SignedIn }
 import server/verbs { Verbs }
 import ./catalog { Catalog, Link }
+import ./circles
 import ./counts
 import ./estimates { Estimate }
 import ./lost_keys
@@ -102,7 +103,7 @@ data CircleView is Json { members: List<Name> }
 
 fn list_circles(reader: SignedIn<Text>, request: Request, paging: Paging) -> Listing<CircleView> {
   catalog = current(reader)
-  request.compute(() => paging.of(catalog.circles(), members => CircleView { members }))
+  request.compute(() => paging.of(circles.find(catalog), members => CircleView { members }))
 }
 
 data TimeoutView is Json {
