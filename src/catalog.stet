@@ -98,6 +98,13 @@ pub fn Catalog.links_from(self, name: Name) -> [Link] {
   @outgoing.get(name) else []
 }
 
+pub proof fn Catalog.has_link_for(self, name: Name, step: Step, call: Call) {
+  require @operations.get(name) is some(declared) and declared.steps.has(step), step.has(call)
+  claim any link in @links { link.from == name and link.call == call }
+
+  prove calls_by(name, @links).has(call)
+}
+
 pub fn Catalog.moves_money(self, name: Name) -> Bool {
   @operations.get(name) is some(declared) and declared.moves_money
 }

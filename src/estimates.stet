@@ -37,9 +37,56 @@ spec fn has_worst_wait(catalog: Catalog, name: Name, found: Estimate) -> Bool {
 
 // A call can wait out each attempt's timeout, with a pause between one attempt and the next.
 spec fn slowest_of(calls: [Call]) -> Int {
+  claim result >= 0
+
   last = calls.last() else return 0
   wait = last.attempts * last.timeout_ms + (last.attempts - 1) * last.backoff_ms
   max(wait, slowest_of(calls[..calls.size - 1]))
+}
+
+// With no failures, a step takes as long as its slowest callee does.
+spec fn no_failure_time(declared: Operation, known: Map<Name, Estimate>) -> Int {
+  declared.work_ms + declared.steps.sum(step => slowest_answer(step, known))
+}
+
+spec fn slowest_answer(calls: [Call], known: Map<Name, Estimate>) -> Int {
+  last = calls.last() else return 0
+  max(no_failure_of(known, last.to), slowest_answer(calls[..calls.size - 1], known))
+}
+
+spec fn no_failure_of(known: Map<Name, Estimate>, name: Name) -> Int {
+  if known.get(name) is some(found) { found.no_failure_ms.value() } else { 0 }
+}
+
+// A chain is busy until its operation has answered, and the last attempt of each call has ended.
+spec fn busy_through(declared: Operation, count: Int, known: Map<Name, Estimate>) -> Int {
+  if not 0 < count <= declared.steps.size { return wait_through(declared, declared.steps.size) }
+  max(
+    busy_through(declared, count - 1, known),
+    wait_through(declared, count - 1) + latest_end(declared.steps[count - 1], known),
+  )
+}
+
+spec fn latest_end(calls: [Call], known: Map<Name, Estimate>) -> Int {
+  last = calls.last() else return 0
+  end = (last.attempts - 1) * (last.timeout_ms + last.backoff_ms) + busy_of(known, last.to)
+  max(end, latest_end(calls[..calls.size - 1], known))
+}
+
+pub spec fn busy_of(known: Map<Name, Estimate>, name: Name) -> Int {
+  if known.get(name) is some(found) { found.worst_busy_ms.value() } else { 0 }
+}
+
+// The latest that an operation's first `count` steps can end.
+spec fn wait_through(declared: Operation, count: Int) -> Int {
+  declared.work_ms
+    + declared.steps[..count.clamp(0, declared.steps.size)].sum(step => slowest_of(step))
+}
+
+spec fn has_chain_times(catalog: Catalog, known: Map<Name, Estimate>, name: Name) -> Bool {
+  catalog.operations.get(name) is some(declared)
+    and no_failure_of(known, name) == no_failure_time(declared, known)
+    and busy_of(known, name) == busy_through(declared, declared.steps.size, known)
 }
 
 // An operation that's on a circle, or leads to one, has no entry. Each needs its callees' first,
@@ -51,6 +98,7 @@ pub fn estimate_all(catalog: Catalog) -> Map<Name, Estimate> {
 
   claim every name, _ in result { is_exact(catalog, result, name) }
   claim every name, found in result { has_worst_wait(catalog, name, found) }
+  claim every name, _ in result { has_chain_times(catalog, result, name) }
   claim every route: [Link] {
     if catalog.is_circle(route) { not result.has(route[0].from) }
   } by {
@@ -65,6 +113,7 @@ pub fn estimate_all(catalog: Catalog) -> Map<Name, Estimate> {
     }
 
     invariant every estimated, _ in known { is_exact(catalog, known, estimated) }
+    invariant every estimated, _ in known { has_chain_times(catalog, known, estimated) }
 
     proof reach.leads_to_circle_by_a_callee(catalog, name)
     proof reach.reaches_itself(catalog, name)
@@ -80,6 +129,10 @@ pub fn estimate_all(catalog: Catalog) -> Map<Name, Estimate> {
       prove every estimated, _ in known { is_exact(catalog, known, estimated) } by {
         sum_is_kept(catalog.links.filter(link => link.from == estimated), before, known)
       }
+
+      prove every estimated, _ in known { has_chain_times(catalog, known, estimated) } by {
+        times_are_kept(catalog, estimated, before, known)
+      }
     }
   }
 
@@ -89,6 +142,9 @@ pub fn estimate_all(catalog: Catalog) -> Map<Name, Estimate> {
 fn estimate(catalog: Catalog, name: Name, known: Map<Name, Estimate>) -> Estimate {
   claim result.total_calls.value() == catalog.links_from(name).sum(link => calls_by(link, known))
   claim has_worst_wait(catalog, name, result)
+  claim catalog.operations.get(name) is some(found)
+    and result.no_failure_ms.value() == no_failure_time(found, known)
+    and result.worst_busy_ms.value() == busy_through(found, found.steps.size, known)
 
   declared = catalog.operations[name]
   Estimate {
@@ -111,10 +167,17 @@ fn total_calls(links: [Link], known: Map<Name, Estimate>) -> Integer {
 }
 
 fn no_failure_ms(declared: Operation, known: Map<Name, Estimate>) -> Integer {
+  claim result.value() == no_failure_time(declared, known)
+
   var elapsed = Integer.from_int(declared.work_ms)
   for step in declared.steps {
     var slowest = Integer.from_int(0)
-    for call in step { raise(edit slowest, known[call.to].no_failure_ms) }
+    for at, call in step {
+      invariant slowest.value() == slowest_answer(step[..at], known)
+
+      raise(edit slowest, known[call.to].no_failure_ms)
+    }
+
     elapsed = elapsed.add(slowest)
   }
 
@@ -132,9 +195,21 @@ fn worst_wait_ms(declared: Operation) -> Integer {
 
 // The worst case has the operation's own work come before its calls.
 fn worst_busy_ms(declared: Operation, known: Map<Name, Estimate>) -> Integer {
+  claim result.value() == busy_through(declared, declared.steps.size, known)
+
   var elapsed = Integer.from_int(declared.work_ms), busy = worst_wait_ms(declared)
-  for step in declared.steps {
-    for call in step {
+  for count, step in declared.steps {
+    invariant elapsed.value() == wait_through(declared, count)
+    invariant busy.value() == busy_through(declared, count, known)
+
+    proof wait_grows(declared, count)
+    proof busy_covers_wait(declared, count, known)
+    for at, call in step {
+      invariant busy.value() == max(
+        busy_through(declared, count, known),
+        elapsed.value() + latest_end(step[..at], known),
+      )
+
       raise(edit busy, elapsed.add_int(last_attempt_ms(call)).add(known[call.to].worst_busy_ms))
     }
 
@@ -192,4 +267,71 @@ proof fn sum_is_kept(links: [Link], before: Map<Name, Estimate>, after: Map<Name
   claim if every link in links { before.has(link.call.to) } {
     links.sum(link => calls_by(link, after)) == links.sum(link => calls_by(link, before)) >= 0
   }
+}
+
+proof fn wait_grows(declared: Operation, count: Int) {
+  require 0 <= count < declared.steps.size
+  claim wait_through(declared, count + 1)
+    == wait_through(declared, count) + slowest_of(declared.steps[count])
+  claim wait_through(declared, count + 1) <= wait_through(declared, declared.steps.size)
+}
+
+proof fn busy_covers_wait(declared: Operation, count: Int, known: Map<Name, Estimate>) {
+  claim busy_through(declared, count, known) >= wait_through(declared, declared.steps.size)
+}
+
+// An operation's times depend only on its callees', so a new entry doesn't disturb them.
+proof fn times_are_kept(
+  catalog: Catalog,
+  name: Name,
+  before: Map<Name, Estimate>,
+  after: Map<Name, Estimate>,
+) {
+  require every link in catalog.links {
+    if link.from == name { has_same_times(before, after, link.call.to) }
+  }
+
+  claim if catalog.operations.get(name) is some(declared) {
+    no_failure_time(declared, after) == no_failure_time(declared, before)
+      and busy_through(declared, declared.steps.size, after)
+        == busy_through(declared, declared.steps.size, before)
+  }
+
+  if catalog.operations.get(name) is some(declared) {
+    prove every step in declared.steps {
+      slowest_answer(step, after) == slowest_answer(step, before)
+        and latest_end(step, after) == latest_end(step, before)
+    } by {
+      prove every call in step { has_same_times(before, after, call.to) } by {
+        catalog.has_link_for(name, step, call)
+      }
+
+      step_times_are_kept(step, before, after)
+    }
+
+    prove every count in 0..=declared.steps.size {
+      busy_through(declared, count, after) == busy_through(declared, count, before)
+    }
+  }
+}
+
+spec fn has_same_times(
+  before: Map<Name, Estimate>,
+  after: Map<Name, Estimate>,
+  name: Name,
+) -> Bool {
+  no_failure_of(after, name) == no_failure_of(before, name)
+    and busy_of(after, name) == busy_of(before, name)
+}
+
+proof fn step_times_are_kept(
+  calls: [Call],
+  before: Map<Name, Estimate>,
+  after: Map<Name, Estimate>,
+) {
+  require every call in calls { has_same_times(before, after, call.to) }
+  claim slowest_answer(calls, after) == slowest_answer(calls, before)
+  claim latest_end(calls, after) == latest_end(calls, before)
+
+  if calls.size > 0 { step_times_are_kept(calls[..calls.size - 1], before, after) }
 }
