@@ -1,4 +1,6 @@
 // How long each operation can take, and how many calls it can set off, through its whole chain.
+part estimates_cover_runs
+
 import big { Integer }
 import ./call_order
 import ./catalog { Catalog, Link }
@@ -89,16 +91,22 @@ spec fn has_chain_times(catalog: Catalog, known: Map<Name, Estimate>, name: Name
     and busy_of(known, name) == busy_through(declared, declared.steps.size, known)
 }
 
+// Each operation has figures unless it leads to a circle, and they follow from its callees'.
+pub spec fn are_right(catalog: Catalog, known: Map<Name, Estimate>) -> Bool {
+  (every name: Name {
+    known.has(name) == (catalog.operations.has(name) and not leads_to_circle(catalog, name))
+  })
+    and every name, found in known {
+      is_exact(catalog, known, name)
+        and has_worst_wait(catalog, name, found)
+        and has_chain_times(catalog, known, name)
+    }
+}
+
 // An operation that's on a circle, or leads to one, has no entry. Each needs its callees' first,
 // and on a circle none can be first.
 pub fn estimate_all(catalog: Catalog) -> Map<Name, Estimate> {
-  claim every name: Name {
-    result.has(name) == (catalog.operations.has(name) and not leads_to_circle(catalog, name))
-  }
-
-  claim every name, _ in result { is_exact(catalog, result, name) }
-  claim every name, found in result { has_worst_wait(catalog, name, found) }
-  claim every name, _ in result { has_chain_times(catalog, result, name) }
+  claim are_right(catalog, result)
   claim every route: [Link] {
     if catalog.is_circle(route) { not result.has(route[0].from) }
   } by {
