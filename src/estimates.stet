@@ -56,7 +56,7 @@ spec fn slowest_answer(calls: [Call], known: Map<Name, Estimate>) -> Int {
   max(no_failure_of(known, last.to), slowest_answer(calls[..calls.size - 1], known))
 }
 
-spec fn no_failure_of(known: Map<Name, Estimate>, name: Name) -> Int {
+pub spec fn no_failure_of(known: Map<Name, Estimate>, name: Name) -> Int {
   if known.get(name) is some(found) { found.no_failure_ms.value() } else { 0 }
 }
 
@@ -75,7 +75,7 @@ spec fn latest_end(calls: [Call], known: Map<Name, Estimate>) -> Int {
   max(end, latest_end(calls[..calls.size - 1], known))
 }
 
-pub spec fn busy_of(known: Map<Name, Estimate>, name: Name) -> Int {
+spec fn busy_of(known: Map<Name, Estimate>, name: Name) -> Int {
   if known.get(name) is some(found) { found.worst_busy_ms.value() } else { 0 }
 }
 

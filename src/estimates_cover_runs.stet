@@ -77,6 +77,59 @@ pub proof fn no_callee_runs_later(
   busy_covers_step(operation, ended.size, operation.steps.size, known)
 }
 
+pub spec fn all_callers_wait(catalog: Catalog, known: Map<Name, Estimate>) -> Bool {
+  every link in catalog.links {
+    known.get(link.call.to) is some(callee) and callee.worst_wait_ms.value() <= link.call.timeout_ms
+  }
+}
+
+// A chain only outlasts its operation's worst wait if some caller gives up early.
+pub proof fn nothing_is_left_running(catalog: Catalog, known: Map<Name, Estimate>, name: Name) {
+  require are_right(catalog, known), all_callers_wait(catalog, known), known.has(name)
+  claim busy_of(known, name) == known[name].worst_wait_ms.value()
+  decreases total_of(known, name)
+
+  prove is_exact(catalog, known, name)
+    and has_worst_wait(catalog, name, known[name])
+    and has_chain_times(catalog, known, name)
+  prove every link in catalog.links {
+    if link.from == name { busy_of(known, link.call.to) <= link.call.timeout_ms }
+  } by {
+    calls_shrink_along(catalog, known, [link], 1)
+    prove is_exact(catalog, known, link.call.to)
+    nothing_is_left_running(catalog, known, link.call.to)
+  }
+
+  spec declared = catalog.operations[name]
+  prove every step in declared.steps { latest_end(step, known) <= slowest_of(step) } by {
+    prove every call in step { busy_of(known, call.to) <= call.timeout_ms } by {
+      catalog.has_link_for(name, step, call)
+    }
+
+    callees_end_with_step(step, known)
+  }
+
+  busy_is_wait(declared, declared.steps.size, known)
+}
+
+proof fn callees_end_with_step(calls: [Call], known: Map<Name, Estimate>) {
+  require every call in calls { busy_of(known, call.to) <= call.timeout_ms }
+  claim latest_end(calls, known) <= slowest_of(calls)
+
+  if calls.size > 0 { callees_end_with_step(calls[..calls.size - 1], known) }
+}
+
+proof fn busy_is_wait(declared: Operation, count: Int, known: Map<Name, Estimate>) {
+  require 0 <= count <= declared.steps.size
+  require every step in declared.steps { latest_end(step, known) <= slowest_of(step) }
+  claim busy_through(declared, count, known) == wait_through(declared, declared.steps.size)
+
+  if count > 0 {
+    busy_is_wait(declared, count - 1, known)
+    wait_grows(declared, count - 1)
+  }
+}
+
 proof fn call_ends_in_time(run: CallRun, step: [Call]) {
   require is_possible(run, step)
   claim time_of(run.attempts) - run.attempts[run.attempts.size - 1].wait_ms
