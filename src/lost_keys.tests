@@ -31,3 +31,27 @@ test "every dropped key is listed, with a real path to money if there is one" (s
     }
   }
 }
+
+// A model that tries every route of up to this many calls.
+fn has_money_within(catalog: Catalog, name: Name, calls: Int) -> Bool {
+  if calls < 0 { return false }
+  catalog.operations[name].moves_money
+    or catalog.links.any(
+      link => link.from == name and has_money_within(catalog, link.call.to, calls - 1)
+    )
+}
+
+test "just the lost keys are listed, and no path to money is shorter" (sketch: Sketch) {
+  catalog = sketch.catalog()
+  lost = find(catalog)
+  for link in catalog.links {
+    is_called = catalog.links.any(above => above.call.to == link.from)
+    is_lost = link.call.key == :drop or (link.call.key == :new and is_called)
+    declared = catalog.links.count(other => other == link)
+    expect lost.links.count(other => other == link) == if is_lost { declared } else { 0 }
+
+    path = lost.path_to_money(link) else continue
+    expect path[..2] == [link.from, link.call.to]
+    expect not has_money_within(catalog, link.call.to, path.size - 3)
+  }
+}
