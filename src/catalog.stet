@@ -39,10 +39,23 @@ pub type Invalid =
   | put_and_removed(Name)
   | too_large
 
+// The limits are written out, so that a slip in a constant can't change the claims too.
+spec fn is_valid(operations: Map<Name, Operation>) -> Bool {
+  operations.size <= 2_000
+    and operations.values().sum(declared => calls_in(declared).size) <= 20_000
+    and every _, declared in operations {
+      every call in calls_in(declared) { operations.has(call.to) }
+    }
+}
+
+spec fn calls_in(declared: Operation) -> [Call] { declared.steps.flat_map(step => step) }
+
 pub fn Catalog.of(take operations: Map<Name, Operation>) -> Catalog {
+  claim succeeds == is_valid(old operations)
   claim if succeeds { identical(result.operations, old operations) }
 
   links = links_of(operations)
+  proof callees_are_the_same(links, operations)
   if operations.size > max_operations or links.size > max_calls { fail Invalid.too_large }
   if links.first_where(link => not operations.has(link.call.to)) is some(link) {
     fail Invalid.undeclared_callee(link)
@@ -55,6 +68,7 @@ pub fn Catalog.of(take operations: Map<Name, Operation>) -> Catalog {
 fn links_of(operations: Map<Name, Operation>) -> List<Link> {
   claim every link in result { operations.has(link.from) }
   claim lists_every_call(result, operations)
+  claim result.size == operations.values().sum(declared => calls_in(declared).size)
 
   var links = List<Link>()
   for from, operation in operations {
@@ -92,6 +106,25 @@ fn links_in(from: Name, steps: [Step]) -> List<Link> {
   links
 }
 
+proof fn callees_are_the_same(links: [Link], operations: Map<Name, Operation>) {
+  require lists_every_call(links, operations), every link in links { operations.has(link.from) }
+  claim (every link in links { operations.has(link.call.to) }) == every _, declared in operations {
+    every call in calls_in(declared) { operations.has(call.to) }
+  }
+
+  prove every link in links { calls_in(operations[link.from]).has(link.call) } by {
+    prove calls_by(link.from, links).has(link.call)
+  }
+
+  prove every name, declared in operations {
+    every call in calls_in(declared) {
+      any link in links { link.call == call }
+    }
+  } by {
+    prove calls_by(name, links).has(call)
+  }
+}
+
 pub fn Catalog.links_from(self, name: Name) -> [Link] {
   claim result == @links.filter(link => link.from == name)
 
@@ -119,48 +152,53 @@ pub spec fn Catalog.is_circle(self, route: [Link]) -> Bool {
   route.size > 0 and @is_route(route) and route[route.size - 1].call.to == route[0].from
 }
 
+pub spec fn Catalog.allows(self, change: Change) -> Bool {
+  (every name in change.remove { @operations.has(name) and not change.put.has(name) })
+    and is_valid(change.applied_to(@operations))
+}
+
 pub fn Catalog.after(self, change: Change) -> Catalog {
-  claim every name: Name {
-    if succeeds {
-      result.operations.get(name)
-        == if change.remove.has(name) {
-          none
-        } else if change.put.has(name) {
-          change.put.get(name)
-        } else {
-          @operations.get(name)
-        }
-    }
-  }
+  claim succeeds == @allows(change)
+  claim if succeeds { identical(result.operations, change.applied_to(@operations)) }
 
   for name in change.remove {
     if change.put.has(name) { fail Invalid.put_and_removed(name) }
     if not @operations.has(name) { fail Invalid.nothing_to_remove(name) }
   }
 
-  var operations = copy @operations
-  for at, name in change.remove {
+  Catalog.of(change.applied_to(@operations))
+}
+
+fn Change.applied_to(self, before: Map<Name, Operation>) -> Map<Name, Operation> {
+  claim every name: Name {
+    result.get(name)
+      == if @put.has(name) {
+        @put.get(name)
+      } else if @remove.has(name) {
+        none
+      } else {
+        before.get(name)
+      }
+  }
+
+  var operations = copy before
+  for at, name in @remove {
     invariant every other: Name {
-      operations.get(other)
-        == if change.remove[..at].has(other) { none } else { @operations.get(other) }
+      operations.get(other) == if @remove[..at].has(other) { none } else { before.get(other) }
     }
 
     _ = operations.swap_remove(name)
   }
 
   spec kept = operations
-  for name, operation in change.put {
+  for name, operation in @put {
     invariant every other: Name {
       operations.get(other)
-        == if change.put.has(other) and not _rest.has(other) {
-          change.put.get(other)
-        } else {
-          kept.get(other)
-        }
+        == if @put.has(other) and not _rest.has(other) { @put.get(other) } else { kept.get(other) }
     }
 
     operations[name] = operation
   }
 
-  Catalog.of(operations)
+  operations
 }

@@ -47,6 +47,14 @@ fn remove_operation(engineer: Engineer, edit tx: Tx, name: Name) -> http.Respons
 }
 
 fn make_change(engineer: Engineer, edit tx: Tx, change: Change) -> http.Response {
+  claim before storage.apply(_, _, applied) { identical(applied, change) }
+  claim storage.apply called
+  claim if storage.apply returned _ {
+    succeeds and result.status == 204
+  } else {
+    fails or result.status >= 400
+  }
+
   storage.apply(edit tx, engineer, change) catch e {
     return match e {
       Invalid(reason) => refuse_invalid(reason)

@@ -5,7 +5,7 @@ import server/db { Tx }
 import server/http { SignedIn }
 import server/row
 import ./access { Engineer }
-import ./catalog { Catalog, Change, Link }
+import ./catalog { Catalog, Change, Invalid, Link }
 import ./duplicate_key
 import ./operation { Attempts, Call, KeyUse, Milliseconds, Name, Operation, Step, Timeout }
 
@@ -69,6 +69,21 @@ pub fn apply(edit tx: Tx, engineer: Engineer, change: Change) {
       and last Catalog.after(current, saved) returned checked
       and last duplicate_key.unsafe_route(checked) returned none
   }
+
+  // It's this change that's written, and success isn't reported without that.
+  claim before write(_, _, saved) { identical(saved, change) }
+  claim succeeds == write returned _
+
+  // A refusal is still committed, so it has to come before anything is written.
+  claim if fails Invalid(_) or fails CouldChargeTwice(_) { write never called }
+
+  // A change is only refused for a true reason. Otherwise only the database can stop it.
+  claim if fails Invalid(_) { last load returned current and not current.allows(change) }
+  claim if fails CouldChargeTwice(found) {
+    last Catalog.after returned checked and duplicate_key.could_charge_twice(checked, found.route)
+  }
+
+  claim if fails error.Error(_) { lock failed _ or load failed _ or write failed _ }
 
   lock(edit tx, engineer)
   changed = load(edit tx, engineer.caller).after(change)
