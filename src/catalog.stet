@@ -169,7 +169,7 @@ pub fn Catalog.after(self, change: Change) -> Catalog {
   Catalog.of(change.applied_to(@operations))
 }
 
-fn Change.applied_to(self, before: Map<Name, Operation>) -> Map<Name, Operation> {
+pub fn Change.applied_to(self, before: Map<Name, Operation>) -> Map<Name, Operation> {
   claim every name: Name {
     result.get(name)
       == if @put.has(name) {
