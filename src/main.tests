@@ -6,8 +6,9 @@ import server/db { Schema }
 import server/scenarios { Reply, TestClient, anonymous, as_user, becomes_true, kill, start }
 import server/test_db
 import ./catalog { Change }
+import ./model { Drawn, Model }
 import ./operation { Name, Operation }
-import ./samples { bank, call, service }
+import ./samples { Sketch, Small, bank, call, names, service }
 
 with scenarios
 
@@ -331,4 +332,61 @@ test "an account that the database couldn't hold is a bad request" {
   with_server(() => {
     expect admin().post("/accounts", `{"name":"a\u0000","role":"reviewer"}`).status() == 400
   })
+}
+
+type Action =
+  | put(Drawn)
+  | delete(Small)
+  | change(puts: [Drawn?; 3], removes: [Small?; 2])
+  | replace_all(Sketch)
+  | restart
+
+type Actions = List<Action> where it.size <= 12
+
+test "the server agrees with a plain model through any series of changes" (actions: Actions) {
+  set_time_limit(5m)
+  with_server(() => {
+    (ada, remi) = (hire("ada", :engineer), hire("remi", :reviewer))
+
+    // Most names are declared from the start, so that most drawn calls have a callee.
+    first: List<(Name, Operation)> =
+      names[1..].map(name => (name, if name == "ab" { bank(7) } else { service() }))
+    declare(first)
+    var model = Model { operations: Map.of_pairs(first) }
+
+    for action in actions {
+      if perform(ada, action) is some((change, reply)) {
+        (status, code) = model.change(change) else (204, "")
+        expect reply.status() == status and (status == 204 or reply.text_at("code") == code)
+      }
+
+      for path, body in model.bodies() { expect remi.get(path).body == body }
+      expect remi.get("/operations").int_at("items.size") == model.operations.size
+    }
+  })
+}
+
+// Returns the change that the action asked for, if any, and the reply to it.
+fn perform(engineer: TestClient, action: Action) -> (Change, Reply)? {
+  match action {
+    :put(drawn) => {
+      (name, declared) = drawn.entry()
+      (Change { put: Map.of_pairs([(name, declared)]) }, put(engineer, name, declared))
+    }
+    :delete(at) => (Change { remove: [names[at]] }, engineer.delete("/operations/{names[at]}"))
+    :change(puts, removes) => post(engineer, Change {
+      put: Map.of_pairs(puts.filter_map(drawn => drawn?.entry())),
+      remove: removes.filter_map(at => names[try at]),
+    })
+    :replace_all(sketch) => post(engineer, Change { put: sketch.catalog().operations })
+    :restart => {
+      kill()
+      start([])
+      none
+    }
+  }
+}
+
+fn post(engineer: TestClient, change: Change) -> (Change, Reply) {
+  (change, engineer.post("/changes", json.encode(change)))
 }

@@ -22,6 +22,9 @@ pub fn catalog_of(operations: [(Name, Operation)]) -> Catalog {
   Catalog.of(Map.of_pairs(operations))
 }
 
+// Many databases would sort these in another order than their bytes have.
+pub const names: List<Name> = ["a-z", "a.b", "a0", "a_a", "ab"]
+
 // A small catalog to generate. With five operations, routes often meet and go round in circles.
 pub data Sketch { operations: [SketchedOperation; 5], calls: [SketchedCall?; 9], may_circle: Bool }
 
@@ -47,7 +50,7 @@ pub fn Sketch.catalog(self) -> Catalog {
     if drawn.from == drawn.to and not @may_circle { continue }
     from = if @may_circle { drawn.from } else { min(drawn.from, drawn.to) }
     to = if @may_circle { drawn.to } else { max(drawn.from, drawn.to) }
-    made = call(Name("op{to}"), drawn.retries + 1, drawn.key, drawn.timeout_ms, drawn.backoff_ms)
+    made = call(names[to], drawn.retries + 1, drawn.key, drawn.timeout_ms, drawn.backoff_ms)
     edit steps = operations[from].steps
     if drawn.is_parallel and steps.pop() is some(last) {
       steps.push(last + [made])
@@ -56,7 +59,7 @@ pub fn Sketch.catalog(self) -> Catalog {
     }
   }
 
-  catalog_of(List.filled_by(5, at => (Name("op{at}"), operations[at])))
+  catalog_of(List.filled_by(5, at => (names[at], operations[at])))
 }
 
 // The operations that are one call or more away, found the slow way.

@@ -1,0 +1,146 @@
+// A plain model of the service, which keeps its operations in a Map, and changes to draw for it.
+// It takes its answers from the proved functions, so it checks what's around those: the routes, the
+// SQL and the JSON.
+import big { Integer }
+import json
+import ./catalog { Catalog, Change, Link }
+import ./circles
+import ./counts
+import ./duplicate_key
+import ./estimates { Estimate }
+import ./lost_keys
+import ./operation { Attempts, Call, KeyUse, Milliseconds, Name, Operation, Step, Timeout }
+import ./samples { Small, names }
+import ./timeouts
+
+pub data DrawnCall {
+  to: Small,
+  retried: Attempts?,
+  key: KeyUse,
+  timeout_ms: Timeout,
+  backoff_ms: Milliseconds,
+}
+
+pub data DrawnStep { first: DrawnCall, others: [DrawnCall?; 2] }
+pub data Drawn { name: Small, moves_money: Bool, work_ms: Milliseconds, steps: [DrawnStep?; 2] }
+
+fn DrawnCall.call(self) -> Call {
+  samples.call(names[@to], @retried else 1, @key, @timeout_ms, @backoff_ms)
+}
+
+pub fn Drawn.entry(self) -> (Name, Operation) {
+  var steps = List<Step>()
+  for slot in @steps {
+    step = slot else continue
+    steps.push([step.first.call()] + step.others.filter_map(other => other?.call()))
+  }
+
+  (names[@name], Operation { moves_money: @moves_money, work_ms: @work_ms, steps })
+}
+
+pub data Model { operations: Map<Name, Operation> }
+
+// Makes the change if it should be saved, and returns the status and the code of a refusal if not.
+pub fn Model.change(edit self, change: Change) -> (Int, Str)? {
+  var next = copy @operations
+  for name in change.remove {
+    if change.put.has(name) { return (400, "put_and_removed") }
+    if not @operations.has(name) { return (404, "nothing_to_remove") }
+    _ = next.swap_remove(name)
+  }
+
+  for name, declared in change.put { next[name] = declared }
+  if next.any(
+    (_, declared) => declared.steps.any(step => step.any(made => not next.has(made.to)))
+  ) {
+    return (409, "undeclared_callee")
+  }
+
+  if duplicate_key.unsafe_route(Catalog.of(next)) is not none { return (409, "could_charge_twice") }
+  @operations = next
+  none
+}
+
+// The body that each path should have. An operation that isn't declared has no path here.
+pub fn Model.bodies(self) -> Map<Text, Text> {
+  catalog = Catalog.of(Map.of(@operations.keys().sorted(), name => (name, @operations[name])))
+  known = estimates.estimate_all(catalog)
+  lost = lost_keys.find(catalog)
+
+  var bodies = Map<Text, Text>()
+  for name, declared in catalog.operations {
+    bodies["/operations/{name}"] = json.encode(declared)
+    bodies["/estimates/{name}"] = "\{{estimate(name, known)},\"chain\":[{chain(catalog, name)}]}"
+  }
+
+  // Five small operations can't make more calls than an Int holds.
+  by_calls = catalog.operations.keys().sorted_by(name => {
+    if known.get(name) is some(found) {
+      (1, -(found.total_calls.to_int() else panic("too many")))
+    } else {
+      (0, 0)
+    }
+  })
+
+  bodies["/estimates"] = listing(by_calls.map(name => estimate(name, known)))
+  bodies["/findings/circles"] =
+    listing(circles.find(catalog).map(members => field("members", json.encode(members))))
+  bodies["/findings/timeouts"] = listing(
+    timeouts.find(catalog, known).map(
+      found => [
+        field("problem", json.quote(found.problem.name)),
+        fields_of(found.link),
+        field("callee", "\{{estimate(found.link.call.to, known)}}"),
+      ].join(",")
+    )
+  )
+
+  bodies["/findings/lost-keys"] = listing(lost.links.map(link => {
+    path = lost.path_to_money(link).map(found => json.encode(found)) else "null"
+    "{fields_of(link)},{field("path_to_money", path)}"
+  }))
+
+  bodies
+}
+
+fn field(name: Str, value: Str) -> Text { "\"{name}\":{value}" }
+
+fn figure(name: Str, amount: Integer?) -> Text {
+  field(name, json.quote(amount.map(exact => "{exact}") else "unbounded"))
+}
+
+fn fields_of(link: Link) -> Text {
+  [
+    field("from", json.quote(link.from)),
+    field("step", "{link.step}"),
+    field("call", json.encode(link.call)),
+  ].join(",")
+}
+
+fn estimate(name: Name, known: Map<Name, Estimate>) -> Text {
+  found = known.get(name)
+  [
+    field("operation", json.quote(name)),
+    figure("total_calls", found?.total_calls),
+    figure("no_failure_ms", found?.no_failure_ms),
+    figure("worst_wait_ms", found?.worst_wait_ms),
+    figure("worst_busy_ms", found?.worst_busy_ms),
+  ].join(",")
+}
+
+fn chain(catalog: Catalog, entry: Name) -> Text {
+  found = counts.count_from(catalog, entry)
+  objects(
+    found.reached.map(
+      name => [
+        field("operation", json.quote(name)),
+        field("moves_money", "{catalog.operations[name].moves_money}"),
+        figure("runs", found.runs.get(name)),
+      ].join(",")
+    )
+  )
+}
+
+fn objects(items: [Text]) -> Text { items.map(fields => "\{{fields}}").join(",") }
+
+fn listing(items: [Text]) -> Text { "\{\"total\":{items.size},\"items\":[{objects(items)}]}" }
