@@ -20,6 +20,10 @@ import ./storage
 claim never uses access.writable_operations except [storage.apply]
 claim never uses access.writable_calls except [storage.apply]
 
+// A report loads the catalog once, from one snapshot, so it can't mix two.
+claim never uses storage.load except [storage.apply, reports.current]
+claim before reports.current(_) inside http.run_route { not reports.current called }
+
 fn add_routes(edit router: http.Router<Text>) {
   accounts.add_routes(edit router)
   declarations.add_routes(edit router)

@@ -390,3 +390,50 @@ fn perform(engineer: TestClient, action: Action) -> (Change, Reply)? {
 fn post(engineer: TestClient, change: Change) -> (Change, Reply) {
   (change, engineer.post("/changes", json.encode(change)))
 }
+
+// Every report differs between these two, and from any mix of one's operations with the other's
+// calls.
+fn first_catalog() -> List<(Name, Operation)> {
+  [
+    ("pay", service([[call("bank", 1, :drop, 5)], [call("poll")]], 1)),
+    ("poll", service([[call("poll")]])),
+    ("bank", bank(10)),
+  ]
+}
+
+fn second_catalog() -> List<(Name, Operation)> {
+  [
+    ("pay", service([[call("card", 1, :drop, 7)], [call("wait")]], 2)),
+    ("wait", service([[call("wait")]])),
+    ("card", bank(20)),
+  ]
+}
+
+test "a report that's read during a change is all of one catalog or the other" {
+  set_time_limit(5m)
+  paths = Model { operations: Map.of_pairs(first_catalog()) }.bodies()
+  path = each(
+    "/operations/pay",
+    "/estimates",
+    "/estimates/pay",
+    "/findings/circles",
+    "/findings/timeouts",
+    "/findings/lost-keys",
+  )
+  with_server(() => {
+    declare(first_catalog())
+    replies = simulate(only: [], () => tasks.map_index(2, i => {
+      if i == 0 {
+        admin().post("/changes", change_of(second_catalog(), ["poll", "bank"]))
+      } else {
+        admin().get(path)
+      }
+    }))
+
+    (before, after) =
+      (paths[path], Model { operations: Map.of_pairs(second_catalog()) }.bodies()[path])
+    expect replies[0].status() == 204
+    expect replies[1].body == before or replies[1].body == after
+    expect before != after and admin().get(path).body == after
+  })
+}
