@@ -25,6 +25,11 @@ claim never uses storage.load except [storage.apply, reports.current]
 claim before reports.current(_) inside http.run_route { not reports.current called }
 
 fn add_routes(edit router: http.Router<Text>) {
+  // Only the health check can be called without a token.
+  claim before http.Router.adds(_, route, _) {
+    route.entry is :credential or route.entry is :staff or route.text == "GET /healthz"
+  }
+
   accounts.add_routes(edit router)
   declarations.add_routes(edit router)
   reports.add_routes(edit router)

@@ -2,6 +2,7 @@
 import json
 import keys { FakeKeys }
 import tasks
+import server/access_test { Customer }
 import server/db { Schema }
 import server/scenarios { Reply, TestClient, anonymous, as_user, becomes_true, kill, start }
 import server/test_db
@@ -436,4 +437,39 @@ test "a report that's read during a change is all of one catalog or the other" {
     expect replies[1].body == before or replies[1].body == after
     expect before != after and admin().get(path).body == after
   })
+}
+
+// This finds the routes for itself, so it covers any that's added later.
+test "no route lets a role do more than it may" {
+  set_time_limit(5m)
+  access_test.run(with_server, set_up_team, [:shared("/*")], read_rows: test_db.rows)
+}
+
+fn set_up_team(name: Str) -> Customer {
+  (engineer, reviewer) = (hire("{name} engineer", :engineer), hire("{name} reviewer", :reviewer))
+  (pay, card) = (Name("{name}.pay"), Name("{name}.card"))
+  spares = [Name("{name}.sms"), Name("{name}.fx")]
+
+  // The test copies these requests. With them, each list of findings has something to show.
+  calls = service([[call(card, 1, :new, 5, 2)], [call(pay)]])
+  for change in [
+    change_of(spares.map(spare => (spare, service()))),
+    change_of([], spares),
+    change_of([(pay, calls), (card, bank(10))]),
+  ] {
+    expect engineer.post("/changes", change).status() == 204
+  }
+
+  expect put(engineer, pay, calls).status() == 204
+  Customer {
+    people: [engineer, reviewer],
+    staff: [admin()],
+    staff_only: ["/accounts/*"],
+    never_changes: [
+      ([reviewer], "select * from operation"),
+      ([reviewer], "select * from operation_call"),
+      ([engineer, reviewer], "select id, name, role, token_hash::text from account"),
+    ],
+    refused: [(reviewer, "POST PUT PATCH DELETE /*")],
+  }
 }
