@@ -95,6 +95,16 @@ def longest_circle():
     assert {reached["runs"] for reached in get(f"/estimates/{NAMES[0]}")["chain"]} == {"unbounded"}
 
 
+def most_circles():
+    """Each pair is a circle, and calls the next pair, so a search that strays would be quadratic."""
+    def calls_of(at):
+        return [call(NAMES[at ^ 1])] + ([call(NAMES[at + 2])] * 9 if at + 2 < OPERATIONS else [])
+
+    declare({name: operation(calls_of(at)) for at, name in enumerate(NAMES)})
+    last = get(f"/findings/circles?offset={OPERATIONS // 2 - 1}")
+    assert last == {"total": OPERATIONS // 2, "items": [{"members": NAMES[-2:]}]}
+
+
 def longest_lost_key():
     declare(chain(10, 1, "drop"))
     lost = get("/findings/lost-keys")
@@ -139,6 +149,23 @@ def race_between_copies():
             assert sorted(pool.map(lambda change: send("PUT", *change)[0], changes)) == [204, 409]
 
 
+def read_during_changes():
+    """One copy swaps two catalogs while the other reports. A mix would have neither's figures."""
+    def catalog(n):
+        return {"app": {**operation([call("bank", n)]), "work_ms": n}, "bank": {**operation([], True), "work_ms": n}}
+
+    reports = []
+    for n in [2, 1]:
+        declare(catalog(n))
+        reports.append(get("/estimates/app"))
+
+    with ThreadPoolExecutor(5) as pool:
+        changing = pool.submit(lambda: [declare(catalog(1 + at % 2)) for at in range(100)])
+        for status, report in pool.map(lambda _: send("GET", "/estimates/app", port=PORTS[1]), range(400)):
+            assert status == 200 and report in reports, report
+        changing.result()
+
+
 def wait_for(port):
     for _ in range(600):
         try:
@@ -160,10 +187,12 @@ try:
     deepest_flood()
     many_writers()
     longest_circle()
+    most_circles()
     longest_lost_key()
     widest_operation()
     fullest_bodies()
     race_between_copies()
+    read_during_changes()
 finally:
     for server in servers:
         server.terminate()
