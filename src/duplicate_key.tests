@@ -78,12 +78,14 @@ test "every short chain agrees with sending the requests" {
   expect is_safe(calls) == not is_charged_twice(chain(calls).links)
 }
 
-test "a catalog is refused just if some route charges twice" (sketch: Sketch) {
+test "a catalog is refused just if some route charges twice, with a shortest one" (sketch: Sketch) {
   catalog = sketch.catalog()
   if unsafe_route(catalog) is some(route) {
     expect route.all(link => catalog.links.has(link))
     for at in 1..route.size { expect route[at].from == route[at - 1].call.to }
     expect any_route_charges_twice(catalog, route, 0)
+    expect route.size == 1
+      or not catalog.links.any(link => any_route_charges_twice(catalog, [link], route.size - 2))
   } else {
     expect not catalog.links.any(link => any_route_charges_twice(catalog, [link], 4))
   }
