@@ -20,7 +20,6 @@ pub fn callees_first(catalog: Catalog) -> List<Name> {
 
   var seen = Set<Name>(), order = List<Name>()
   for name, _ in catalog.operations {
-    invariant has_callees_first(catalog, order)
     invariant every other: Name { seen.has(other) == order.has(other) }
     invariant every other in order { catalog.operations.has(other) }
     invariant every other, _ in catalog.operations { _rest.has(other) or seen.has(other) }
@@ -55,19 +54,12 @@ fn visit(catalog: Catalog, name: Name, edit seen: Set<Name>, edit order: List<Na
   proof reach.reaches_itself(catalog, name)
   links = catalog.links_from(name)
   for at, link in links {
-    invariant has_callees_first(catalog, order)
-    invariant every other in order { seen.has(other) and catalog.operations.has(other) }
-    invariant every other: Name {
-      if (old seen).has(other) { seen.has(other) }
-    }
-
     invariant every other: Name {
       is_open(seen, order, other) == (other == name or is_open(old seen, old order, other))
     }
 
     invariant every done in links[..at] { seen.has(done.call.to) }
 
-    prove catalog.links.has(link) and link.from == name
     proof reach.link_reaches(catalog, link)
     prove every other: Name {
       if is_open(seen, order, other) { reaches(catalog, other, link.call.to) }
@@ -79,30 +71,14 @@ fn visit(catalog: Catalog, name: Name, edit seen: Set<Name>, edit order: List<Na
     visit(catalog, link.call.to, edit seen, edit order)
   }
 
-  prove every link in catalog.links {
-    if link.from == name {
-      order.has(link.call.to) or reaches(catalog, link.call.to, name)
-    }
-  } by {
-    prove links.has(link)
-    prove seen.has(link.call.to)
+  // Each callee is done, or else it's still open, and so leads back here.
+  prove every link in links {
+    order.has(link.call.to) or reaches(catalog, link.call.to, name)
   }
 
-  proof one_more(catalog, order, name)
   order.push(name)
 }
 
 spec fn is_open(seen: Set<Name>, order: [Name], name: Name) -> Bool {
   seen.has(name) and not order.has(name)
-}
-
-proof fn one_more(catalog: Catalog, order: [Name], name: Name) {
-  require has_callees_first(catalog, order)
-  require every link in catalog.links {
-    if link.from == name {
-      order.has(link.call.to) or reaches(catalog, link.call.to, name)
-    }
-  }
-
-  claim has_callees_first(catalog, order + [name])
 }

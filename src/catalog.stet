@@ -111,18 +111,6 @@ proof fn callees_are_the_same(links: [Link], operations: Map<Name, Operation>) {
   claim (every link in links { operations.has(link.call.to) }) == every _, declared in operations {
     every call in calls_in(declared) { operations.has(call.to) }
   }
-
-  prove every link in links { calls_in(operations[link.from]).has(link.call) } by {
-    prove calls_by(link.from, links).has(link.call)
-  }
-
-  prove every name, declared in operations {
-    every call in calls_in(declared) {
-      any link in links { link.call == call }
-    }
-  } by {
-    prove calls_by(name, links).has(call)
-  }
 }
 
 pub fn Catalog.links_from(self, name: Name) -> [Link] {

@@ -168,8 +168,6 @@ fn callers_of(
       }
     } by {
       call_is_in_group(catalog, other, name, link)
-      reach.reaches_through(catalog, name, other, link.from)
-      reach.reaches_through(catalog, link.from, other, name)
     }
   }
 
@@ -207,8 +205,6 @@ proof fn call_is_in_group(catalog: Catalog, from: Name, to: Name, link: Link) {
 
   reach.link_reaches(catalog, link)
   reach.reaches_through(catalog, from, link.from, link.call.to)
-  reach.reaches_through(catalog, link.call.to, to, from)
-  reach.reaches_through(catalog, link.from, link.call.to, from)
 }
 
 proof fn is_same_group(catalog: Catalog, a: Name, b: Name, other: Name) {
@@ -217,9 +213,6 @@ proof fn is_same_group(catalog: Catalog, a: Name, b: Name, other: Name) {
   }
 
   reach.reaches_through(catalog, a, b, other)
-  reach.reaches_through(catalog, b, a, other)
-  reach.reaches_through(catalog, other, a, b)
-  reach.reaches_through(catalog, other, b, a)
 }
 
 proof fn shares_a_circle(catalog: Catalog, a: Name, b: Name) {
@@ -243,7 +236,6 @@ proof fn group_is_new(catalog: Catalog, grouped: Set<Name>, group: Set<Name>, na
   claim every other in group {
     not grouped.has(other) and is_on_circle(catalog, other) == is_on_circle(catalog, name)
   } by {
-    shares_a_circle(catalog, name, other)
     shares_a_circle(catalog, other, name)
   }
 
@@ -261,7 +253,6 @@ proof fn members_are_a_circle(catalog: Catalog, group: Set<Name>, members: [Name
     every other: Name { members.has(other) == group.has(other) }
   claim is_whole_circle(catalog, members)
 
-  prove members.has(name) and members.has(members[0])
   prove every other: Name {
     members.has(other) == reach_each_other(catalog, members[0], other)
   } by {

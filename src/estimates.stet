@@ -210,7 +210,6 @@ fn worst_busy_ms(declared: Operation, known: Map<Name, Estimate>) -> Integer {
     invariant elapsed.value() == wait_through(declared, count)
     invariant busy.value() == busy_through(declared, count, known)
 
-    proof wait_grows(declared, count)
     proof busy_covers_wait(declared, count, known)
     for at, call in step {
       invariant busy.value() == max(
@@ -277,13 +276,6 @@ proof fn sum_is_kept(links: [Link], before: Map<Name, Estimate>, after: Map<Name
   }
 }
 
-proof fn wait_grows(declared: Operation, count: Int) {
-  require 0 <= count < declared.steps.size
-  claim wait_through(declared, count + 1)
-    == wait_through(declared, count) + slowest_of(declared.steps[count])
-  claim wait_through(declared, count + 1) <= wait_through(declared, declared.steps.size)
-}
-
 proof fn busy_covers_wait(declared: Operation, count: Int, known: Map<Name, Estimate>) {
   claim busy_through(declared, count, known) >= wait_through(declared, declared.steps.size)
 }
@@ -313,12 +305,6 @@ proof fn times_are_kept(
       prove every call in step { has_same_times(before, after, call.to) } by {
         catalog.has_link_for(name, step, call)
       }
-
-      step_times_are_kept(step, before, after)
-    }
-
-    prove every count in 0..=declared.steps.size {
-      busy_through(declared, count, after) == busy_through(declared, count, before)
     }
   }
 }
@@ -330,16 +316,4 @@ spec fn has_same_times(
 ) -> Bool {
   no_failure_of(after, name) == no_failure_of(before, name)
     and busy_of(after, name) == busy_of(before, name)
-}
-
-proof fn step_times_are_kept(
-  calls: [Call],
-  before: Map<Name, Estimate>,
-  after: Map<Name, Estimate>,
-) {
-  require every call in calls { has_same_times(before, after, call.to) }
-  claim slowest_answer(calls, after) == slowest_answer(calls, before)
-  claim latest_end(calls, after) == latest_end(calls, before)
-
-  if calls.size > 0 { step_times_are_kept(calls[..calls.size - 1], before, after) }
 }

@@ -44,9 +44,7 @@ pub proof fn no_run_waits_longer(
   claim known[name].worst_wait_ms.value() <= busy_of(known, name)
 
   spec operation = catalog.operations[name]
-  prove has_worst_wait(catalog, name, known[name]) and has_chain_times(catalog, known, name)
   steps_end_in_time(ended, operation)
-  if ended.size < operation.steps.size { wait_grows(operation, ended.size) }
   busy_covers_wait(operation, operation.steps.size, known)
 }
 
@@ -89,14 +87,10 @@ pub proof fn nothing_is_left_running(catalog: Catalog, known: Map<Name, Estimate
   claim busy_of(known, name) == known[name].worst_wait_ms.value()
   decreases total_of(known, name)
 
-  prove is_exact(catalog, known, name)
-    and has_worst_wait(catalog, name, known[name])
-    and has_chain_times(catalog, known, name)
   prove every link in catalog.links {
     if link.from == name { busy_of(known, link.call.to) <= link.call.timeout_ms }
   } by {
     calls_shrink_along(catalog, known, [link], 1)
-    prove is_exact(catalog, known, link.call.to)
     nothing_is_left_running(catalog, known, link.call.to)
   }
 
@@ -124,10 +118,7 @@ proof fn busy_is_wait(declared: Operation, count: Int, known: Map<Name, Estimate
   require every step in declared.steps { latest_end(step, known) <= slowest_of(step) }
   claim busy_through(declared, count, known) == wait_through(declared, declared.steps.size)
 
-  if count > 0 {
-    busy_is_wait(declared, count - 1, known)
-    wait_grows(declared, count - 1)
-  }
+  if count > 0 { busy_is_wait(declared, count - 1, known) }
 }
 
 proof fn call_ends_in_time(run: CallRun, step: [Call]) {
@@ -165,7 +156,6 @@ proof fn steps_end_in_time(ended: [CallRun], declared: Operation) {
     steps_end_in_time(ended[..last], declared)
     call_ends_in_time(ended[last], declared.steps[last])
     step_covers_call(declared.steps[last], ended[last].call, Map())
-    wait_grows(declared, last)
   }
 }
 

@@ -119,12 +119,8 @@ fn add_callers(
   claim every name, way in old ways { ways.get(name) == some(way) }
 
   var added = List<Name>()
-  for at, link in links {
+  for link in links {
     invariant are_real(catalog, ways) and are_farthest(added, ways, calls)
-    invariant every done in links[..at] { ways.has(done.from) }
-    invariant every name: Name {
-      added.has(name) == (ways.has(name) and not (old ways).has(name))
-    }
 
     invariant every name, way in old ways { ways.get(name) == some(way) }
 

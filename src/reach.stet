@@ -73,7 +73,6 @@ pub proof fn reaches_through(catalog: Catalog, from: Name, middle: Name, to: Nam
     }
   } by {
     routes_join(catalog, first.links, second.links, from, middle, to)
-    route_reaches(catalog, Route { links: first.links + second.links }, from, to)
   }
 }
 
@@ -182,7 +181,6 @@ proof fn is_called_from_its_circle(catalog: Catalog, name: Name) {
       any link in catalog.links { link.call.to == name and reaches(catalog, name, link.from) }
     }
   } by {
-    reaches_itself(catalog, name)
     link_reaches(catalog, first)
     has_last_call(catalog, first.call.to, name)
     prove every link in catalog.links {
@@ -274,7 +272,6 @@ proof fn route_crosses_edge(
 
   spec link = route[at]
   if set.has(link.call.to) == set.has(to) {
-    prove catalog.links.has(link)
     route_reaches(catalog, Route { links: route[..at] }, from, link.from)
     route_reaches(catalog, Route { links: route[at + 1..] }, link.call.to, to)
   } else {

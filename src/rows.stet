@@ -91,9 +91,8 @@ fn call_rows(caller: Name, steps: [Step]) -> List<CallRow> {
 
   var calls = List<CallRow>()
   for step, parallel in steps {
-    invariant are_in_order(calls)
-    invariant steps_in(calls) == steps[..step]
-    invariant every call in calls { call.caller == caller and call.step < step }
+    // Each step's rows have a higher number than any before, so they're read back as a new step.
+    invariant steps_in(calls) == steps[..step] and every call in calls { call.step < step }
 
     added = step_rows(caller, step, parallel)
     proof step_is_added(calls, added, step)
@@ -127,6 +126,7 @@ pub fn Rows.read(self) -> Map<Name, Operation> {
   prove every name: Name { (calls_by_caller.get(name) else []) == @calls_by(name) }
   var operations = Map<Name, Operation>()
   for at, found in @operations {
+    // Each row so far has become an operation, with just its own calls.
     invariant is_read_from(@operations[..at], self, operations)
 
     operations[found.name] = operation_of(found, calls_by_caller.get(found.name) else [])
@@ -191,18 +191,6 @@ spec fn is_read_from(done: [OperationRow], rows: Rows, operations: Map<Name, Ope
 proof fn is_what_was_stored(rows: Rows, found: Map<Name, Operation>, stored: Map<Name, Operation>) {
   require rows.hold(stored), is_read_from(rows.operations, rows, found)
   claim found == stored
-
-  prove every name: Name { found.get(name) == stored.get(name) } by {
-    prove every row in rows.operations {
-      if row.name == name { rows.named(name).has(row) }
-    }
-
-    if stored.has(name) {
-      prove rows.named(name).size == 1
-      prove rows.operations.has(rows.named(name)[0])
-      prove found.has(name)
-    }
-  }
 }
 
 proof fn step_is_added(calls: [CallRow], added: [CallRow], step: Int) {

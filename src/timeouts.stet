@@ -57,7 +57,6 @@ pub fn find(catalog: Catalog, known: Map<Name, Estimate>) -> List<Finding> {
       known.get(name) is some(found) and found.worst_busy_ms.value() == found.worst_wait_ms.value()
     }
   } by {
-    prove if result.is_empty() { estimates.all_callers_wait(catalog, known) }
     prove every name, _ in catalog.operations {
       if result.is_empty() {
         known.get(name) is some(found)
