@@ -78,23 +78,67 @@ because of a circle.
 | `worst_busy_ms` | The time until its whole chain has stopped, since a callee goes on after its caller gives up |
 
 ## What's proved
+These hold for every catalog, on calls that return. That the searches end without a panic is only
+tested. They rely on what Stet's libraries claim, as for big integers and `graph.reachable`.
+
+**Changes**
 - A change is only written after the catalog has been locked and read, the change has been applied to
   what was read, and the search for an unsafe route has found none. No route can write another way.
 - If that search finds nothing, no route of any length lets a retry reach a money-moving operation
   without one key surviving from the retry on. If it returns a route, that route is real and does so.
-- Every declared call is followed, once, and every callee is declared.
-- Each finite `runs` and `total_calls` multiplies attempts along paths and adds across them, exactly.
-- No member of a circle gets a finite figure, nor does an operation that calls into one. Nothing that
-  a request reaches through a circle gets a finite `runs`.
-- Each finite `worst_wait_ms` is the operation's own work, plus the slowest call of each step with all
-  of its timeouts and pauses.
-- Given the callee's figures, a call is among the timeout findings just if its timeout is under them.
+- A change is valid just if it removes only operations that are declared and that it doesn't also put,
+  leaves every callee declared, and stays within 2,000 operations and 20,000 calls.
+- A change that's valid and safe is written, unless locking, reading or writing fails. One that's
+  refused writes nothing. Its handler answers 204 only if it was written.
+- The rows that are made for a change read back as the catalog that was checked, **if** the statements
+  replace just the named operations' rows with them, and return each caller's by step and place. The
+  proof can't see what SQL does, so that part is only tested.
+
+**Counts and circles**
+- Every declared call is followed, once. A `chain` has just the operations that its entry reaches.
+- `runs` and `total_calls` multiply attempts along paths and add across them, exactly.
+- An operation's figures are unbounded just if it's on a circle or leads to one. A `runs` is unbounded
+  just if the request can go round a circle on its way there.
+- Each operation that's on a circle is in exactly one reported circle, and no other is in any. A
+  circle's members are just the operations that reach each other.
+
+**Waits**
+- `no_failure_ms` is the operation's own work, plus the slowest callee of each step. `worst_wait_ms` is
+  its own work, plus the slowest call of each step with all of its timeouts and pauses.
+  `worst_busy_ms` is the latest of that, and of when each call's last attempt can begin plus its
+  callee's `worst_busy_ms`.
+- A run that keeps to its declared work, attempts, timeouts and pauses answers within `worst_wait_ms`.
+  Whenever one of its attempts begins, the callee's `worst_busy_ms` ends within the caller's.
+- A call is among the timeout findings just if its callee leads to a circle, or its timeout is under
+  the callee's `no_failure_ms` or `worst_wait_ms` in the same catalog. It's `impossible` in just the
+  first two cases, and those come first.
+- If there's no timeout finding, every operation has figures, and none is busy past its worst wait.
+
+**Lost keys**
+- The list has each `drop`, each `new` in an operation that's called, and nothing else. Those that
+  lead to money come first.
+- A lost key has a `path_to_money` just if its callee moves money or leads to an operation that does.
+  The path begins with that call, follows declared calls and ends at money, and none is shorter.
+
+**Requests**
+- A request for estimates or findings loads the catalog at most once.
+- Every route but `/healthz` asks for a token.
+
+## What's checked as it runs
+- A declaration's names and ranges are checked as it's read, from a request or from the database.
+- Postgres refuses a call whose callee isn't declared. A stored catalog that isn't valid gets a 500.
+  Nothing in the database keeps another program from storing an unsafe route.
 
 ## What's only tested
-- Against slow models, on generated catalogs: that a figure is finite wherever no circle is involved,
-  `no_failure_ms` and `worst_busy_ms`, the members of circles, and the paths that lose the key.
-- By examples: which of the two timeout problems is named, the order of lists, the JSON that's sent,
-  and who may use each route.
-- On Postgres: that what's stored is what was checked, and that changes take turns and are saved
-  whole, under races and simulated faults. test/largest.py runs the largest catalogs through two
-  copies of the built server.
+- **The SQL and the JSON,** where the proofs stop. Drawn series of changes and restarts go through the
+  server and Postgres, and after each one every operation and report is compared with a model. That
+  has five operations, and takes its figures from the proved functions.
+- **That changes take turns and are saved whole,** under races and simulated faults.
+- **That a report is of one catalog,** when it's read during a change.
+- **Who may use each route,** by examples, and by a test that finds the routes for itself. It has
+  reviewers try to change the catalog, and both them and engineers the accounts.
+- **That a refusal's `route` is a shortest one,** on drawn catalogs. Slow models also check the counts,
+  waits, circles and lost keys there, in case a claim says the wrong thing.
+- **By examples:** paging, a call's `step` number, and the rest of the order of lists.
+- **Size:** test/largest.py runs the largest catalogs through two copies of the built server, and races
+  changes against each other and against reports.

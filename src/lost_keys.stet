@@ -4,8 +4,7 @@ import ./catalog { Catalog, Link }
 import ./operation { Name }
 import ./reach { Route, joins, reaches }
 
-// A call passes the key on by forwarding it. It may only make one if none was sent to its
-// operation.
+// A call has to forward the key, though it may make one if nothing calls its operation.
 spec fn loses_key(catalog: Catalog, link: Link) -> Bool {
   link.call.key != :forward
     and (link.call.key != :new or any above in catalog.links { above.call.to == link.from })
