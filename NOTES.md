@@ -20,6 +20,7 @@
 4. A circular call chain is reported with its members, and never given a finite estimate.
 5. A wait is never understated, and every caller that gives up before its callee may answer is shown.
 6. Only engineers and admins change the catalog, and only people with a token see it.
+7. A report is of one catalog, even if it's read while a change is being saved.
 
 ## Other rules
 - There's one catalog, which all engineers share. The last change to an operation replaces it whole.
