@@ -4,7 +4,7 @@ import keys { FakeKeys }
 import tasks
 import server/access_test { Customer }
 import server/db { Schema }
-import server/scenarios { Reply, TestClient, anonymous, as_user, becomes_true, kill, start }
+import server/scenarios { Reply, TestClient, anonymous, as_user, becomes_true, kill, start, wait }
 import server/test_db
 import ./catalog { Change }
 import ./model { Drawn, Model }
@@ -52,6 +52,23 @@ test "a token ends when it's replaced, or its account is removed" {
     expect admin().post("/accounts/1/token", "").status() == 201
     expect admin().delete("/accounts/2").status() == 204
     expect ada.get("/accounts").status() == 401 and bola.get("/accounts").status() == 401
+  })
+}
+
+// The library only signs a caller in again if their body takes longer than this one does.
+test "an admin who's removed during their request doesn't get another admin's token" {
+  with_server(() => {
+    (eve, ada) = (hire("eve", :admin), hire("ada", :admin))
+    (held, _) = tasks.all(
+      () => eve.with_slow_body(2s).post("/accounts/2/token", `{}`),
+      () => {
+        wait(1s)
+        expect admin().delete("/accounts/1").status() == 204
+      },
+    )
+
+    expect held.status() == 401
+    expect ada.get("/accounts").status() == 200
   })
 }
 
