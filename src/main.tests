@@ -4,7 +4,10 @@ import keys { FakeKeys }
 import tasks
 import server/access_test { Customer }
 import server/db { Schema }
-import server/scenarios { Reply, TestClient, anonymous, as_user, becomes_true, kill, start, wait }
+import server/scenarios {
+  Reply, TestClient, anonymous, as_user, becomes_true, fill_in_path, kill, served_routes, start,
+  wait,
+}
 import server/test_db
 import ./catalog { Change }
 import ./model { Drawn, Model }
@@ -69,6 +72,78 @@ test "an admin who's removed during their request doesn't get another admin's to
 
     expect held.status() == 401
     expect ada.get("/accounts").status() == 200
+  })
+}
+
+type Ending = removed | replaced
+
+fn end_first_token(how: Ending) {
+  match how {
+    :removed => expect admin().delete("/accounts/1").status() == 204
+    :replaced => expect admin().post("/accounts/1/token", "").status() == 201
+  }
+}
+
+// This finds the routes for itself, so it covers any that's added later.
+test "no route serves a token that ended while its request was arriving" {
+  how = each(Ending.all)
+  with_server(() => {
+    eve = hire("eve", :admin).with_slow_body(2s)
+    routes = served_routes().filter(((_, pattern)) => pattern != "/healthz")
+    (statuses, _) = tasks.all(
+      () => tasks.map_index(routes.size, at => {
+        (method, pattern) = routes[at]
+        eve.call(method, fill_in_path(pattern, ["1"])[0], `{}`).status()
+      }),
+      () => {
+        wait(1s)
+        end_first_token(how)
+      },
+    )
+
+    expect not routes.is_empty() and statuses == List.filled(routes.size, 401)
+  })
+}
+
+test "once a token's end has been answered, nothing more is saved under it" {
+  set_time_limit(5m)
+  how = each(Ending.all)
+  (path, body) = each(
+    ("/changes", change_of([("bank", bank())])),
+    ("/accounts", json.object().text("name", "mallory").text("role", "admin").finish()),
+  )
+  with_server(() => {
+    eve = hire("eve", :admin)
+    (reply, at_end) = simulate(
+      only: [:slow],
+      () => tasks.all(
+        () => eve.post(path, body),
+        () => {
+          end_first_token(how)
+          saved_names()
+        },
+      ),
+    )
+
+    expect saved_names() == at_end
+    expect (reply.status() == 401) == not at_end.any(name => name == "bank" or name == "mallory")
+  })
+}
+
+fn saved_names() -> List<Text> {
+  test_db.rows("select name from operation union select name from account order by 1")
+    .filter_map(found => found[0])
+}
+
+test "of two admins who remove each other at once, one stays" {
+  with_server(() => {
+    admins = [hire("ada", :admin), hire("bola", :admin)]
+    statuses = simulate(only: [], () => {
+      tasks.map_index(2, i => admins[i].delete("/accounts/{2 - i}").status())
+    })
+
+    expect statuses.sorted() == [204, 401]
+    expect saved_names() == [if statuses[0] == 204 { "ada" } else { "bola" }]
   })
 }
 
