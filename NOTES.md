@@ -21,6 +21,8 @@
 5. A wait is never understated, and every caller that gives up before its callee may answer is shown.
 6. Only engineers and admins change the catalog, and only people with a token see it.
 7. A report is of one catalog, even if it's read while a change is being saved.
+8. Once a token's replacement or its account's removal is answered, nothing more is saved under it,
+   and no request that was still arriving is served.
 
 ## Other rules
 - There's one catalog, which all engineers share. The last change to an operation replaces it whole.
@@ -34,6 +36,8 @@
 - A `new` key in an operation that nothing calls is where the key begins, and isn't listed as lost.
 - Circles that share a member are reported as one. An operation that calls itself is a circle.
 - `runs` is still exact for the parts of a chain that no circle leads to.
+- Removing an account, or replacing its token, waits for its changes that are already under way. A
+  report that's already under way is still sent.
 - A name has 1 to 80 of a-z, 0-9, dot, hyphen and underscore, and doesn't begin with a dot.
 - The catalog holds 2,000 operations and 20,000 calls, and a change's body 8 MiB. A call makes at most
   1,000 attempts, and a declared time is at most 30 days.

@@ -137,6 +137,8 @@ tested. They rely on what Stet's libraries claim, as for big integers and `graph
 - **That a report is of one catalog,** when it's read during a change.
 - **Who may use each route,** by examples, and by a test that finds the routes for itself. It has
   reviewers try to change the catalog, and both them and engineers the accounts.
+- **That an ended token does nothing more,** on every route while a request is arriving, and in races
+  with its changes.
 - **That a refusal's `route` is a shortest one,** on drawn catalogs. Slow models also check the counts,
   waits, circles and lost keys there, in case a claim says the wrong thing.
 - **By examples:** paging, a call's `step` number, and the rest of the order of lists.

@@ -9,3 +9,6 @@ limits src/main.stet
   only src/access may use server/tables
   only src/storage may use src/access.writable_operations, src/access.writable_calls
   nobody may use db.unchecked
+
+  // These callers don't look the token up again, as those in src/access do.
+  nobody may use http.SignedIn.admit, http.Staff.admit, verbs.HasRole.admit

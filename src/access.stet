@@ -1,11 +1,14 @@
 // Who is calling, and which rows they may reach. A statement takes each table from one of these
 // functions.
 
+import error
 import json { Json }
 import keys
 import sql { Row }
 import server/auth
+import server/db { Tx }
 import server/http { SignedIn, Staff }
+import server/row
 import server/tables
 import server/verbs
 
@@ -14,27 +17,89 @@ pub type Role = reviewer | engineer | admin
 pub Role is Json
 pub Role is Row
 
-// An engineer or an admin.
-pub type Engineer = verbs.HasRole<Text, 1>
-expect Int(Role.engineer) == 1
+// Who sent a request, and with which stored token. ADMIN_TOKEN has no hash, since it isn't stored.
+pub type Bearer { id: Text, token_hash: [u8; 32]? }
 
 data TokenOwner is Row { id: Int, role: Role }
 
 // The first admin's token is a setting. Every other is stored, as its hash.
-pub fn sign_in(request: http.SignInRequest, admin_token: keys.Key) -> auth.SignIn<Text> {
+pub fn sign_in(request: http.SignInRequest, admin_token: keys.Key) -> auth.SignIn<Bearer> {
   proof = auth.verify_key("ADMIN_TOKEN", request.bearer(), admin_token) catch e {
     return auth.key_unavailable(e)
   }
 
   if proof is not none {
-    return auth.by_proof_lookup(proof, _ => :found("admin", Int(Role.admin)))
+    return auth.by_proof_lookup_with_id(
+      proof,
+      _ => :found(Bearer { id: "admin", token_hash: none }, Int(Role.admin)),
+      bearer => bearer.id,
+    )
   }
 
-  auth.by_hash(request.bearer(), hash => {
-    owner = Accounts.whole().find_by_token<TokenOwner>("token_hash", hash) else return :unknown
-    :found("{owner.id}", Int(owner.role))
-  })
+  auth.by_hash_with_id(request.bearer(), find_bearer, bearer => bearer.id)
 }
+
+fn find_bearer(take token_hash: [u8; 32]) -> auth.LookupResult<Bearer> {
+  owner = Accounts.whole().find_by_token<TokenOwner>("token_hash", token_hash) else return :unknown
+  :found(Bearer { id: "{owner.id}", token_hash }, Int(owner.role))
+}
+
+// ## Callers
+// A token can end while its request's body is arriving, so each of these looks it up again.
+
+pub check Reader {}
+
+pub Reader is verbs.Caller<Bearer> {
+  checks = ["current token"]
+  may_write = false
+  fn admit(take by: SignedIn<Bearer>, _: (), edit tx: Tx) -> Reader {
+    check_token(edit tx, by)
+    Reader {}
+  }
+}
+
+// An engineer or an admin.
+pub check Engineer { pub reader: Reader }
+
+pub Engineer is verbs.Caller<Bearer> {
+  checks = ["current token"]
+  role = Int(Role.engineer)
+  fn admit(take by: SignedIn<Bearer>, _: (), edit tx: Tx) -> Engineer {
+    check_token(edit tx, by)
+    Engineer { reader: Reader {} }
+  }
+}
+
+pub check Admin { staff: Staff<Bearer> }
+
+pub Admin is verbs.Caller<Bearer> {
+  checks = ["current token"]
+  fn admit(take staff: Staff<Bearer>, _: (), edit tx: Tx) -> Admin {
+    check_token(edit tx, http.caller_of_staff(staff))
+    Admin { staff }
+  }
+}
+
+// In a change, this also holds the account until the commit, so nothing is saved after its token's
+// end is answered. A shared lock would let overlapping changes put off that end for good.
+fn check_token(edit tx: Tx, by: SignedIn<Bearer>) {
+  hash = by.id.token_hash else return
+  account = Accounts.writable(by.owner()).where("token_hash = {hash}")
+  found = if is_snapshot(edit tx) {
+    tx.one<Int>("select id from {account}")
+  } else {
+    tx.one<Int>("select id from {account} for update")
+  }
+
+  if found is none { fail error.new(401, "this token has ended") }
+}
+
+// A caller is admitted in a snapshot for a read, and also ahead of a change's body.
+fn is_snapshot(edit tx: Tx) -> Bool {
+  row.required(tx.one<Bool>("select current_setting('transaction_read_only') = 'on'"))
+}
+
+// ## Rows
 
 pub type Accounts {}
 
@@ -43,8 +108,8 @@ Accounts is tables.OfMember {
   member_column = "id"
 }
 
-pub fn accounts(admin: Staff<Text>) -> sql.Writable<Accounts, sql.Everyone> {
-  Accounts.whole().for_staff(admin)
+pub fn accounts(admin: Admin) -> sql.Writable<Accounts, sql.Everyone> {
+  Accounts.whole().for_staff(admin.staff)
 }
 
 // There's one catalog. Anyone who's signed in may read it, and engineers may change it.
@@ -58,9 +123,9 @@ Calls is tables.Shared { name = "operation_call" }
 pub type CatalogLock {}
 CatalogLock is tables.Shared { name = "catalog_lock" }
 
-pub fn operations(_: SignedIn<Text>) -> sql.Rows<Operations> { Operations.rows().read_only() }
+pub fn operations(_: Reader) -> sql.Rows<Operations> { Operations.rows().read_only() }
 
-pub fn calls(_: SignedIn<Text>) -> sql.Rows<Calls> { Calls.rows().read_only() }
+pub fn calls(_: Reader) -> sql.Rows<Calls> { Calls.rows().read_only() }
 
 pub fn writable_operations(_: Engineer) -> sql.Writable<Operations, sql.Everyone> {
   Operations.rows()

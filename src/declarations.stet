@@ -3,15 +3,15 @@ import error
 import json { Json }
 import sql { Row }
 import server/db { Page, Tx }
-import server/http { SignedIn }
+import server/http
 import server/owned
 import server/verbs { Verbs }
-import ./access { Engineer }
+import ./access { Bearer, Engineer, Reader }
 import ./catalog { Change, Invalid, Link }
 import ./operation { Name, Operation }
 import ./storage { CouldChargeTwice }
 
-pub fn add_routes(edit router: http.Router<Text>) {
+pub fn add_routes(edit router: http.Router<Bearer>) {
   router.read("GET /operations", list_operations)
   router.query("GET /operations/:name", show_operation)
 
@@ -25,11 +25,11 @@ pub fn add_routes(edit router: http.Router<Text>) {
 
 data Listed is Json, Row { name: Text, moves_money: Bool }
 
-fn list_operations(reader: SignedIn<Text>, paging: owned.Wanted<100>) -> Page<Listed> {
+fn list_operations(reader: Reader, paging: owned.Wanted<100>) -> Page<Listed> {
   db.page<Listed>(access.operations(reader), "name", paging.page())
 }
 
-fn show_operation(reader: SignedIn<Text>, edit tx: Tx, name: Name) -> Operation {
+fn show_operation(reader: Reader, edit tx: Tx, name: Name) -> Operation {
   error.found(storage.find(edit tx, reader, name))
 }
 

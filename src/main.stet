@@ -9,7 +9,7 @@ import system
 import server/config
 import server/db { Db }
 import server/http
-import ./access { Role }
+import ./access { Bearer, Role }
 import ./accounts
 import ./database
 import ./declarations
@@ -24,7 +24,7 @@ claim never uses access.writable_calls except [storage.apply]
 claim never uses storage.load except [storage.apply, reports.current]
 claim before reports.current(_) inside http.run_route { not reports.current called }
 
-fn add_routes(edit router: http.Router<Text>) {
+fn add_routes(edit router: http.Router<Bearer>) {
   // Only the health check can be called without a token.
   claim before http.Router.adds(_, route, _) {
     route.entry is :credential or route.entry is :staff or route.text == "GET /healthz"

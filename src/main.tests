@@ -126,7 +126,11 @@ test "once a token's end has been answered, nothing more is saved under it" {
     )
 
     expect saved_names() == at_end
-    expect (reply.status() == 401) == not at_end.any(name => name == "bank" or name == "mallory")
+    if at_end.has("bank") or at_end.has("mallory") {
+      expect reply.status() is 201 | 204
+    } else {
+      expect reply.status() is 401 | 503  // A transaction that's held up for long is rolled back.
+    }
   })
 }
 

@@ -5,8 +5,9 @@ import error
 import format
 import json { Json }
 import server/db
-import server/http { Request, SignedIn }
+import server/http { Request }
 import server/verbs { Verbs }
+import ./access { Bearer, Reader }
 import ./catalog { Catalog, Link }
 import ./circles
 import ./counts
@@ -16,7 +17,7 @@ import ./operation { Name }
 import ./storage
 import ./timeouts
 
-pub fn add_routes(edit router: http.Router<Text>) {
+pub fn add_routes(edit router: http.Router<Bearer>) {
   router.read("GET /estimates", list_estimates)
   router.read("GET /estimates/:name", show_chain)
   router.read("GET /findings/circles", list_circles)
@@ -24,7 +25,7 @@ pub fn add_routes(edit router: http.Router<Text>) {
   router.read("GET /findings/lost-keys", list_lost_keys)
 }
 
-fn current(reader: SignedIn<Text>) -> Catalog { db.snapshot(tx => storage.load(edit tx, reader)) }
+fn current(reader: Reader) -> Catalog { db.snapshot(tx => storage.load(edit tx, reader)) }
 
 data Paging is http.Query { offset: Size = 0, limit: Int where 1 <= it <= 100 = 100 }
 data Listing<T> { total: Int, items: List<T> }
@@ -60,11 +61,7 @@ fn estimate_view(name: Name, known: Map<Name, Estimate>) -> EstimateView {
 }
 
 // The largest floods come first.
-fn list_estimates(
-  reader: SignedIn<Text>,
-  request: Request,
-  paging: Paging,
-) -> Listing<EstimateView> {
+fn list_estimates(reader: Reader, request: Request, paging: Paging) -> Listing<EstimateView> {
   catalog = current(reader)
   request.compute(() => {
     known = estimates.estimate_all(catalog)
@@ -83,7 +80,7 @@ fn makes_more_calls(a: Name, b: Name, known: Map<Name, Estimate>) -> Bool {
 data Reached is Json { operation: Name, moves_money: Bool, runs: Text }
 data ChainView is Json { estimate: format.Flat<EstimateView>, chain: List<Reached> }
 
-fn show_chain(reader: SignedIn<Text>, request: Request, name: Name) -> ChainView {
+fn show_chain(reader: Reader, request: Request, name: Name) -> ChainView {
   catalog = current(reader)
   if not catalog.operations.has(name) { fail error.not_found() }
   request.compute(() => {
@@ -101,7 +98,7 @@ fn show_chain(reader: SignedIn<Text>, request: Request, name: Name) -> ChainView
 
 data CircleView is Json { members: List<Name> }
 
-fn list_circles(reader: SignedIn<Text>, request: Request, paging: Paging) -> Listing<CircleView> {
+fn list_circles(reader: Reader, request: Request, paging: Paging) -> Listing<CircleView> {
   catalog = current(reader)
   request.compute(() => paging.of(circles.find(catalog), members => CircleView { members }))
 }
@@ -112,7 +109,7 @@ data TimeoutView is Json {
   callee: EstimateView,
 }
 
-fn list_timeouts(reader: SignedIn<Text>, request: Request, paging: Paging) -> Listing<TimeoutView> {
+fn list_timeouts(reader: Reader, request: Request, paging: Paging) -> Listing<TimeoutView> {
   catalog = current(reader)
   request.compute(() => {
     known = estimates.estimate_all(catalog)
@@ -127,11 +124,7 @@ fn list_timeouts(reader: SignedIn<Text>, request: Request, paging: Paging) -> Li
 data LostKeyView { link: format.Flat<Link>, path_to_money: List<Name>? }
 LostKeyView is Json { writes_null = true }
 
-fn list_lost_keys(
-  reader: SignedIn<Text>,
-  request: Request,
-  paging: Paging,
-) -> Listing<LostKeyView> {
+fn list_lost_keys(reader: Reader, request: Request, paging: Paging) -> Listing<LostKeyView> {
   catalog = current(reader)
   request.compute(() => {
     lost = lost_keys.find(catalog)

@@ -1,9 +1,8 @@
 // Keeps the catalog in the database. Every change to it goes through `apply`.
 import error
 import server/db { Tx }
-import server/http { SignedIn }
 import server/row
-import ./access { Engineer }
+import ./access { Engineer, Reader }
 import ./catalog { Catalog, Change, Invalid, Link }
 import ./duplicate_key
 import ./operation { Name, Operation }
@@ -11,7 +10,7 @@ import ./rows { CallRow, OperationRow, Rows }
 
 // Returns the catalog, with its operations in order of their names. This reads two tables, so it
 // needs a snapshot or the lock.
-pub fn load(edit tx: Tx, reader: SignedIn<Text>) -> Catalog {
+pub fn load(edit tx: Tx, reader: Reader) -> Catalog {
   stored = Rows {
     operations: tx.all<OperationRow>("select * from {access.operations(reader)} order by name"),
     calls: tx.all<CallRow>("select * from {access.calls(reader)} order by caller, step, place"),
@@ -20,7 +19,7 @@ pub fn load(edit tx: Tx, reader: SignedIn<Text>) -> Catalog {
   Catalog.of(stored.read()) catch _ { fail error.other("the stored catalog isn't valid") }
 }
 
-pub fn find(edit tx: Tx, reader: SignedIn<Text>, name: Name) -> Operation? {
+pub fn find(edit tx: Tx, reader: Reader, name: Name) -> Operation? {
   found = try tx.one<OperationRow>("select * from {access.operations(reader)} where name = {name}")
   calls = tx.all<CallRow>(
     "select * from {access.calls(reader)} where caller = {name} order by step, place"
@@ -55,7 +54,7 @@ pub fn apply(edit tx: Tx, engineer: Engineer, change: Change) {
   claim if fails error.Error(_) { lock failed _ or load failed _ or write failed _ }
 
   lock(edit tx, engineer)
-  changed = load(edit tx, engineer.caller).after(change)
+  changed = load(edit tx, engineer.reader).after(change)
   if duplicate_key.unsafe_route(changed) is some(route) { fail CouldChargeTwice { route } }
   write(edit tx, engineer, change)
 }
