@@ -89,6 +89,17 @@ def many_writers():
         assert list(pool.map(rewrite, range(40))) == [204] * 40
 
 
+def many_readers():
+    """The small copy couldn't hold a catalog for each of these reports at once."""
+    path = "/estimates?limit=1"
+    report = get(path)
+    with ThreadPoolExecutor(100) as pool:
+        replies = pool.map(lambda _: send("GET", path, port=PORTS[1]), range(100))
+        changes = [send("POST", "/changes", {}, PORTS[1])[0] for _ in range(5)]
+        failures = [reply[0] for reply in replies if reply != (200, report)]
+    assert changes == [204] * 5 and not failures, (changes, failures)
+
+
 def longest_circle():
     declare({NAMES[-1]: operation([call(NAMES[0])] * 10, moves_money=True)})
     assert get("/findings/circles")["items"] == [{"members": NAMES}]
@@ -178,14 +189,15 @@ def wait_for(port):
 
 
 servers = [
-    subprocess.Popen([os.environ["PROGRAM"]], env={**os.environ, "PORT": str(port), "ADMIN_TOKEN": TOKEN})
-    for port in PORTS
+    subprocess.Popen([os.environ["PROGRAM"]], env={**os.environ, "PORT": str(port), "ADMIN_TOKEN": TOKEN, **limits})
+    for port, limits in zip(PORTS, [{}, {"STET_MEMORY": "384M"}])
 ]
 try:
     for port in PORTS:
         wait_for(port)
     deepest_flood()
     many_writers()
+    many_readers()
     longest_circle()
     most_circles()
     longest_lost_key()
