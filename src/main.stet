@@ -9,6 +9,7 @@ import system
 import server/config
 import server/db { Db }
 import server/http
+import server/slots
 import ./access { Bearer, Role }
 import ./accounts
 import ./database
@@ -23,6 +24,9 @@ claim never uses access.writable_calls except [storage.apply]
 // A report loads the catalog once, from one snapshot, so it can't mix two.
 claim never uses storage.load except [storage.apply, reports.current]
 claim before reports.current(_) inside http.run_route { not reports.current called }
+
+// Each report holds its own catalog, so it has to wait for a turn before it loads one.
+claim before reports.current(_) inside slots.run_when_free { true }
 
 fn add_routes(edit router: http.Router<Bearer>) {
   // Only the health check can be called without a token.
