@@ -38,6 +38,8 @@
 - `runs` is still exact for the parts of a chain that no circle leads to.
 - Removing an account, or replacing its token, waits for its changes that are already under way. A
   report that's already under way is still sent.
+- Each copy works on four reports at once. Others wait, with accounts taking turns, and get 503 after
+  25 seconds.
 - A name has 1 to 80 of a-z, 0-9, dot, hyphen and underscore, and doesn't begin with a dot.
 - The catalog holds 2,000 operations and 20,000 calls, and a change's body 8 MiB. A call makes at most
   1,000 attempts, and a declared time is at most 30 days.

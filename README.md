@@ -121,7 +121,7 @@ tested. They rely on what Stet's libraries claim, as for big integers and `graph
   The path begins with that call, follows declared calls and ends at money, and none is shorter.
 
 **Requests**
-- A request for estimates or findings loads the catalog at most once.
+- A request for estimates or findings loads the catalog at most once, and only once it has a turn.
 - Every route but `/healthz` asks for a token.
 
 ## What's checked as it runs
@@ -143,4 +143,4 @@ tested. They rely on what Stet's libraries claim, as for big integers and `graph
   waits, circles and lost keys there, in case a claim says the wrong thing.
 - **By examples:** paging, a call's `step` number, and the rest of the order of lists.
 - **Size:** test/largest.py runs the largest catalogs through two copies of the built server, and races
-  changes against each other and against reports.
+  changes against each other and against reports. One copy has 384 MB, and gets 100 reports at once.

@@ -6,6 +6,7 @@ import format
 import json { Json }
 import server/db
 import server/http { Request }
+import server/slots
 import server/verbs { Verbs }
 import ./access { Bearer, Reader }
 import ./catalog { Catalog, Link }
@@ -26,6 +27,20 @@ pub fn add_routes(edit router: http.Router<Bearer>) {
 }
 
 fn current(reader: Reader) -> Catalog { db.snapshot(tx => storage.load(edit tx, reader)) }
+
+// A report of the largest catalog takes tens of MB, so the others wait, and accounts take turns.
+const max_reports_at_once = 4
+
+fn report<View: Copy + Owned>(
+  reader: Reader,
+  request: Request,
+  view: pure fn(Catalog) -> View fails error.Error,
+) -> View {
+  slots.run_when_free("reports", () => max_reports_at_once, 25s, () => {
+    catalog = current(reader)
+    request.compute(() => view(catalog))
+  }) else fail error.new(503, "too many reports are waiting")
+}
 
 data Paging is http.Query { offset: Size = 0, limit: Int where 1 <= it <= 100 = 100 }
 data Listing<T> { total: Int, items: List<T> }
@@ -62,8 +77,7 @@ fn estimate_view(name: Name, known: Map<Name, Estimate>) -> EstimateView {
 
 // The largest floods come first.
 fn list_estimates(reader: Reader, request: Request, paging: Paging) -> Listing<EstimateView> {
-  catalog = current(reader)
-  request.compute(() => {
+  report(reader, request, catalog => {
     known = estimates.estimate_all(catalog)
     var names = catalog.operations.keys()
     names.sort_with((a, b) => makes_more_calls(a, b, known))
@@ -81,9 +95,8 @@ data Reached is Json { operation: Name, moves_money: Bool, runs: Text }
 data ChainView is Json { estimate: format.Flat<EstimateView>, chain: List<Reached> }
 
 fn show_chain(reader: Reader, request: Request, name: Name) -> ChainView {
-  catalog = current(reader)
-  if not catalog.operations.has(name) { fail error.not_found() }
-  request.compute(() => {
+  report(reader, request, catalog => {
+    if not catalog.operations.has(name) { fail error.not_found() }
     found = counts.count_from(catalog, name)
     ChainView {
       estimate: format.Flat(estimate_view(name, estimates.estimate_all(catalog))),
@@ -99,8 +112,9 @@ fn show_chain(reader: Reader, request: Request, name: Name) -> ChainView {
 data CircleView is Json { members: List<Name> }
 
 fn list_circles(reader: Reader, request: Request, paging: Paging) -> Listing<CircleView> {
-  catalog = current(reader)
-  request.compute(() => paging.of(circles.find(catalog), members => CircleView { members }))
+  report(reader, request, catalog => paging.of(circles.find(catalog), members => CircleView {
+    members,
+  }))
 }
 
 data TimeoutView is Json {
@@ -110,8 +124,7 @@ data TimeoutView is Json {
 }
 
 fn list_timeouts(reader: Reader, request: Request, paging: Paging) -> Listing<TimeoutView> {
-  catalog = current(reader)
-  request.compute(() => {
+  report(reader, request, catalog => {
     known = estimates.estimate_all(catalog)
     paging.of(timeouts.find(catalog, known), found => TimeoutView {
       problem: found.problem,
@@ -125,8 +138,7 @@ data LostKeyView { link: format.Flat<Link>, path_to_money: List<Name>? }
 LostKeyView is Json { writes_null = true }
 
 fn list_lost_keys(reader: Reader, request: Request, paging: Paging) -> Listing<LostKeyView> {
-  catalog = current(reader)
-  request.compute(() => {
+  report(reader, request, catalog => {
     lost = lost_keys.find(catalog)
     paging.of(lost.links, link => LostKeyView {
       link: format.Flat(link),
