@@ -83,7 +83,8 @@ tested. They rely on what Stet's libraries claim, as for big integers and `graph
 
 **Changes**
 - A change is only written after the catalog has been locked and read, the change has been applied to
-  what was read, and the search for an unsafe route has found none. No route can write another way.
+  what was read, and the search for an unsafe route has found none. The only other code of ours that
+  can write to the database is the three handlers that change accounts.
 - If that search finds nothing, no route of any length lets a retry reach a money-moving operation
   without one key surviving from the retry on. If it returns a route, that route is real and does so.
 - A change is valid just if it removes only operations that are declared and that it doesn't also put,

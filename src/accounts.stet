@@ -29,18 +29,18 @@ type Name = Text where 1 <= it.char_count() <= 100
 data NewAccount is Json { name: Name, role: Role }
 data Added is Json, Row { id: Int }
 
-fn add_account(admin: Admin, edit tx: Tx, new: NewAccount) -> Created<Added> {
+pub fn add_account(admin: Admin, edit tx: Tx, new: NewAccount) -> Created<Added> {
   Created(row.required(tx.execute_one<Added>("""
     insert into {access.accounts(admin)} (name, role) values ({new.name}, {new.role}) returning *
     """)))
 }
 
-fn remove_account(admin: Admin, edit tx: Tx, id: Int) {
+pub fn remove_account(admin: Admin, edit tx: Tx, id: Int) {
   tx.must_change("delete from {access.accounts(admin)} where id = {id}")
 }
 
 // The account's last token stops working.
-fn replace_token(admin: Admin, edit tx: Tx, id: Int) -> http.Response {
+pub fn replace_token(admin: Admin, edit tx: Tx, id: Int) -> http.Response {
   token = auth.new_token()
   tx.must_change("update {access.accounts(admin)} set token_hash = {token.hash} where id = {id}")
   http.json_with_token(201, "token", token)

@@ -21,6 +21,13 @@ import ./storage
 claim never uses access.writable_operations except [storage.apply]
 claim never uses access.writable_calls except [storage.apply]
 
+claim never uses Db.write except [
+  storage.apply,
+  accounts.add_account,
+  accounts.remove_account,
+  accounts.replace_token,
+]
+
 // A report loads the catalog once, from one snapshot, so it can't mix two.
 claim never uses storage.load except [storage.apply, reports.current]
 claim before reports.current(_) inside http.run_route { not reports.current called }
