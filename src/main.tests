@@ -5,8 +5,8 @@ import tasks
 import server/access_test { Customer }
 import server/db { Schema }
 import server/scenarios {
-  Reply, TestClient, anonymous, as_user, becomes_true, fill_in_path, kill, served_routes, start,
-  wait,
+  Reply, TestClient, anonymous, as_user, becomes_true, fill_in_path, kill, served_routes, set_peer,
+  start, wait,
 }
 import server/test_db
 import ./catalog { Change }
@@ -276,6 +276,12 @@ test "of two changes at once that are only unsafe together, just one is saved" {
       ("gateway", service([[call("bank")]])),
       ("bank", bank()),
     ])
+
+    // A slow database keeps the two in step, so that with no lock both would read the same catalog.
+    if each(true, false) {
+      set_peer("sql", :slow(100ms))
+      _ = tasks.map_index(2, i => engineers[i].get("/operations"))  // so that each has a connection
+    }
 
     statuses = simulate(only: [], () => {
       tasks.map_index(2, i => put(engineers[i], changes[i].0, changes[i].1).status())
