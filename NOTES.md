@@ -3,10 +3,13 @@
 ## Open questions
 - **Do outside callers send a key?** The service assumes so: an operation that's called from outside
   the catalog has a key to forward. Their retries are unknown unless they're declared as operations.
+  So a `new` key in an operation that nothing calls is accepted and isn't listed as lost, though a
+  customer who retries it would be charged again. The alternative is to list it.
 - **Does "every step" include those above the retry?** Only as far as the retry needs a key to
   forward. A call that makes a `new` key may retry, even if an earlier key was dropped above it.
 - **Is going round a circle a retry?** Here it isn't. A circle with no retry is accepted even if it
-  loses the key on the way to money, and is reported both as a circle and as a lost key.
+  loses the key on the way to money, and is reported both as a circle and as a lost key. Each
+  time round could then charge again. The alternative is to refuse it.
 - **Are two routes to one money-moving operation a double charge?** They may be a payment and its
   fee, so they're counted and not refused.
 - **Can a money-moving operation ignore the key?** Each is assumed to honor a key that reaches it.

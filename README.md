@@ -134,6 +134,8 @@ tested. They rely on what Stet's libraries claim, as for big integers and `graph
 - **The SQL and the JSON,** where the proofs stop. Drawn series of changes and restarts go through the
   server and Postgres, and after each one every operation and report is compared with a model. That
   has five operations, and takes its figures from the proved functions.
+- **That a report shows what was computed:** each figure under its own name, and `"unbounded"` where
+  there's none. The claims above are about the functions that src/reports.stet calls.
 - **That changes take turns and are saved whole,** under races and simulated faults.
 - **That a report is of one catalog,** when it's read during a change.
 - **Who may use each route,** by examples, and by a test that finds the routes for itself. It has

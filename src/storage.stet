@@ -42,7 +42,7 @@ pub fn apply(edit tx: Tx, engineer: Engineer, change: Change) {
   claim before write(_, _, saved) { identical(saved, change) }
   claim succeeds == write returned _
 
-  // A refusal is still committed, so it has to come before anything is written.
+  // A refusal comes before anything is written.
   claim if fails Invalid(_) or fails CouldChargeTwice(_) { write never called }
 
   // A change is only refused for a true reason. Otherwise only the database can stop it.
