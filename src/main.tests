@@ -420,6 +420,7 @@ test "a change is saved whole or not at all, whatever fails" {
     declare(before + [(Name("bank"), bank())])
 
     reply = simulate(() => admin().post("/changes", change_of(after)))
+    wait(2m)  // A change goes on if its client is cut off, and could commit between two reads.
     expect becomes_true(5m, () => admin().get("/operations").end is :status(200))
     expect is_stored(after) or (is_stored(before) and reply.end is not :status(204))
   })
