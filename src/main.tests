@@ -217,6 +217,25 @@ test "a change with one bad part saves nothing" {
   })
 }
 
+const name_rule: Str =
+  "must be 1 to 80 of a-z, 0-9, dot, hyphen and underscore, and not begin with a dot"
+
+test "declaring a bad name gets the rule for names, and reading or removing it gets 404" {
+  with_server(() => {
+    for name in [Text("initiateTransfer"), "a".repeat(81)] {
+      refused = put(admin(), name, bank())
+      expect refused.status() == 400 and refused.text_at("field") == "name"
+      expect refused.text_at("error") == "name: {name_rule}"
+      expect admin().get("/operations/{name}").status() == 404
+      expect admin().get("/estimates/{name}").status() == 404
+      expect admin().delete("/operations/{name}").status() == 404
+      expect put(hire("remi", :reviewer), name, bank()).status() == 403
+    }
+
+    expect admin().get("/operations").int_at("items.size") == 0
+  })
+}
+
 test "a reviewer can read the catalog but not change it, and a stranger can do neither" {
   with_server(() => {
     declare([("bank", bank())])
