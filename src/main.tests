@@ -236,6 +236,26 @@ test "declaring a bad name gets the rule for names, and reading or removing it g
   })
 }
 
+// With no name at all, the path would be another one.
+type Spelling = Text where not it.is_empty()
+
+test "a name is judged alike, whether it's declared by its path or in a body" (name: Spelling) {
+  set_time_limit(5m)
+  with_server(() => {
+    by_path = put(admin(), name.percent_encode(), bank())
+    in_body = admin().post("/changes", "\{\"put\":\{{json.quote(name)}:{json.encode(bank())}}}")
+    expect by_path.status() == in_body.status()
+    if in_body.status() == 204 { return }
+
+    expect in_body.status() == 400 and in_body.text_at("error").ends_with(name_rule)
+    if name is "." | ".." or name.bytes.any(byte => byte is '/' | 0..=31 | 127) {
+      expect by_path.text_at("code") == "odd_path"  // The library refuses these before any route.
+    } else {
+      expect by_path.text_at("field") == "name" and by_path.text_at("error").ends_with(name_rule)
+    }
+  })
+}
+
 test "a reviewer can read the catalog but not change it, and a stranger can do neither" {
   with_server(() => {
     declare([("bank", bank())])
