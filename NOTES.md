@@ -46,6 +46,7 @@
 - Each copy works on four reports at once. Others wait, with accounts taking turns, and get 503 after
   25 seconds.
 - A name has 1 to 80 of a-z, 0-9, dot, hyphen and underscore, and doesn't begin with a dot. Declaring
-  any other gets 400 with that rule, and a `GET` or a `DELETE` of it gets 404.
+  any other gets 400 with that rule, and a `GET` or a `DELETE` of it gets 404. But on any route, a
+  path that's ambiguous, as with an encoded slash, gets 400 `odd_path`, and one over 4,096 bytes 414.
 - The catalog holds 2,000 operations and 20,000 calls, and a change's body 8 MiB. A call makes at most
   1,000 attempts, and a declared time is at most 30 days.

@@ -33,13 +33,10 @@ fn show_operation(reader: Reader, edit tx: Tx, name: Name) -> Operation {
   error.found(storage.find(edit tx, reader, name))
 }
 
-fn put_operation(
-  engineer: Engineer,
-  edit tx: Tx,
-  name: Name,
-  declared: Operation,
-) -> http.Response {
-  make_change(engineer, edit tx, Change { put: Map.of_pairs([(name, declared)]) })
+// If this took a Name, a bad one would get 404, which doesn't say what's wrong with it.
+fn put_operation(engineer: Engineer, edit tx: Tx, name: Str, declared: Operation) -> http.Response {
+  checked = error.check_field("name", Name.of(name), operation.name_rule)
+  make_change(engineer, edit tx, Change { put: Map.of_pairs([(checked, declared)]) })
 }
 
 fn remove_operation(engineer: Engineer, edit tx: Tx, name: Name) -> http.Response {

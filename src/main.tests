@@ -244,14 +244,20 @@ test "a name is judged alike, whether it's declared by its path or in a body" (n
   with_server(() => {
     by_path = put(admin(), name.percent_encode(), bank())
     in_body = admin().post("/changes", "\{\"put\":\{{json.quote(name)}:{json.encode(bank())}}}")
-    expect by_path.status() == in_body.status()
-    if in_body.status() == 204 { return }
+    if in_body.status() == 204 {
+      expect by_path.status() == 204
+      return
+    }
 
     expect in_body.status() == 400 and in_body.text_at("error").ends_with(name_rule)
-    if name is "." | ".." or name.bytes.any(byte => byte is '/' | 0..=31 | 127) {
-      expect by_path.text_at("code") == "odd_path"  // The library refuses these before any route.
+
+    // The library refuses a long or an ambiguous path before any route, and says why.
+    if "/operations/{name.percent_encode()}".size > 4096 {
+      expect by_path.status() == 414
+    } else if name is "." | ".." or name.bytes.any(byte => byte is '/' | 0..=31 | 127) {
+      expect by_path.status() == 400 and by_path.text_at("code") == "odd_path"
     } else {
-      expect by_path.text_at("field") == "name" and by_path.text_at("error").ends_with(name_rule)
+      expect by_path.status() == 400 and by_path.text_at("error") == "name: {name_rule}"
     }
   })
 }

@@ -13,6 +13,10 @@ pub type Name = Text
   where is_name(it),
     "must be 1 to 80 of a-z, 0-9, dot, hyphen and underscore, and not begin with a dot"
 
+// A `where` can't take its message from a constant, so a test checks that these two agree.
+pub const name_rule: Literal =
+  "must be 1 to 80 of a-z, 0-9, dot, hyphen and underscore, and not begin with a dot"
+
 const thirty_days_ms = 30 * 24 * 60 * 60 * 1000
 
 pub type Milliseconds = Int where 0 <= it <= thirty_days_ms
