@@ -69,28 +69,46 @@ pub fn unsafe_route(catalog: Catalog) -> List<Link>? {
 
   claim if result is some(route) { could_charge_twice(catalog, route) }
 
-  visited = visit_all(catalog)
-  visits = visited.keys()
-  found =
-    visits.first_where(visit => visit.arrival == :duplicated and catalog.moves_money(visit.name))
-  if found is some(end) { return route_to(catalog, visits, end) }
+  from_outside =
+    search(catalog, catalog.operations.keys().map(name => Visit { name, arrival: :keyed }))
+  if from_outside.double_charge(catalog) is some(end) {
+    (_, route) = from_outside.route_to(catalog, end)
+    proof arrival_follows_rule(route, route.size)
+    return route
+  }
 
   prove every route: [Link] { not could_charge_twice(catalog, route) } by {
-    unsafe_end_is_visited(catalog, visited, route)
+    unsafe_end_is_visited(catalog, from_outside.visited, route)
   }
 
   none
 }
 
 // The visits are in order of their distance from a start.
-fn visit_all(catalog: Catalog) -> Set<Visit> {
-  claim is_complete(catalog, result)
+data Search { starts: Set<Visit>, visited: Set<Visit> }
 
-  starts = catalog.operations.keys().map(name => Visit { name, arrival: :keyed })
-  graph.reachable(
+fn search(catalog: Catalog, starts: [Visit]) -> Search {
+  claim every visit in result.starts { starts.has(visit) }
+  claim every start in starts { result.visited.has(start) }
+  claim is_closed(catalog, result.visited)
+
+  visited = graph.reachable(
     starts,
     visit => catalog.links_from(visit.name).map(link => visit.through(link.call)),
   )
+
+  Search { starts: Set.of(starts), visited }
+}
+
+fn Search.double_charge(self, catalog: Catalog) -> Visit? {
+  claim if result is some(end) {
+    end.arrival == :duplicated and catalog.moves_money(end.name)
+  } else {
+    charges_once(catalog, @visited)
+  }
+
+  @visited.keys()
+    .first_where(visit => visit.arrival == :duplicated and catalog.moves_money(visit.name))
 }
 
 // For each visit that a call leads to, the earliest visit that makes one, and that call.
@@ -108,13 +126,13 @@ fn first_ways(catalog: Catalog, visits: [Visit]) -> Map<Visit, (Visit, Link)> {
   ways
 }
 
-fn route_to(catalog: Catalog, visits: [Visit], end: Visit) -> List<Link> {
-  proved require end.arrival == :duplicated and catalog.moves_money(end.name)
-  claim could_charge_twice(catalog, result)
+// Returns the start that's nearest to a visit, and a shortest route from there.
+fn Search.route_to(self, catalog: Catalog, end: Visit) -> (Visit, List<Link>) {
+  claim @starts.has(result.0) and leads(catalog, result.0, result.1, end)
 
-  ways = first_ways(catalog, visits)
+  ways = first_ways(catalog, @visited.keys())
   var route = List<Link>(), at = end
-  while at.arrival != :keyed {
+  while not @starts.has(at) {
     invariant leads(catalog, at, route, end)
 
     (before, link) = ways.get(at) else panic("only a start has no way to it")
@@ -123,8 +141,7 @@ fn route_to(catalog: Catalog, visits: [Visit], end: Visit) -> List<Link> {
     at = before
   }
 
-  proof arrival_follows_rule(route, route.size)
-  route
+  (at, route)
 }
 
 // ## Why the search follows the rule
@@ -150,13 +167,23 @@ proof fn arrival_follows_rule(route: [Link], count: Int) {
   if count > 0 { arrival_follows_rule(route, count - 1) }
 }
 
+spec fn is_closed(catalog: Catalog, visited: Set<Visit>) -> Bool {
+  every visit in visited {
+    every link in catalog.links {
+      if link.from == visit.name { visited.has(visit.through(link.call)) }
+    }
+  }
+}
+
 spec fn is_complete(catalog: Catalog, visited: Set<Visit>) -> Bool {
   (every name, _ in catalog.operations { visited.has(Visit { name, arrival: :keyed }) })
-    and every visit in visited {
-      every link in catalog.links {
-        if link.from == visit.name { visited.has(visit.through(link.call)) }
-      }
-    }
+    and is_closed(catalog, visited)
+}
+
+spec fn charges_once(catalog: Catalog, visited: Set<Visit>) -> Bool {
+  every visit in visited {
+    not (visit.arrival == :duplicated and catalog.moves_money(visit.name))
+  }
 }
 
 proof fn route_is_visited(catalog: Catalog, visited: Set<Visit>, route: [Link], count: Int) {
