@@ -62,6 +62,12 @@ pub fn find(catalog: Catalog) -> List<List<Name>> {
   circles.sorted()
 }
 
+pub fn all_members(catalog: Catalog) -> List<Name> {
+  claim every name: Name { result.has(name) == is_on_circle(catalog, name) }
+
+  find(catalog).flat_map(members => members)
+}
+
 fn sorted_members(group: Set<Name>) -> List<Name> {
   claim result.all_distinct(name => name)
     and every name: Name { result.has(name) == group.has(name) }

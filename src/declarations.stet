@@ -8,8 +8,9 @@ import server/owned
 import server/verbs { Verbs }
 import ./access { Bearer, Engineer, Reader }
 import ./catalog { Change, Invalid, Link }
+import ./duplicate_key { CouldChargeTwice }
 import ./operation { Name, Operation }
-import ./storage { CouldChargeTwice }
+import ./storage
 
 pub fn add_routes(edit router: http.Router<Bearer>) {
   router.read("GET /operations", list_operations)
@@ -55,7 +56,7 @@ fn make_change(engineer: Engineer, edit tx: Tx, change: Change) -> http.Response
   storage.apply(edit tx, engineer, change) catch e {
     return match e {
       Invalid(reason) => refuse_invalid(reason)
-      CouldChargeTwice(found) => refuse_unsafe(found.route)
+      CouldChargeTwice(found) => refuse_unsafe(found)
       error.Error(other) => fail other
     }
   }
@@ -89,10 +90,16 @@ fn refuse_invalid(reason: Invalid) -> http.Response {
 
 data RefusedAsUnsafe is Json { error: Text, code: Text, route: List<Link> }
 
-fn refuse_unsafe(route: [Link]) -> http.Response {
+fn refuse_unsafe(found: CouldChargeTwice) -> http.Response {
+  cause = match found.cause {
+    :retry => "a retry"
+    :circle => "going round a circle"
+  }
+
+  end = found.route[found.route.size - 1].call.to
   http.json(409, json.encode(RefusedAsUnsafe {
-    error: "a retry could reach {route[route.size - 1].call.to}, which moves money, without its duplicate key",
+    error: "{cause} could reach {end}, which moves money, without its duplicate key",
     code: "could_charge_twice",
-    route: copy route,
+    route: found.route,
   }))
 }

@@ -1,7 +1,11 @@
 // Follows the duplicate key along every route, to find one that could charge a customer twice.
+part going_round
+
 import graph
 import ./catalog { Catalog, Link }
+import ./circles
 import ./operation { Call, KeyUse, Name }
+import ./reach { Route, is_on_circle, leads_to_money, reaches }
 
 // ## The rule
 
@@ -33,6 +37,20 @@ pub spec fn could_charge_twice(catalog: Catalog, route: [Link]) -> Bool {
     and retry_loses_key(route, route.size)
 }
 
+spec fn retries_are_safe(catalog: Catalog) -> Bool {
+  every route: [Link] { not could_charge_twice(catalog, route) }
+}
+
+pub type Cause = retry | circle
+pub data CouldChargeTwice { cause: Cause, route: List<Link> }
+
+pub spec fn CouldChargeTwice.is_true_of(self, catalog: Catalog) -> Bool {
+  match @cause {
+    :retry => could_charge_twice(catalog, @route)
+    :circle => retries_are_safe(catalog) and shows_unsafe_circle(catalog, @route)
+  }
+}
+
 // ## The search
 // There may be endlessly many routes, but all that matters about one is what it brings to the
 // operation at its end. So the search visits each operation at most four times.
@@ -61,27 +79,27 @@ fn Visit.through(self, call: Call) -> Visit {
   Visit { name: call.to, arrival: next_arrival(@arrival, call.key, call.attempts > 1) }
 }
 
-// Returns a shortest route that could charge twice, if there is one.
-pub fn unsafe_route(catalog: Catalog) -> List<Link>? {
+// Returns a route that could charge twice, if there is one. For a retry, it's a shortest one.
+pub fn unsafe_route(catalog: Catalog) -> CouldChargeTwice? {
   claim if result is none {
-    every route: [Link] { not could_charge_twice(catalog, route) }
+    retries_are_safe(catalog) and every name: Name { not is_on_unsafe_circle(catalog, name) }
   }
 
-  claim if result is some(route) { could_charge_twice(catalog, route) }
+  claim if result is some(found) { found.is_true_of(catalog) }
 
   from_outside =
     search(catalog, catalog.operations.keys().map(name => Visit { name, arrival: :keyed }))
   if from_outside.double_charge(catalog) is some(end) {
     (_, route) = from_outside.route_to(catalog, end)
     proof arrival_follows_rule(route, route.size)
-    return route
+    return CouldChargeTwice { cause: :retry, route }
   }
 
   prove every route: [Link] { not could_charge_twice(catalog, route) } by {
     unsafe_end_is_visited(catalog, from_outside.visited, route)
   }
 
-  none
+  CouldChargeTwice { cause: :circle, route: try route_round_unsafe_circle(catalog, from_outside) }
 }
 
 // The visits are in order of their distance from a start.

@@ -36,8 +36,9 @@ test "a lost key is harmless with no retry, or with no money" {
 test "a retry that comes round a circle counts" {
   pay = service([[call("bank", 1, :new)], [call("notify")]])
   notify = service([[call("pay", 2)]])
-  route = unsafe_route(catalog_of([("pay", pay), ("notify", notify), ("bank", bank())]))
-  expect route.map(links => links.map(link => link.call.to)) == some(["pay", "bank"])
+  found = unsafe_route(catalog_of([("pay", pay), ("notify", notify), ("bank", bank())]))
+  expect found?.cause == :retry
+  expect found.map(unsafe => unsafe.route.map(link => link.call.to)) == some(["pay", "bank"])
 }
 
 // A model that sends the requests, and makes up real keys. It returns whether the end of the route
@@ -78,9 +79,9 @@ test "every short chain agrees with sending the requests" {
   expect is_safe(calls) == not is_charged_twice(chain(calls).links)
 }
 
-test "a catalog is refused just if some route charges twice, with a shortest one" (sketch: Sketch) {
+test "a retry is refused just if some route charges twice, with a shortest one" (sketch: Sketch) {
   catalog = sketch.catalog()
-  if unsafe_route(catalog) is some(route) {
+  if unsafe_route(catalog) is some(CouldChargeTwice { cause: :retry, route }) {
     expect route.all(link => catalog.links.has(link))
     for at in 1..route.size { expect route[at].from == route[at - 1].call.to }
     expect any_route_charges_twice(catalog, route, 0)

@@ -2,16 +2,12 @@
 // while no retry depends on them.
 import ./catalog { Catalog, Link }
 import ./operation { Name }
-import ./reach { Route, joins, reaches }
+import ./reach { Route, joins, leads_to_money, reaches }
 
 // A call has to forward the key, though it may make one if nothing calls its operation.
 spec fn loses_key(catalog: Catalog, link: Link) -> Bool {
   link.call.key != :forward
     and (link.call.key != :new or any above in catalog.links { above.call.to == link.from })
-}
-
-spec fn leads_to_money(catalog: Catalog, name: Name) -> Bool {
-  any end: Name { reaches(catalog, name, end) and catalog.moves_money(end) }
 }
 
 // A shortest way from an operation to money. It has no first call if it moves money itself.

@@ -1,6 +1,7 @@
 // These tests run the real server beside an empty database, on a simulated network and clock.
 import json
 import keys { FakeKeys }
+import sql { Sql }
 import tasks
 import server/access_test { Customer }
 import server/db { Schema }
@@ -11,7 +12,7 @@ import server/scenarios {
 import server/test_db
 import ./catalog { Change }
 import ./model { Drawn, Model }
-import ./operation { Name, Operation }
+import ./operation { KeyUse, Name, Operation }
 import ./samples { Sketch, Small, bank, call, names, service }
 
 with scenarios
@@ -442,11 +443,128 @@ test "a reviewer sees where the key is lost, before anyone adds a retry" {
   })
 }
 
-test "a circle with no retry is accepted, and its lost key is shown" {
+// Returns the operations that the refusal's route passes.
+fn circle_refusal(reply: Reply) -> List<Text> {
+  expect reply.status() == 409 and reply.text_at("code") == "could_charge_twice"
+  expect reply.text_at("error").starts_with("going round a circle could reach")
+  [reply.text_at("route.0.from")]
+    + List.filled_by(reply.int_at("route.size"), at => reply.text_at("route.{at}.call.to"))
+}
+
+// Each time round, this pays under a fresh key.
+fn requerying() -> List<(Name, Operation)> {
+  [
+    ("transfer", service([[call("pay", 1, :new)], [call("requery")]])),
+    ("requery", service([[call("transfer")]])),
+    ("pay", bank()),
+  ]
+}
+
+test "a circle that pays under a fresh key is refused, and nothing is saved" {
   with_server(() => {
-    declare([("pay", service([[call("bank", 1, :new)], [call("pay")]])), ("bank", bank())])
-    expect admin().get("/findings/circles").json_at("items.0.members") == `["pay"]`
-    expect admin().get("/findings/lost-keys").json_at("items.0.path_to_money") == `["pay","bank"]`
+    refused = admin().post("/changes", change_of(requerying()))
+    expect circle_refusal(refused) == ["transfer", "requery", "transfer", "pay"]
+    expect refused.text_at("error")
+      == "going round a circle could reach pay, which moves money, without its duplicate key"
+    expect refused.json_at("route.2")
+      == `{"from":"transfer","step":1,"call":{"to":"pay","timeout_ms":1000,"attempts":1,"backoff_ms":0,"key":"new"}}`
+    expect admin().get("/operations").int_at("items.size") == 0
+  })
+}
+
+fn declare_circle_that_keeps_its_key() {
+  declare([
+    ("app", service([[call("transfer", 1, :new)]])),
+    ("transfer", service([[call("pay")], [call("requery")], [call("sms", 1, :drop)]])),
+    ("requery", service([[call("transfer")]])),
+    ("sms", service()),
+    ("pay", bank()),
+  ])
+}
+
+test "a circle that keeps its key is saved, reported and unbounded" {
+  with_server(() => {
+    declare_circle_that_keeps_its_key()
+    expect admin().get("/findings/circles").json_at("items")
+      == `[{"members":["requery","transfer"]}]`
+    for figure in ["total_calls", "no_failure_ms", "worst_wait_ms", "worst_busy_ms"] {
+      expect admin().get("/estimates/app").text_at(figure) == "unbounded"
+    }
+  })
+}
+
+test "a circle can't lose its key between its members, or on the way to money" {
+  with_server(() => {
+    declare_circle_that_keeps_its_key()
+    expect circle_refusal(put(admin(), "requery", service([[call("transfer", 1, :drop)]])))
+      == ["requery", "transfer", "requery", "transfer", "pay"]
+    expect circle_refusal(put(admin(), "sms", bank())) == ["transfer", "requery", "transfer", "sms"]
+  })
+}
+
+test "a route can't arrive at a circle without a key, but can make a new one first" {
+  with_server(() => {
+    declare_circle_that_keeps_its_key()
+    expect circle_refusal(put(admin(), "ussd", service([[call("transfer", 1, :drop)]])))
+      == ["ussd", "transfer", "requery", "transfer", "pay"]
+    expect put(admin(), "ussd", service([[call("app", 1, :drop)]])).status() == 204
+  })
+}
+
+fn notifying(key: KeyUse) -> Text {
+  pay = Operation { ..service([[call("notify", 1, key)]]), moves_money: true }
+  change_of([("pay", pay), ("notify", service([[call("pay")]]))])
+}
+
+test "a circle whose own member moves money has to keep its key" {
+  with_server(() => {
+    expect circle_refusal(admin().post("/changes", notifying(:new)))
+      == ["pay", "notify", "pay", "notify", "pay"]
+    expect admin().post("/changes", notifying(:forward)).status() == 204
+  })
+}
+
+test "a circle that can't reach money needs no key" {
+  with_server(() => declare([
+    ("transfer", service([[call("pay", 1, :new)]])),
+    ("pay", Operation { ..service([[call("poll", 1, :drop)]]), moves_money: true }),
+    ("poll", service([[call("poll", 1, :drop)]])),
+  ]))
+}
+
+test "where a retry and a circle could both charge twice, the answer is about the retry" {
+  with_server(() => {
+    declare_circle_that_keeps_its_key()
+    refused = put(admin(), "requery", service([[call("transfer", 2, :drop)]]))
+    expect refused.status() == 409 and refused.int_at("route.size") == 2
+    expect refused.text_at("error")
+      == "a retry could reach pay, which moves money, without its duplicate key"
+  })
+}
+
+test "an unsafe circle that's already stored is reported, and only a change that mends it is saved" {
+  stored: List<Sql> = [
+    "insert into operation values ('transfer', false, 0), ('requery', false, 0), ('pay', true, 0)",
+    """
+      insert into operation_call values
+        ('transfer', 0, 0, 'pay', 1000, 1, 0, 'new'),
+        ('transfer', 1, 0, 'requery', 1000, 1, 0, 'forward'),
+        ('requery', 0, 0, 'transfer', 1000, 1, 0, 'forward')
+      """,
+  ]
+
+  test_db.run(main, database.Migrations.steps, inserts: stored, () => {
+    expect circle_refusal(put(admin(), "fx", service()))
+      == ["transfer", "requery", "transfer", "pay"]
+
+    bodies = Model { operations: Map.of_pairs(requerying()) }.bodies()
+    for path, body in bodies { expect admin().get(path).body == body }
+    expect admin().get("/findings/circles").json_at("items.0.members") == `["requery","transfer"]`
+    expect admin().get("/findings/lost-keys").json_at("items.0.path_to_money")
+      == `["transfer","pay"]`
+
+    expect put(admin(), "transfer", service([[call("pay")], [call("requery")]])).status() == 204
+    expect put(admin(), "fx", service()).status() == 204
   })
 }
 
@@ -595,15 +713,15 @@ test "no route lets a role do more than it may" {
 
 fn set_up_team(name: Str) -> Customer {
   (engineer, reviewer) = (hire("{name} engineer", :engineer), hire("{name} reviewer", :reviewer))
-  (pay, card) = (Name("{name}.pay"), Name("{name}.card"))
+  (pay, card, poll) = (Name("{name}.pay"), Name("{name}.card"), Name("{name}.poll"))
   spares = [Name("{name}.sms"), Name("{name}.fx")]
 
   // The test copies these requests. With them, each list of findings has something to show.
-  calls = service([[call(card, 1, :new, 5, 2)], [call(pay)]])
+  calls = service([[call(card, 1, :new, 5, 2)], [call(poll)]])
   for change in [
     change_of(spares.map(spare => (spare, service()))),
     change_of([], spares),
-    change_of([(pay, calls), (card, bank(10))]),
+    change_of([(pay, calls), (card, bank(10)), (poll, service([[call(poll, 1, :drop)]]))]),
   ] {
     expect engineer.post("/changes", change).status() == 204
   }

@@ -20,6 +20,10 @@ pub spec fn reaches(catalog: Catalog, from: Name, to: Name) -> Bool {
   any route: Route { joins(catalog, route.links, from, to) }
 }
 
+pub spec fn leads_to_money(catalog: Catalog, name: Name) -> Bool {
+  any end: Name { reaches(catalog, name, end) and catalog.moves_money(end) }
+}
+
 pub spec fn is_on_circle(catalog: Catalog, name: Name) -> Bool {
   any link in catalog.links { link.from == name and reaches(catalog, link.call.to, name) }
 }

@@ -3,8 +3,8 @@ import error
 import server/db { Tx }
 import server/row
 import ./access { Engineer, Reader }
-import ./catalog { Catalog, Change, Invalid, Link }
-import ./duplicate_key
+import ./catalog { Catalog, Change, Invalid }
+import ./duplicate_key { CouldChargeTwice }
 import ./operation { Name, Operation }
 import ./rows { CallRow, OperationRow, Rows }
 
@@ -27,8 +27,6 @@ pub fn find(edit tx: Tx, reader: Reader, name: Name) -> Operation? {
   rows.operation_of(found, calls)
 }
 
-pub data CouldChargeTwice { route: List<Link> }
-
 // Saves the change, or fails with the reason that it's refused.
 pub fn apply(edit tx: Tx, engineer: Engineer, change: Change) {
   claim before load(_, _) { lock returned _ }
@@ -48,14 +46,14 @@ pub fn apply(edit tx: Tx, engineer: Engineer, change: Change) {
   // A change is only refused for a true reason. Otherwise only the database can stop it.
   claim if fails Invalid(_) { last load returned current and not current.allows(change) }
   claim if fails CouldChargeTwice(found) {
-    last Catalog.after returned checked and duplicate_key.could_charge_twice(checked, found.route)
+    last Catalog.after returned checked and found.is_true_of(checked)
   }
 
   claim if fails error.Error(_) { lock failed _ or load failed _ or write failed _ }
 
   lock(edit tx, engineer)
   changed = load(edit tx, engineer.reader).after(change)
-  if duplicate_key.unsafe_route(changed) is some(route) { fail CouldChargeTwice { route } }
+  if duplicate_key.unsafe_route(changed) is some(found) { fail found }
   write(edit tx, engineer, change)
 }
 
