@@ -1,3 +1,4 @@
+import ./lost_keys
 import ./operation { Attempts }
 import ./samples { Sketch, bank, call, catalog_of, service }
 
@@ -89,5 +90,109 @@ test "a retry is refused just if some route charges twice, with a shortest one" 
       or not catalog.links.any(link => any_route_charges_twice(catalog, [link], route.size - 2))
   } else {
     expect not catalog.links.any(link => any_route_charges_twice(catalog, [link], 4))
+  }
+}
+
+// ## Circles
+
+// The key that one request has at the end of the route. Each run of a caller makes a different one.
+fn key_at_end(given: Int?, route: [Link], edit last_key: Int) -> Int? {
+  var key = given
+  for link in route {
+    last_key += 1
+    key = match link.call.key {
+      :forward => key
+      :new => last_key
+      :drop => none
+    }
+  }
+
+  key
+}
+
+test "every use of keys before, on and after a circle agrees with sending the requests" {
+  keys = List.filled_by(6, _ => each(KeyUse.all))
+  catalog = catalog_of([
+    ("ussd", service([[call("app", 1, keys[0])]])),
+    ("app", service([[call("transfer", 1, keys[1])]])),
+    ("transfer", service([[call("switch", 1, keys[2])], [call("requery", 1, keys[3])]])),
+    ("requery", service([[call("transfer", 1, keys[4])]])),
+    ("switch", service([[call("pay", 1, keys[5])]])),
+    ("pay", bank()),
+  ])
+
+  links = catalog.links
+  (round, onward) = ([links[3], links[4]], [links[2], links[5]])
+  var last_key = 0
+  given = key_at_end(0, links[..2], edit last_key)
+  first = key_at_end(given, onward, edit last_key)
+  given_again = key_at_end(given, round, edit last_key)
+  second = key_at_end(given_again, onward, edit last_key)
+  expect (unsafe_route(catalog) is none) == (first is not none and first == second)
+}
+
+// The rule for circles, worked out the slow way.
+fn breaks_circle_rule(catalog: Catalog, name: Name) -> Bool {
+  below = samples.called_from(catalog, name)
+  members = below.keys().filter(other => samples.called_from(catalog, other).has(name))
+  forwards_all = catalog.links.all(link => {
+    is_between_members = members.has(link.from) and members.has(link.call.to)
+    is_toward_money = below.has(link.from) and gets_to_money(catalog, link.call.to)
+    link.call.key == :forward or not (is_between_members or is_toward_money)
+  })
+
+  members.any(member => gets_to_money(catalog, member))
+    and not (forwards_all and members.all(member => not called_without_key(catalog).has(member)))
+}
+
+fn gets_to_money(catalog: Catalog, name: Name) -> Bool {
+  catalog.operations[name].moves_money
+    or samples.called_from(catalog, name).any(callee => catalog.operations[callee].moves_money)
+}
+
+fn called_without_key(catalog: Catalog) -> Set<Name> {
+  var found = Set<Name>()
+  for _ in 0..catalog.operations.size {
+    for link in catalog.links {
+      if link.call.key == :drop or (link.call.key == :forward and found.has(link.from)) {
+        found.add(link.call.to)
+      }
+    }
+  }
+
+  found
+}
+
+// With retries on most calls, few catalogs would get as far as the rule for circles.
+fn with_few_retries(take sketch: Sketch, retried: Int) -> Catalog {
+  sketch.may_circle = true
+  for edit slot in sketch.calls[retried..] {
+    if edit slot is some(drawn) { drawn.retries = 0 }
+  }
+
+  sketch.catalog()
+}
+
+test "a circle is refused just if it breaks the rule, with a route that shows how" (
+  sketch: Sketch,
+) {
+  for retried in [0, 1, sketch.calls.size] {
+    catalog = with_few_retries(sketch, retried)
+    found = unsafe_route(catalog)
+    if found is none {
+      expect not catalog.operations.any((name, _) => breaks_circle_rule(catalog, name))
+    }
+
+    some(CouldChargeTwice { cause: :circle, route }) = found else continue
+    expect route.all(link => catalog.links.has(link))
+    for at in 1..route.size { expect route[at].from == route[at - 1].call.to }
+
+    passed = [route[0].from] + route.map(link => link.call.to)
+    expect passed.any(name => {
+      passed.count(other => other == name) > 1 and breaks_circle_rule(catalog, name)
+    })
+
+    expect route.any(link => lost_keys.find(catalog).links.has(link))
+    expect catalog.operations[passed[route.size]].moves_money
   }
 }
