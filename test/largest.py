@@ -116,6 +116,24 @@ def most_circles():
     assert last == {"total": OPERATIONS // 2, "items": [{"members": NAMES[-2:]}]}
 
 
+def longest_unsafe_circles():
+    """The key is lost on the longest circle, on the way into it, and at the end of the way out."""
+    def refused_route(operations):
+        status, refusal = send("POST", "/changes", {"put": {**chain(10, 1, "forward"), **operations}})
+        assert status == 409 and "circle" in refusal["error"], (status, refusal)
+        return [refusal["route"][0]["from"]] + [link["call"]["to"] for link in refusal["route"]]
+
+    assert refused_route({NAMES[-1]: operation([call(NAMES[0], key="new")] * 10, True)}) == NAMES[-1:] + NAMES * 2
+    assert refused_route({
+        NAMES[0]: operation([call(NAMES[1], key="drop")] * 10),
+        NAMES[-2]: operation([call(NAMES[1]), call(NAMES[-1])] * 10),
+    }) == NAMES[:-1] + NAMES[1:]
+    assert refused_route({
+        NAMES[0]: operation([call(NAMES[0]), call(NAMES[1])] * 10),
+        NAMES[-2]: operation([call(NAMES[-1], key="new")] * 10),
+    }) == NAMES[:1] + NAMES
+
+
 def longest_lost_key():
     declare(chain(10, 1, "drop"))
     lost = get("/findings/lost-keys")
@@ -200,6 +218,7 @@ try:
     many_readers()
     longest_circle()
     most_circles()
+    longest_unsafe_circles()
     longest_lost_key()
     widest_operation()
     fullest_bodies()
