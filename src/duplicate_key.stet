@@ -5,7 +5,7 @@ import graph
 import ./catalog { Catalog, Link }
 import ./circles
 import ./operation { Call, KeyUse, Name }
-import ./reach { Route, is_on_circle, leads_to_money, reaches }
+import ./reach { Route, is_on_circle, joins, leads_to_money, reaches }
 
 // ## The rule
 

@@ -44,32 +44,245 @@ spec fn round_loses_key(route: [Link], at: Int) -> Bool {
 
 // ## The search
 
-// Takes each member of a circle to get copies of a request, as if its caller retried, and follows
-// those to money.
 fn route_round_unsafe_circle(catalog: Catalog, from_outside: Search) -> List<Link>? {
-  from_circles = search(catalog, circles.all_members(catalog).map(name => Visit {
-    name,
-    arrival: if from_outside.visited.has(keyless(name)) { :duplicated } else { :repeated },
-  }))
+  proved require every start in from_outside.starts { start.arrival == :keyed }
+  proved require is_complete(catalog, from_outside.visited)
+  proved require charges_once(catalog, from_outside.visited)
+  claim if result is none {
+    every name: Name { not is_on_unsafe_circle(catalog, name) }
+  }
 
-  end = try from_circles.double_charge(catalog)
+  claim if result is some(route) { shows_unsafe_circle(catalog, route) }
+
+  from_circles = search_from_circles(catalog, from_outside.visited)
+  end = from_circles.double_charge(catalog) else {
+    prove every name: Name { not is_on_unsafe_circle(catalog, name) } by {
+      circle_is_safe(catalog, from_outside.visited, from_circles.visited, name)
+    }
+
+    return none
+  }
+
   (member, onward) = from_circles.route_to(catalog, end)
   approach: List<Link> = if member.arrival == :duplicated {
-    from_outside.route_to(catalog, keyless(member.name)).1
+    way_without_key(catalog, from_outside, member.name)
   } else {
     []
   }
 
-  approach + way_round(catalog, member.name) + onward
+  round = way_round(catalog, member.name)
+  proof forwarding_keeps_key(onward, onward.size)
+  proof parts_show_unsafe_circle(catalog, approach, round, onward, member.name, end.name)
+  approach + round + onward
 }
 
-fn keyless(name: Name) -> Visit { Visit { name, arrival: :keyless } }
+// Takes each member of a circle to get copies of a request, as if its caller had retried.
+fn search_from_circles(catalog: Catalog, from_outside: Set<Visit>) -> Search {
+  claim every start in result.starts {
+    is_on_circle(catalog, start.name) and start.arrival is :repeated | :duplicated
+  }
+
+  claim has_every_circle(catalog, from_outside, result.visited)
+
+  search(catalog, circles.all_members(catalog).map(member => come_round(from_outside, member)))
+}
+
+fn come_round(from_outside: Set<Visit>, name: Name) -> Visit {
+  is_keyless = from_outside.has(Visit { name, arrival: :keyless })
+  Visit { name, arrival: if is_keyless { :duplicated } else { :repeated } }
+}
+
+fn way_without_key(catalog: Catalog, from_outside: Search, name: Name) -> List<Link> {
+  proved require every start in from_outside.starts { start.arrival == :keyed }
+  claim arrives_without_key(catalog, result, name)
+
+  (_, route) = from_outside.route_to(catalog, Visit { name, arrival: :keyless })
+  proof arrival_follows_rule(route, route.size)
+  route
+}
 
 fn way_round(catalog: Catalog, member: Name) -> List<Link> {
+  claim result.size > 0 and joins(catalog, result, member, member)
+
   // No call changes this arrival, so any way round comes back to the same visit.
   start = Visit { name: member, arrival: :duplicated }
   from_member = search(catalog, [start])
   (before, last) = first_ways(catalog, from_member.visited.keys()).get(start)
     else panic("a circle leads back to its member")
   from_member.route_to(catalog, before).1 + [last]
+}
+
+// ## Why a circle that's found is unsafe
+
+proof fn forwarding_keeps_key(route: [Link], count: Int) {
+  require 0 <= count <= route.size
+  claim if forwards(route) { arrival_after(:repeated, route, count) == :repeated }
+
+  if count > 0 { forwarding_keeps_key(route, count - 1) }
+}
+
+spec fn forwards(route: [Link]) -> Bool {
+  every link in route { link.call.key == :forward }
+}
+
+proof fn parts_show_unsafe_circle(
+  catalog: Catalog,
+  approach: [Link],
+  round: [Link],
+  onward: [Link],
+  member: Name,
+  end: Name,
+) {
+  require round.size > 0, joins(catalog, round, member, member)
+  require joins(catalog, onward, member, end), catalog.moves_money(end)
+  require arrives_without_key(catalog, approach, member)
+    or (approach.size == 0 and not forwards(onward))
+  claim shows_unsafe_circle(catalog, approach + round + onward)
+
+  spec route = approach + round + onward
+  prove is_on_unsafe_circle(catalog, member) by {
+    safe_circle_keeps_key(catalog, Route { links: approach }, round, onward, member, end)
+  }
+
+  spec first = route[0].from
+  reach.routes_join(catalog, approach, round, first, member, member)
+  reach.routes_join(catalog, approach + round, onward, first, member, end)
+  prove route[approach.size].from == member
+  prove round_loses_key(route, approach.size) by {
+    prove route[approach.size + round.size - 1].call.to == member
+    prove every at in 0..onward.size { route[approach.size + round.size + at] == onward[at] }
+    later_calls_change_no_key(approach, route, approach.size - 1)
+  }
+}
+
+proof fn later_calls_change_no_key(begun: [Link], route: [Link], at: Int) {
+  require at < begun.size <= route.size, route[..begun.size] == begun
+  claim sends_key(route, at) == sends_key(begun, at)
+  decreases at + 1
+
+  if at >= 0 { later_calls_change_no_key(begun, route, at - 1) }
+}
+
+proof fn safe_circle_keeps_key(
+  catalog: Catalog,
+  approach: Route,
+  round: [Link],
+  onward: [Link],
+  member: Name,
+  end: Name,
+) {
+  require round.size > 0, joins(catalog, round, member, member)
+  require joins(catalog, onward, member, end), catalog.moves_money(end)
+  claim is_on_unsafe_circle(catalog, member)
+    or (forwards(round)
+      and forwards(onward)
+      and not arrives_without_key(catalog, approach.links, member))
+
+  reach.route_reaches(catalog, Route { links: onward }, member, end)
+  reach.calls_are_on_the_way(catalog, round, member, member)
+  reach.calls_are_on_the_way(catalog, onward, member, end)
+  prove catalog.links.has(round[0]) and is_on_circle(catalog, member)
+}
+
+// ## Why no unsafe circle is missed
+
+spec fn has_every_circle(catalog: Catalog, from_outside: Set<Visit>, visited: Set<Visit>) -> Bool {
+  is_closed(catalog, visited) and every name: Name {
+    if is_on_circle(catalog, name) { visited.has(come_round(from_outside, name)) }
+  }
+}
+
+proof fn circle_is_safe(
+  catalog: Catalog,
+  from_outside: Set<Visit>,
+  visited: Set<Visit>,
+  member: Name,
+) {
+  require is_complete(catalog, from_outside), charges_once(catalog, from_outside)
+  require has_every_circle(catalog, from_outside, visited), charges_once(catalog, visited)
+  claim not is_on_unsafe_circle(catalog, member)
+
+  if is_on_circle(catalog, member) and leads_to_money(catalog, member) {
+    prove visited.has(come_round(from_outside, member))
+    duplicates_miss_money(catalog, from_outside, member)
+    duplicates_miss_money(catalog, visited, member)
+    prove every route: Route { not arrives_without_key(catalog, route.links, member) } by {
+      keyless_end_is_visited(catalog, from_outside, route.links, member)
+    }
+
+    prove every link in catalog.links {
+      if reaches(catalog, member, link.from) and link.call.key != :forward {
+        not reaches(catalog, link.call.to, member) and not leads_to_money(catalog, link.call.to)
+      }
+    } by {
+      copies_spread(catalog, visited, member, link.from)
+      prove visited.has(Visit { name: link.call.to, arrival: :duplicated })
+      copies_spread(catalog, visited, link.call.to, member)
+      duplicates_miss_money(catalog, visited, link.call.to)
+    }
+  }
+}
+
+proof fn keyless_end_is_visited(catalog: Catalog, visited: Set<Visit>, route: [Link], name: Name) {
+  require is_complete(catalog, visited)
+  claim if arrives_without_key(catalog, route, name) {
+    visited.has(Visit { name, arrival: :keyless }) or gets_duplicates(visited, name)
+  }
+
+  if arrives_without_key(catalog, route, name) {
+    route_is_visited(catalog, visited, route, route.size)
+    arrival_follows_rule(route, route.size)
+  }
+}
+
+spec fn gets_duplicates(visited: Set<Visit>, name: Name) -> Bool {
+  visited.has(Visit { name, arrival: :duplicated })
+}
+
+spec fn gets_copies(visited: Set<Visit>, name: Name) -> Bool {
+  visited.has(Visit { name, arrival: :repeated }) or gets_duplicates(visited, name)
+}
+
+spec fn passes_copies(visited: Set<Visit>, from: Name, to: Name) -> Bool {
+  (if gets_copies(visited, from) { gets_copies(visited, to) })
+    and if gets_duplicates(visited, from) { gets_duplicates(visited, to) }
+}
+
+proof fn duplicates_miss_money(catalog: Catalog, visited: Set<Visit>, name: Name) {
+  require is_closed(catalog, visited), charges_once(catalog, visited)
+  claim not (gets_duplicates(visited, name) and leads_to_money(catalog, name))
+
+  prove every end: Name {
+    if reaches(catalog, name, end) { passes_copies(visited, name, end) }
+  } by {
+    copies_spread(catalog, visited, name, end)
+  }
+}
+
+proof fn copies_spread(catalog: Catalog, visited: Set<Visit>, from: Name, to: Name) {
+  require is_closed(catalog, visited)
+  claim if reaches(catalog, from, to) { passes_copies(visited, from, to) }
+
+  prove every route: Route {
+    if joins(catalog, route.links, from, to) { passes_copies(visited, from, to) }
+  } by {
+    copies_follow_route(catalog, visited, route.links, from, to)
+  }
+}
+
+proof fn copies_follow_route(
+  catalog: Catalog,
+  visited: Set<Visit>,
+  route: [Link],
+  from: Name,
+  to: Name,
+) {
+  require is_closed(catalog, visited), joins(catalog, route, from, to)
+  claim passes_copies(visited, from, to)
+  decreases route.size
+
+  if route.size > 0 {
+    prove catalog.links.has(route[0]) and passes_copies(visited, from, route[0].call.to)
+    copies_follow_route(catalog, visited, route[1..], route[0].call.to, to)
+  }
 }

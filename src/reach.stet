@@ -80,7 +80,7 @@ pub proof fn reaches_through(catalog: Catalog, from: Name, middle: Name, to: Nam
   }
 }
 
-proof fn routes_join(
+pub proof fn routes_join(
   catalog: Catalog,
   first: [Link],
   second: [Link],
@@ -90,6 +90,16 @@ proof fn routes_join(
 ) {
   require joins(catalog, first, from, middle), joins(catalog, second, middle, to)
   claim joins(catalog, first + second, from, to)
+}
+
+pub proof fn calls_are_on_the_way(catalog: Catalog, route: [Link], from: Name, to: Name) {
+  require joins(catalog, route, from, to)
+  claim every at in 0..route.size {
+    reaches(catalog, from, route[at].from) and reaches(catalog, route[at].call.to, to)
+  } by {
+    route_reaches(catalog, Route { links: route[..at] }, from, route[at].from)
+    route_reaches(catalog, Route { links: route[at + 1..] }, route[at].call.to, to)
+  }
 }
 
 pub proof fn has_first_call(catalog: Catalog, from: Name, to: Name) {
