@@ -42,6 +42,61 @@ spec fn round_loses_key(route: [Link], at: Int) -> Bool {
       and every later in at..route.size { route[later].call.key == :forward })
 }
 
+// ## The harm that the rule prevents
+
+// Which key a request has after the route's first `count` calls. The outside caller's is 0, and the
+// one that the nth call makes is n.
+spec fn key_after(route: [Link], count: Int) -> Int? {
+  if not 0 < count <= route.size { return 0 }
+  match route[count - 1].call.key {
+    :new => count
+    :drop => none
+    :forward => key_after(route, count - 1)
+  }
+}
+
+spec fn final_key(route: [Link]) -> Int? { key_after(route, route.size) }
+
+// In a catalog that's accepted, a request brings a key to the circle, and pays under that key
+// whether or not it goes round first. `round` may go round any number of times.
+pub proof fn going_round_pays_under_one_key(
+  catalog: Catalog,
+  approach: [Link],
+  round: [Link],
+  onward: [Link],
+  entry: Name,
+  member: Name,
+  end: Name,
+) {
+  require unsafe_route(catalog) is none
+  require joins(catalog, approach, entry, member)
+  require round.size > 0, joins(catalog, round, member, member)
+  require joins(catalog, onward, member, end), catalog.moves_money(end)
+  claim final_key(approach) is not none
+  claim final_key(approach + onward) == final_key(approach)
+  claim final_key(approach + round + onward) == final_key(approach)
+
+  safe_circle_keeps_key(catalog, Route { links: approach }, round, onward, member, end)
+  has_key_if_sent(approach, approach.size)
+  key_is_forwarded(approach, approach + onward, approach.size + onward.size)
+  key_is_forwarded(approach, approach + round + onward, approach.size + round.size + onward.size)
+}
+
+proof fn has_key_if_sent(route: [Link], count: Int) {
+  require 0 <= count <= route.size
+  claim (key_after(route, count) is not none) == sends_key(route, count - 1)
+
+  if count > 0 { has_key_if_sent(route, count - 1) }
+}
+
+proof fn key_is_forwarded(begun: [Link], route: [Link], count: Int) {
+  require 0 <= count <= route.size, begun.size <= route.size
+  require route[..begun.size] == begun, forwards(route[begun.size..])
+  claim key_after(route, count) == key_after(begun, min(count, begun.size))
+
+  if count > 0 { key_is_forwarded(begun, route, count - 1) }
+}
+
 // ## The search
 
 fn route_round_unsafe_circle(catalog: Catalog, from_outside: Search) -> List<Link>? {
