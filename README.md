@@ -11,7 +11,8 @@ multiplying retries, impossible timeouts and routes that could charge a customer
 
 That serves http://127.0.0.1:8080 on a development database, which needs Postgres 14 or later to be
 installed. To use your own, set `DATABASE_URL`. `HOST`, `PORT` and `HOSTS` (the names that it answers
-to) are optional. Several copies can share a database.
+to) are optional. Several copies can share a database. Only this service should have write access to
+it, since another program could store a catalog that's unsafe or can't be read.
 
 Declare three retries at each of two layers, and see what one payment can turn into:
 
@@ -44,6 +45,13 @@ in sequence, and each is a list of calls that run in parallel. A call has:
 | `attempts` | How many it makes at most, counting the first |
 | `backoff_ms` | The longest pause between two attempts, or 0 if it's left out |
 | `key` | `forward` sends the duplicate key that the caller was given, if any. `new` makes one each time the caller runs, and keeps it for all of the call's attempts. `drop` sends none, or a different one on each attempt |
+
+Outside callers are taken to send a key. A customer's own retries are only checked if they're declared
+as an operation, such as a `customer` that calls `checkout` with several attempts.
+
+Going round a circle is a retry too. So a circle that can reach money gets the same 409 unless one key
+survives: no route arrives at it without a key, and every call on it, and from it to money, is
+`forward`.
 
 ## Routes
 Each takes a bearer token. The roles are reviewer, engineer and admin, and each may do all that the
@@ -86,7 +94,11 @@ tested. They rely on what Stet's libraries claim, as for big integers and `graph
   what was read, and the search for an unsafe route has found none. The only other code of ours that
   can write to the database is the three handlers that change accounts.
 - If that search finds nothing, no route of any length lets a retry reach a money-moving operation
-  without one key surviving from the retry on. If it returns a route, that route is real and does so.
+  without one key surviving from the retry on, and every circle that can reach money keeps one key. A
+  request then pays under the key that it brought to the circle, however often it goes round.
+- If the search blames a retry, its route is real, and takes that retry to money with no surviving key.
+- It only blames a circle if no retry is unsafe, and the circle can reach money and doesn't keep one
+  key. Its route is real, goes round that circle, loses the key and ends at money.
 - A change is valid just if it removes only operations that are declared and that it doesn't also put,
   leaves every callee declared, and stays within 2,000 operations and 20,000 calls.
 - A change that's valid and safe is written, unless locking, reading or writing fails. One that's
@@ -142,8 +154,11 @@ tested. They rely on what Stet's libraries claim, as for big integers and `graph
   reviewers try to change the catalog, and both them and engineers the accounts.
 - **That an ended token does nothing more,** on every route while a request is arriving, and in races
   with its changes.
-- **That a refusal's `route` is a shortest one,** on drawn catalogs. Slow models also check the counts,
-  waits, circles and lost keys there, in case a claim says the wrong thing.
-- **By examples:** paging, a call's `step` number, and the rest of the order of lists.
+- **That the `route` for an unsafe retry is a shortest one,** on drawn catalogs. A circle's needn't be.
+  Slow models also check the refusals, counts, waits, circles and lost keys there, in case a claim says
+  the wrong thing.
+- **That a name is judged alike** by `PUT` and by `POST /changes`, on drawn names.
+- **By examples:** a refusal's wording, that a stored unsafe circle is still reported and can be
+  mended, paging, a call's `step` number, and the rest of the order of lists.
 - **Size:** test/largest.py runs the largest catalogs through two copies of the built server, and races
   changes against each other and against reports. One copy has 384 MB, and gets 100 reports at once.
