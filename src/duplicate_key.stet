@@ -151,6 +151,7 @@ fn Search.route_to(self, catalog: Catalog, end: Visit) -> (Visit, List<Link>) {
   ways = first_ways(catalog, @visited.keys())
   var route = List<Link>(), at = end
   while not @starts.has(at) {
+    // The route grows backward, and always takes `at` to the end.
     invariant leads(catalog, at, route, end)
 
     (before, link) = ways.get(at) else panic("only a start has no way to it")

@@ -99,6 +99,8 @@ proof fn key_is_forwarded(begun: [Link], route: [Link], count: Int) {
 
 // ## The search
 
+// The route goes once round the circle, and on to money. If the key is lost before the circle, it
+// begins with the call that drops it.
 fn route_round_unsafe_circle(catalog: Catalog, from_outside: Search) -> List<Link>? {
   proved require every start in from_outside.starts { start.arrival == :keyed }
   proved require is_complete(catalog, from_outside.visited)
@@ -199,23 +201,7 @@ proof fn parts_show_unsafe_circle(
     safe_circle_keeps_key(catalog, Route { links: approach }, round, onward, member, end)
   }
 
-  spec first = route[0].from
-  reach.routes_join(catalog, approach, round, first, member, member)
-  reach.routes_join(catalog, approach + round, onward, first, member, end)
-  prove route[approach.size].from == member
-  prove round_loses_key(route, approach.size) by {
-    prove route[approach.size + round.size - 1].call.to == member
-    prove every at in 0..onward.size { route[approach.size + round.size + at] == onward[at] }
-    later_calls_change_no_key(approach, route, approach.size - 1)
-  }
-}
-
-proof fn later_calls_change_no_key(begun: [Link], route: [Link], at: Int) {
-  require at < begun.size <= route.size, route[..begun.size] == begun
-  claim sends_key(route, at) == sends_key(begun, at)
-  decreases at + 1
-
-  if at >= 0 { later_calls_change_no_key(begun, route, at - 1) }
+  prove round_loses_key(route, approach.size)
 }
 
 proof fn safe_circle_keeps_key(
@@ -236,7 +222,6 @@ proof fn safe_circle_keeps_key(
   reach.route_reaches(catalog, Route { links: onward }, member, end)
   reach.calls_are_on_the_way(catalog, round, member, member)
   reach.calls_are_on_the_way(catalog, onward, member, end)
-  prove catalog.links.has(round[0]) and is_on_circle(catalog, member)
 }
 
 // ## Why no unsafe circle is missed
@@ -258,7 +243,6 @@ proof fn circle_is_safe(
   claim not is_on_unsafe_circle(catalog, member)
 
   if is_on_circle(catalog, member) and leads_to_money(catalog, member) {
-    prove visited.has(come_round(from_outside, member))
     duplicates_miss_money(catalog, from_outside, member)
     duplicates_miss_money(catalog, visited, member)
     prove every route: Route { not arrives_without_key(catalog, route.links, member) } by {
@@ -270,8 +254,9 @@ proof fn circle_is_safe(
         not reaches(catalog, link.call.to, member) and not leads_to_money(catalog, link.call.to)
       }
     } by {
+      // Copies reach this call, which makes duplicates of them.
       copies_spread(catalog, visited, member, link.from)
-      prove visited.has(Visit { name: link.call.to, arrival: :duplicated })
+      prove gets_duplicates(visited, link.call.to)
       copies_spread(catalog, visited, link.call.to, member)
       duplicates_miss_money(catalog, visited, link.call.to)
     }
@@ -337,7 +322,6 @@ proof fn copies_follow_route(
   decreases route.size
 
   if route.size > 0 {
-    prove catalog.links.has(route[0]) and passes_copies(visited, from, route[0].call.to)
     copies_follow_route(catalog, visited, route[1..], route[0].call.to, to)
   }
 }

@@ -80,7 +80,7 @@ pub proof fn reaches_through(catalog: Catalog, from: Name, middle: Name, to: Nam
   }
 }
 
-pub proof fn routes_join(
+proof fn routes_join(
   catalog: Catalog,
   first: [Link],
   second: [Link],
