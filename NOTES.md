@@ -5,14 +5,18 @@
    the retry to that operation. Going round a circle is a retry. A change that would allow it is
    refused, whoever else is making one.
 2. A change that's refused changes nothing, and a safe one is never refused as unsafe. A circle that
-   keeps its key, or can't reach money, is never the reason for a refusal.
+   keeps its key, or can't reach money, is only refused if it breaks a declared limit.
 3. Attempt counts multiply along a path and add across paths, exactly, however large they get.
 4. A circular call chain is reported with its members, and never given a finite estimate.
 5. A wait is never understated, and every caller that gives up before its callee may answer is shown.
 6. Only engineers and admins change the catalog, and only people with a token see it.
-7. A report is of one catalog, even if it's read while a change is being saved.
+7. A report is of one catalog and its limits, even if it's read while a change is being saved.
 8. Once a token's replacement or its account's removal is answered, nothing more is saved under it,
    and no request that was still arriving is served.
+9. No saved change leaves a figure both over its limit and larger than it was, whoever else is changing
+   the catalog or the limits. No other change is refused as over a limit.
+10. A limit lasts, on its operation, until an admin replaces or removes it.
+11. A limit's figure agrees exactly with the estimates for the same catalog.
 
 ## Other rules
 - There's one catalog, which all engineers share. The last change to an operation replaces it whole.
@@ -40,7 +44,17 @@
   unbounded is `impossible`.
 - Circles that share a member are reported as one. An operation that calls itself is a circle.
 - `runs` is still exact for the parts of a chain that no circle leads to.
-- Changes wait for the catalog's lock, which has no time limit of its own.
+- A `max_runs` figure is the largest `runs` that the operation has in any one chain, including its own.
+  Separate chains aren't added up. A figure is over a limit only if it's larger, and unbounded is
+  larger than every number and equal to itself.
+- A limit is saved even if its figure is already over it, or the stored catalog is unsafe.
+- A change that's invalid or unsafe is refused for that. Otherwise removing an operation that has limits
+  gets 409 `has_limits`, and only then can a change get 409 `over_limit`.
+- A limit is a whole number from 1 to 1,000,000,000,000, so a null gets 400. A bad body gets its 400
+  before an undeclared operation's 404, and that comes before `too_large`. A name that no operation
+  could have gets 404 under /limits, whatever the method.
+- At most 100 operations have limits. Replacing one's limits doesn't count as one more.
+- Changes to the catalog and to limits wait for the same lock, which has no time limit of its own.
 - Removing an account, or replacing its token, waits for its changes that are already under way. A
   report that's already under way is still sent.
 - Each copy works on four reports at once. Others wait, with accounts taking turns, and get 503 after
