@@ -1,5 +1,7 @@
 // Short ways for tests to declare operations.
+import big { Integer }
 import ./catalog { Catalog }
+import ./counts
 import ./operation { Attempts, Call, KeyUse, Milliseconds, Name, Operation, Step, Timeout }
 
 pub fn call(
@@ -78,4 +80,18 @@ pub fn is_on_circle(catalog: Catalog, name: Name) -> Bool { called_from(catalog,
 
 pub fn leads_to_circle(catalog: Catalog, name: Name) -> Bool {
   called_from(catalog, name).any(callee => is_on_circle(catalog, callee))
+}
+
+// Five small operations can't have a figure that an Int doesn't hold.
+pub fn small(amount: Integer) -> Int { amount.to_int() else panic("too large") }
+
+// The largest `runs` that an operation has in any chain, or none if one is unbounded.
+pub fn most_runs(catalog: Catalog, name: Name) -> Int? {
+  var most = 0
+  for entry, _ in catalog.operations {
+    chain = counts.count_from(catalog, entry)
+    if chain.reached.has(name) { most = max(most, small(try chain.runs.get(name))) }
+  }
+
+  most
 }
