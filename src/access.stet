@@ -70,13 +70,13 @@ pub Engineer is verbs.Caller<Bearer> {
   }
 }
 
-pub check Admin { staff: Staff<Bearer> }
+pub check Admin { staff: Staff<Bearer>, pub engineer: Engineer }
 
 pub Admin is verbs.Caller<Bearer> {
   checks = ["current token"]
   fn admit(take staff: Staff<Bearer>, _: (), edit tx: Tx) -> Admin {
     check_token(edit tx, http.caller_of_staff(staff))
-    Admin { staff }
+    Admin { staff, engineer: Engineer { reader: Reader {} } }
   }
 }
 
@@ -134,3 +134,12 @@ pub fn writable_operations(_: Engineer) -> sql.Writable<Operations, sql.Everyone
 pub fn writable_calls(_: Engineer) -> sql.Writable<Calls, sql.Everyone> { Calls.rows() }
 
 pub fn catalog_lock(_: Engineer) -> sql.Writable<CatalogLock, sql.Everyone> { CatalogLock.rows() }
+
+// Anyone who's signed in may read limits too, but only admins may change them.
+
+pub type Limits {}
+Limits is tables.Shared { name = "operation_limit" }
+
+pub fn limits(_: Reader) -> sql.Rows<Limits> { Limits.rows().read_only() }
+
+pub fn writable_limits(_: Admin) -> sql.Writable<Limits, sql.Everyone> { Limits.rows() }

@@ -42,5 +42,17 @@ pub Migrations is db.Schema {
         create index operation_call_by_callee on operation_call (callee)
         """,
     ),
+    // The reference is deferred, since an operation is replaced by deleting its row and adding
+    // another. An older build would save changes that break limits, so it mustn't start.
+    db.step(
+      "create_limits",
+      """
+        create table operation_limit (
+          operation text collate "C" not null references operation deferrable initially deferred,
+          kind text not null check (kind in ('max_runs', 'max_wait_ms', 'max_busy_ms')),
+          allowed bigint not null check (allowed between 1 and 1000000000000),
+          primary key (operation, kind))
+        """,
+    ).block_rollback(),
   ]
 }

@@ -1,4 +1,4 @@
-// The routes that declare operations, and read them back.
+// The routes that declare operations and their limits, and read operations back.
 import error
 import json { Json }
 import sql { Row }
@@ -6,15 +6,18 @@ import server/db { Page, Tx }
 import server/http
 import server/owned
 import server/verbs { Verbs }
-import ./access { Bearer, Engineer, Reader }
+import ./access { Admin, Bearer, Engineer, Reader }
 import ./catalog { Change, Invalid, Link }
 import ./duplicate_key { CouldChargeTwice }
+import ./limits { HasLimits }
 import ./operation { Name, Operation }
 import ./storage
 
 pub fn add_routes(edit router: http.Router<Bearer>) {
   router.read("GET /operations", list_operations)
   router.query("GET /operations/:name", show_operation)
+  router.change("PUT /limits/:name", put_limits)
+  router.change("DELETE /limits/:name", remove_limits)
 
   // A body can hold the largest catalog. The fullest takes about 0.1 s to read.
   router.with(http.Options { max_body: 8 << 20, cpu: 2s }, group => {
@@ -44,6 +47,18 @@ fn remove_operation(engineer: Engineer, edit tx: Tx, name: Name) -> http.Respons
   make_change(engineer, edit tx, Change { remove: [name] })
 }
 
+fn put_limits(admin: Admin, edit tx: Tx, name: Name, declared: limits.Declared) {
+  if declared.on(name).is_empty() {
+    fail error.bad_request("give at least one of max_runs, max_wait_ms and max_busy_ms")
+  }
+
+  storage.replace_limits(edit tx, admin, name, declared)
+}
+
+fn remove_limits(admin: Admin, edit tx: Tx, name: Name) {
+  storage.remove_limits(edit tx, admin, name)
+}
+
 fn make_change(engineer: Engineer, edit tx: Tx, change: Change) -> http.Response {
   claim before storage.apply(_, _, applied) { identical(applied, change) }
   claim storage.apply called
@@ -57,6 +72,11 @@ fn make_change(engineer: Engineer, edit tx: Tx, change: Change) -> http.Response
     return match e {
       Invalid(reason) => refuse_invalid(reason)
       CouldChargeTwice(found) => refuse_unsafe(found)
+      HasLimits(found) => refuse(
+        409,
+        "has_limits",
+        "{found.operation} has limits, which an admin has to remove first",
+      )
       error.Error(other) => fail other
     }
   }

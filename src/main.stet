@@ -23,6 +23,8 @@ claim never uses access.writable_calls except [storage.apply]
 
 claim never uses Db.write except [
   storage.apply,
+  storage.replace_limits,
+  storage.remove_limits,
   accounts.add_account,
   accounts.remove_account,
   accounts.replace_token,
@@ -30,10 +32,11 @@ claim never uses Db.write except [
 
 // A report loads the catalog once, from one snapshot, so it can't mix two.
 claim never uses storage.load except [storage.apply, reports.current]
-claim before reports.current(_) inside http.run_route { not reports.current called }
+claim never uses storage.load_limits except [storage.apply, storage.replace_limits, reports.current]
+claim before reports.current(_, _) inside http.run_route { not reports.current called }
 
 // Each report holds its own catalog, so it has to wait for a turn before it loads one.
-claim before reports.current(_) inside slots.run_when_free { true }
+claim before reports.current(_, _) inside slots.run_when_free { true }
 
 fn add_routes(edit router: http.Router<Bearer>) {
   // Only the health check can be called without a token.

@@ -12,7 +12,7 @@ import server/scenarios {
 import server/test_db
 import ./catalog { Change }
 import ./model { Drawn, Model }
-import ./operation { KeyUse, Name, Operation }
+import ./operation { Attempts, KeyUse, Name, Operation, Timeout }
 import ./samples { Sketch, Small, bank, call, names, service }
 
 with scenarios
@@ -727,6 +727,7 @@ fn set_up_team(name: Str) -> Customer {
   }
 
   expect put(engineer, pay, calls).status() == 204
+  set_limits(card, `{"max_runs":1000}`)
   Customer {
     people: [engineer, reviewer],
     staff: [admin()],
@@ -734,8 +735,185 @@ fn set_up_team(name: Str) -> Customer {
     never_changes: [
       ([reviewer], "select * from operation"),
       ([reviewer], "select * from operation_call"),
+      ([engineer, reviewer], "select * from operation_limit"),
       ([engineer, reviewer], "select id, name, role, token_hash::text from account"),
     ],
     refused: [(reviewer, "POST PUT PATCH DELETE /*")],
   }
+}
+
+// ## Limits
+
+fn app(attempts: Attempts = 3) -> Operation { service([[call("api", attempts, :new, 30_000)]]) }
+
+fn api(attempts: Attempts = 3) -> Operation {
+  service([[call("switch", attempts, :forward, 5000)]])
+}
+
+fn switch(attempts: Attempts = 3, key: KeyUse = :forward, timeout_ms: Timeout = 1000) -> Operation {
+  service([[call("nip", attempts, key, timeout_ms)]])
+}
+
+fn with_transfers(scene: fn()) {
+  with_server(() => {
+    declare([
+      ("app", app()),
+      ("ussd", service([[call("api", 1, :new, 15_000)]])),
+      ("api", api()),
+      ("switch", switch()),
+      ("nip", bank(800)),
+    ])
+
+    scene()
+  })
+}
+
+const nip_limits: Str = `{"max_runs":27}`
+const ussd_limits: Str = `{"max_wait_ms":15000,"max_busy_ms":20000}`
+
+fn set_limits(name: Str, body: Str) { expect admin().put("/limits/{name}", body).status() == 204 }
+
+// Some fields of each item in a reply's list, as one line for each.
+fn lines_of(reply: Reply, list: Str, fields: [Str]) -> List<Text> {
+  List.filled_by(reply.int_at("{list}.size"), at => {
+    fields.map(field => reply.json_at("{list}.{at}.{field}").replace("\"", "")).join(" ")
+  })
+}
+
+fn listed_limits(query: Str = "") -> List<Text> {
+  lines_of(admin().get("/limits{query}"), "items", [
+    "operation", "kind", "allowed", "figure", "over",
+  ])
+}
+
+test "limits are listed with those that are over first, then by operation and kind" {
+  with_transfers(() => {
+    expect admin().get("/limits").body == `{"total":0,"items":[]}`
+    set_limits("ussd", `{"max_busy_ms":20000,"max_wait_ms":15000,"max_runs":1000000000000}`)
+    set_limits("switch", `{"max_runs":8}`)
+    set_limits("nip", nip_limits)
+    expect listed_limits() == [
+      "switch max_runs 8 9 true",
+      "nip max_runs 27 27 false",
+      "ussd max_runs 1000000000000 1 false",
+      "ussd max_wait_ms 15000 15000 false",
+      "ussd max_busy_ms 20000 15000 false",
+    ]
+    expect admin().get("/limits?offset=1&limit=1").body
+      == `{"total":5,"items":[{"operation":"nip","kind":"max_runs","allowed":27,"figure":"27","over":false}]}`
+  })
+}
+
+test "limits outlast their operation's replacement and a restart, until an admin changes them" {
+  with_transfers(() => {
+    set_limits("ussd", ussd_limits)
+    expect put(hire("ada", :engineer), "ussd", service(work_ms: 5)).status() == 204
+    kill()
+    start([])
+    expect listed_limits() == ["ussd max_wait_ms 15000 5 false", "ussd max_busy_ms 20000 5 false"]
+
+    set_limits("ussd", `{"max_runs":2}`)
+    expect listed_limits() == ["ussd max_runs 2 1 false"]
+    expect admin().delete("/limits/ussd").status() == 204
+    expect listed_limits().is_empty()
+  })
+}
+
+test "an operation that has limits can't be removed, and the other refusals come first" {
+  with_transfers(() => {
+    set_limits("nip", nip_limits)
+    set_limits("ussd", ussd_limits)
+    expect put(admin(), "switch", switch(4, :drop)).text_at("code") == "could_charge_twice"
+    expect admin().delete("/operations/nip").text_at("code") == "undeclared_callee"
+    for (key, code) in [(KeyUse.drop, "could_charge_twice"), (KeyUse.forward, "has_limits")] {
+      change = change_of([("switch", switch(4, key))], ["ussd"])
+      expect admin().post("/changes", change).text_at("code") == code
+    }
+
+    refused = admin().delete("/operations/ussd")
+    expect refused.status() == 409 and refused.text_at("code") == "has_limits"
+    expect admin().delete("/limits/ussd").status() == 204
+    expect admin().delete("/operations/ussd").status() == 204
+  })
+}
+
+test "only admins change limits, and anyone with a token reads them" {
+  with_transfers(() => {
+    set_limits("nip", nip_limits)
+    ada = hire("ada", :engineer)
+    expect ada.put("/limits/nip", nip_limits).status() == 403
+    expect ada.delete("/limits/nip").status() == 403
+    expect hire("remi", :reviewer).get("/limits").status() == 200
+    expect anonymous().get("/limits").status() == 401
+  })
+}
+
+test "bad limits get 400, and a missing operation or missing limits get 404" {
+  with_transfers(() => {
+    for body in [
+      `{}`,
+      `{"max_runs":0}`,
+      `{"max_calls":5}`,
+      `{"max_runs":5,"max_calls":5}`,
+      `{"max_runs":5,"max_wait_ms":null}`,
+      `{"max_runs":5,"max_runs":6}`,
+      `{"max_runs":"5"}`,
+      `{"max_wait_ms":1.5}`,
+      `{"max_busy_ms":1000000000001}`,
+    ] {
+      expect admin().put("/limits/nip", body).status() == 400
+      expect admin().put("/limits/nobody", body).status() == 400
+    }
+
+    expect admin().put("/limits/nobody", nip_limits).status() == 404
+    expect admin().put("/limits/NIP", nip_limits).status() == 404
+    expect admin().delete("/limits/api").status() == 404
+    expect listed_limits().is_empty()
+  })
+}
+
+test "a change to limits that's sent again under its key doesn't undo a later one" {
+  with_transfers(() => {
+    (putting, deleting) =
+      (admin().with_header("idempotency-key", "p"), admin().with_header("idempotency-key", "d"))
+    expect putting.put("/limits/nip", `{"max_runs":5}`).status() == 204
+    expect deleting.delete("/limits/nip").status() == 204
+
+    set_limits("nip", nip_limits)
+    expect putting.put("/limits/nip", `{"max_runs":5}`).status() == 204
+    expect deleting.delete("/limits/nip").status() == 204
+    expect listed_limits() == ["nip max_runs 27 27 false"]
+  })
+}
+
+test "at most 100 operations have limits, even if two ask for the last place at once" {
+  stored: List<Sql> = [
+    "insert into operation select 'op' || n, false, 0 from generate_series(0, 100) n",
+    """
+      insert into operation_limit select 'op' || n, kind, 1
+      from generate_series(2, 100) n, unnest(array['max_runs', 'max_wait_ms']) kind
+      """,
+  ]
+
+  test_db.run(main, database.Migrations.steps, inserts: stored, () => {
+    replies = at_once(i => admin().put("/limits/op{i}", nip_limits))
+    expect replies.map(reply => reply.status()).sorted() == [204, 409]
+    late = if replies[0].status() == 409 { 0 } else { 1 }
+    expect replies[late].text_at("code") == "too_large"
+    expect replies[late].text_at("error") == "at most 100 operations can have limits"
+
+    set_limits("op2", ussd_limits)
+    expect admin().delete("/limits/op2").status() == 204
+    set_limits("op{late}", nip_limits)
+  })
+}
+
+// A slow database keeps two requests in step, so that with no lock both would read the same rows.
+fn at_once(send: fn(Int) -> Reply) -> List<Reply> {
+  if each(true, false) {
+    set_peer("sql", :slow(100ms))
+    _ = tasks.map_index(2, _ => admin().get("/operations"))  // so that each has a connection
+  }
+
+  simulate(only: [], () => tasks.map_index(2, i => send(i)))
 }

@@ -13,6 +13,7 @@ import ./catalog { Catalog, Link }
 import ./circles
 import ./counts
 import ./estimates { Estimate }
+import ./limits { Limit, Measured }
 import ./lost_keys
 import ./operation { Name }
 import ./storage
@@ -24,9 +25,15 @@ pub fn add_routes(edit router: http.Router<Bearer>) {
   router.read("GET /findings/circles", list_circles)
   router.read("GET /findings/timeouts", list_timeouts)
   router.read("GET /findings/lost-keys", list_lost_keys)
+  router.read("GET /limits", list_limits)
 }
 
-fn current(reader: Reader) -> Catalog { db.snapshot(tx => storage.load(edit tx, reader)) }
+fn current(reader: Reader, with_limits: Bool) -> (Catalog, List<Limit>) {
+  db.snapshot(tx => {
+    catalog = storage.load(edit tx, reader)
+    (catalog, if with_limits { storage.load_limits(edit tx, reader) } else { List<Limit>() })
+  })
+}
 
 // A report of the largest catalog takes tens of MB, so the others wait, and accounts take turns.
 const max_reports_at_once = 4
@@ -36,9 +43,18 @@ fn report<View: Copy + Owned>(
   request: Request,
   view: pure fn(Catalog) -> View fails error.Error,
 ) -> View {
+  take_turn(reader, request, with_limits: false, (catalog, _) => view(catalog))
+}
+
+fn take_turn<View: Copy + Owned>(
+  reader: Reader,
+  request: Request,
+  with_limits: Bool,
+  view: pure fn(Catalog, [Limit]) -> View fails error.Error,
+) -> View {
   slots.run_when_free("reports", () => max_reports_at_once, 25s, () => {
-    catalog = current(reader)
-    request.compute(() => view(catalog))
+    (catalog, declared) = current(reader, with_limits)
+    request.compute(() => view(catalog, declared))
   }) else fail error.new(503, "too many reports are waiting")
 }
 
@@ -144,5 +160,17 @@ fn list_lost_keys(reader: Reader, request: Request, paging: Paging) -> Listing<L
       link: format.Flat(link),
       path_to_money: lost.path_to_money(link),
     })
+  })
+}
+
+data LimitView is Json { limit: format.Flat<Limit>, figure: Text, over: Bool }
+
+fn limit_view(item: Measured) -> LimitView {
+  LimitView { limit: format.Flat(item.limit), figure: figure(item.figure), over: item.is_over() }
+}
+
+fn list_limits(reader: Reader, request: Request, paging: Paging) -> Listing<LimitView> {
+  take_turn(reader, request, with_limits: true, (catalog, declared) => {
+    paging.of(limits.measure(catalog, declared), limit_view)
   })
 }

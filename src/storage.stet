@@ -1,10 +1,12 @@
-// Keeps the catalog in the database. Every change to it goes through `apply`.
+// Keeps the catalog and its limits in the database. Every change to the catalog goes through
+// `apply`.
 import error
 import server/db { Tx }
 import server/row
-import ./access { Engineer, Reader }
+import ./access { Admin, Engineer, Reader }
 import ./catalog { Catalog, Change, Invalid }
 import ./duplicate_key { CouldChargeTwice }
+import ./limits { Limit }
 import ./operation { Name, Operation }
 import ./rows { CallRow, OperationRow, Rows }
 
@@ -25,6 +27,10 @@ pub fn find(edit tx: Tx, reader: Reader, name: Name) -> Operation? {
     "select * from {access.calls(reader)} where caller = {name} order by step, place"
   )
   rows.operation_of(found, calls)
+}
+
+pub fn load_limits(edit tx: Tx, reader: Reader) -> List<Limit> {
+  tx.all<Limit>("select * from {access.limits(reader)}")
 }
 
 // Saves the change, or fails with the reason that it's refused.
@@ -54,10 +60,12 @@ pub fn apply(edit tx: Tx, engineer: Engineer, change: Change) {
   lock(edit tx, engineer)
   changed = load(edit tx, engineer.reader).after(change)
   if duplicate_key.unsafe_route(changed) is some(found) { fail found }
+  limits.check_removals(load_limits(edit tx, engineer.reader), change)
   write(edit tx, engineer, change)
 }
 
-// Two changes that are each fine may not be so together, so they take turns.
+// Two changes that are each fine may not be so together, so they take turns. So do changes to
+// limits, or one could be answered while a change that hadn't seen it was still to be saved.
 fn lock(edit tx: Tx, engineer: Engineer) {
   _ = row.required(tx.one<Int>("select id from {access.catalog_lock(engineer)} for update"))
 }
@@ -70,4 +78,24 @@ fn write(edit tx: Tx, engineer: Engineer, change: Change) {
   tx.execute("delete from {access.writable_operations(engineer)} where name = any({outdated})")
   _ = tx.insert_all(access.writable_operations(engineer), added.operations)
   _ = tx.insert_all(access.writable_calls(engineer), added.calls)
+}
+
+pub fn replace_limits(edit tx: Tx, admin: Admin, name: Name, declared: limits.Declared) {
+  reader = admin.engineer.reader
+  lock(edit tx, admin.engineer)
+  _ = error.found(tx.one<Name>("select name from {access.operations(reader)} where name = {name}"))
+  if not limits.has_room_for(load_limits(edit tx, reader), name) {
+    fail error.conflict(
+      "at most {limits.max_limited_operations} operations can have limits",
+      code: "too_large",
+    )
+  }
+
+  tx.execute("delete from {access.writable_limits(admin)} where operation = {name}")
+  _ = tx.insert_all(access.writable_limits(admin), declared.on(name))
+}
+
+pub fn remove_limits(edit tx: Tx, admin: Admin, name: Name) {
+  lock(edit tx, admin.engineer)
+  tx.must_change("delete from {access.writable_limits(admin)} where operation = {name}")
 }

@@ -1,0 +1,82 @@
+// The limits that admins declare, and the figures that are held to them.
+import big { Integer }
+import json { Json }
+import sql { Row }
+import ./catalog { Catalog, Change }
+import ./estimates
+import ./most_runs
+import ./operation { Name }
+
+pub const max_limited_operations = 100
+
+// In the order that they're listed in.
+pub type Kind = max_runs | max_wait_ms | max_busy_ms
+pub Kind is Json
+pub Kind is Row
+
+pub type Allowed = Int where 1 <= it <= 1_000_000_000_000
+
+pub data Limit is Json, Row { operation: Name, kind: Kind, allowed: Allowed }
+
+// One operation's limits, as an admin sends them.
+pub data Declared { max_runs: Allowed?, max_wait_ms: Allowed?, max_busy_ms: Allowed? }
+pub Declared is Json { null_is_none = false }
+
+pub fn Declared.on(self, operation: Name) -> List<Limit> {
+  Kind.all.filter_map(kind => Limit { operation, kind, allowed: try @allowed(kind) })
+}
+
+fn Declared.allowed(self, kind: Kind) -> Allowed? {
+  match kind {
+    :max_runs => @max_runs
+    :max_wait_ms => @max_wait_ms
+    :max_busy_ms => @max_busy_ms
+  }
+}
+
+pub fn has_room_for(limits: [Limit], name: Name) -> Bool {
+  limited = Set.of(limits.map(limit => limit.operation))
+  limited.has(name) or limited.size < max_limited_operations
+}
+
+pub data HasLimits { operation: Name }
+
+// Otherwise an engineer could shed a limit, by removing its operation and declaring it again.
+pub fn check_removals(limits: [Limit], change: Change) {
+  limited = Set.of(limits.map(limit => limit.operation))
+  if change.remove.first_where(name => limited.has(name)) is some(operation) {
+    fail HasLimits { operation }
+  }
+}
+
+// A figure is none if it's unbounded.
+pub data Measured { limit: Limit, figure: Integer? }
+
+pub fn Measured.is_over(self) -> Bool { is_larger(@figure, Integer.from_int(@limit.allowed)) }
+
+// Unbounded is larger than every number, and equal to itself.
+fn is_larger(figure: Integer?, other: Integer?) -> Bool {
+  bound = other else return false
+  exact = figure else return true
+  exact.compare(bound) > 0
+}
+
+// Those that are over come first, and then the order is by operation and kind.
+pub fn measure(catalog: Catalog, limits: [Limit]) -> List<Measured> {
+  if limits.is_empty() { return [] }
+
+  known = estimates.estimate_all(catalog)
+  counted = limits.filter(limit => limit.kind == :max_runs).map(limit => limit.operation)
+  runs = most_runs.of_each(catalog, counted)
+  var measured = limits.map(limit => Measured {
+    limit,
+    figure: match limit.kind {
+      :max_runs => runs.get(limit.operation)
+      :max_wait_ms => known.get(limit.operation)?.worst_wait_ms
+      :max_busy_ms => known.get(limit.operation)?.worst_busy_ms
+    },
+  })
+
+  measured.sort_by(item => (not item.is_over(), item.limit.operation[..], Int(item.limit.kind)))
+  measured
+}
