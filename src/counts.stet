@@ -105,7 +105,7 @@ pub fn count_from(catalog: Catalog, entry: Name) -> Counts {
   Counts { reached, runs }
 }
 
-fn reached_from(catalog: Catalog, entry: Name) -> Set<Name> {
+pub fn reached_from(catalog: Catalog, entry: Name) -> Set<Name> {
   claim result.has(entry) and is_closed(catalog, result)
   claim every name: Name { result.has(name) == reaches(catalog, entry, name) }
 

@@ -804,6 +804,32 @@ test "limits are listed with those that are over first, then by operation and ki
   })
 }
 
+fn route_at(reply: Reply, item: Str) -> List<Text> {
+  lines_of(reply, "{item}.route", ["from", "call.to"])
+}
+
+const route_to_nip: List<Text> = ["app api", "api switch", "switch nip"]
+
+test "one operation's limits are shown with the route to cut" {
+  with_transfers(() => {
+    set_limits("nip", nip_limits)
+    set_limits("ussd", `{"max_runs":1,"max_busy_ms":14999}`)
+    nip = admin().get("/limits/nip")
+    expect lines_of(nip, "items", ["allowed", "figure", "over", "circle"]) == ["27 27 false null"]
+    expect route_at(nip, "items.0") == route_to_nip
+    expect admin().get("/limits/ussd").body
+      == `{"items":[`
+        + `{"operation":"ussd","kind":"max_busy_ms","allowed":14999,"figure":"15000","over":true,"route":null,"circle":null},`
+        + `{"operation":"ussd","kind":"max_runs","allowed":1,"figure":"1","over":false,"route":[],"circle":null}]}`
+
+    kill()
+    start([])
+    expect admin().get("/limits/nip").body == nip.body
+    expect put(hire("ada", :engineer), "nip", bank(800)).status() == 204
+    expect admin().get("/limits/nip").body == nip.body
+  })
+}
+
 test "limits outlast their operation's replacement and a restart, until an admin changes them" {
   with_transfers(() => {
     set_limits("ussd", ussd_limits)
@@ -843,8 +869,10 @@ test "only admins change limits, and anyone with a token reads them" {
     ada = hire("ada", :engineer)
     expect ada.put("/limits/nip", nip_limits).status() == 403
     expect ada.delete("/limits/nip").status() == 403
-    expect hire("remi", :reviewer).get("/limits").status() == 200
-    expect anonymous().get("/limits").status() == 401
+    remi = hire("remi", :reviewer)
+    for path in ["/limits", "/limits/nip"] {
+      expect remi.get(path).status() == 200 and anonymous().get(path).status() == 401
+    }
   })
 }
 
@@ -867,6 +895,7 @@ test "bad limits get 400, and a missing operation or missing limits get 404" {
 
     expect admin().put("/limits/nobody", nip_limits).status() == 404
     expect admin().put("/limits/NIP", nip_limits).status() == 404
+    expect admin().get("/limits/api").status() == 404
     expect admin().delete("/limits/api").status() == 404
     expect listed_limits().is_empty()
   })

@@ -23,6 +23,16 @@ pub fn of_each(catalog: Catalog, targets: [Name]) -> Map<Name, Integer> {
   most
 }
 
+// Of the operations that nothing calls, the first by name whose chain has the target's most runs.
+// No circle may lead to the target.
+pub fn busiest_entry(catalog: Catalog, target: Name) -> Name {
+  runs = runs_by_entry(catalog, call_order.callees_first(catalog), target)
+  most = largest(runs)
+  called = Set.of(catalog.links.map(link => link.call.to))
+  runs.keys().filter(entry => not called.has(entry) and runs[entry] == most).min()
+    else panic("a caller's chain has at least the runs that its callee's has")
+}
+
 fn below_circles(catalog: Catalog) -> Set<Name> {
   graph.reachable(
     circles.all_members(catalog),

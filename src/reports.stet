@@ -13,6 +13,7 @@ import ./catalog { Catalog, Link }
 import ./circles
 import ./counts
 import ./estimates { Estimate }
+import ./explanations { Explanation }
 import ./limits { Limit, Measured }
 import ./lost_keys
 import ./operation { Name }
@@ -26,6 +27,7 @@ pub fn add_routes(edit router: http.Router<Bearer>) {
   router.read("GET /findings/timeouts", list_timeouts)
   router.read("GET /findings/lost-keys", list_lost_keys)
   router.read("GET /limits", list_limits)
+  router.read("GET /limits/:name", show_limits)
 }
 
 fn current(reader: Reader, with_limits: Bool) -> (Catalog, List<Limit>) {
@@ -172,5 +174,24 @@ fn limit_view(item: Measured) -> LimitView {
 fn list_limits(reader: Reader, request: Request, paging: Paging) -> Listing<LimitView> {
   take_turn(reader, request, with_limits: true, (catalog, declared) => {
     paging.of(limits.measure(catalog, declared), limit_view)
+  })
+}
+
+data ExplainedView is Json { item: format.Flat<LimitView>, why: format.Flat<Explanation> }
+
+fn explained_view(catalog: Catalog, item: Measured) -> ExplainedView {
+  ExplainedView {
+    item: format.Flat(limit_view(item)),
+    why: format.Flat(explanations.explain(catalog, item)),
+  }
+}
+
+data LimitsView is Json { items: List<ExplainedView> }
+
+fn show_limits(reader: Reader, request: Request, name: Name) -> LimitsView {
+  take_turn(reader, request, with_limits: true, (catalog, declared) => {
+    own = declared.filter(limit => limit.operation == name)
+    if own.is_empty() { fail error.not_found() }
+    LimitsView { items: limits.measure(catalog, own).map(item => explained_view(catalog, item)) }
   })
 }
