@@ -9,8 +9,9 @@ import server/verbs { Verbs }
 import ./access { Admin, Bearer, Engineer, Reader }
 import ./catalog { Change, Invalid, Link }
 import ./duplicate_key { CouldChargeTwice }
-import ./limits { HasLimits }
+import ./limits { HasLimits, OverLimit }
 import ./operation { Name, Operation }
+import ./reports
 import ./storage
 
 pub fn add_routes(edit router: http.Router<Bearer>) {
@@ -77,6 +78,7 @@ fn make_change(engineer: Engineer, edit tx: Tx, change: Change) -> http.Response
         "has_limits",
         "{found.operation} has limits, which an admin has to remove first",
       )
+      OverLimit(found) => refuse_over_limit(found)
       error.Error(other) => fail other
     }
   }
@@ -121,5 +123,17 @@ fn refuse_unsafe(found: CouldChargeTwice) -> http.Response {
     error: "{cause} could reach {end}, which moves money, without its duplicate key",
     code: "could_charge_twice",
     route: found.route,
+  }))
+}
+
+data RefusedAsOver is Json { error: Text, code: Text, total: Int, broken: List<reports.BrokenView> }
+
+fn refuse_over_limit(found: OverLimit) -> http.Response {
+  first = found.broken[0].now.limit
+  http.json(409, json.encode(RefusedAsOver {
+    error: "{first.operation} would be over its {first.kind.name} of {first.allowed}, and worse than it is now",
+    code: "over_limit",
+    total: found.broken.size,
+    broken: found.broken.first_items(10).map(item => reports.broken_view(found.after, item)),
   }))
 }

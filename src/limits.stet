@@ -61,22 +61,38 @@ fn is_larger(figure: Integer?, other: Integer?) -> Bool {
   exact.compare(bound) > 0
 }
 
-// Those that are over come first, and then the order is by operation and kind.
-pub fn measure(catalog: Catalog, limits: [Limit]) -> List<Measured> {
+// Returns a figure for each limit, in the same order.
+fn figures_of(catalog: Catalog, limits: [Limit]) -> List<Integer?> {
   if limits.is_empty() { return [] }
 
   known = estimates.estimate_all(catalog)
   counted = limits.filter(limit => limit.kind == :max_runs).map(limit => limit.operation)
   runs = most_runs.of_each(catalog, counted)
-  var measured = limits.map(limit => Measured {
-    limit,
-    figure: match limit.kind {
-      :max_runs => runs.get(limit.operation)
-      :max_wait_ms => known.get(limit.operation)?.worst_wait_ms
-      :max_busy_ms => known.get(limit.operation)?.worst_busy_ms
-    },
+  limits.map(limit => match limit.kind {
+    :max_runs => runs.get(limit.operation)
+    :max_wait_ms => known.get(limit.operation)?.worst_wait_ms
+    :max_busy_ms => known.get(limit.operation)?.worst_busy_ms
   })
+}
 
+// Those that are over come first, and then the order is by operation and kind.
+pub fn measure(catalog: Catalog, limits: [Limit]) -> List<Measured> {
+  figures = figures_of(catalog, limits)
+  var measured =
+    List.filled_by(limits.size, at => Measured { limit: limits[at], figure: figures[at] })
   measured.sort_by(item => (not item.is_over(), item.limit.operation[..], Int(item.limit.kind)))
   measured
 }
+
+pub data Broken { now: Measured, was: Integer? }
+
+// The limits whose figures a change would leave both over them and larger than they were.
+pub fn broken_by(before: Catalog, after: Catalog, limits: [Limit]) -> List<Broken> {
+  over = measure(after, limits).filter(item => item.is_over())
+  were = figures_of(before, over.map(item => item.limit))
+  List
+    .filled_by(over.size, at => Broken { now: over[at], was: were[at] })
+    .filter(found => is_larger(found.now.figure, found.was))
+}
+
+pub data OverLimit { after: Catalog, broken: List<Broken> }

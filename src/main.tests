@@ -946,3 +946,121 @@ fn at_once(send: fn(Int) -> Reply) -> List<Reply> {
 
   simulate(only: [], () => tasks.map_index(2, i => send(i)))
 }
+
+// Returns each broken limit's operation, kind, figure, figure before and circle.
+fn over_limit(reply: Reply, total: Int) -> List<Text> {
+  expect reply.status() == 409 and reply.text_at("code") == "over_limit"
+  expect reply.int_at("total") == total
+  lines_of(reply, "broken", ["operation", "kind", "figure", "was", "circle"])
+}
+
+fn also_calling(declared: Operation, callee: Name) -> Operation {
+  var longer = copy declared
+  longer.steps.push([call(callee)])
+  longer
+}
+
+test "a change that takes runs over their limit is refused, and nothing is saved" {
+  with_transfers(() => {
+    set_limits("nip", nip_limits)
+    refused = put(hire("ada", :engineer), "switch", switch(4))
+    expect over_limit(refused, total: 1) == ["nip max_runs 36 27 null"]
+    expect refused.text_at("error")
+      == "nip would be over its max_runs of 27, and worse than it is now"
+    expect lines_of(refused, "broken", ["allowed", "over", "route.2.call.attempts"])
+      == ["27 true 4"]
+    expect is_stored([("switch", switch())])
+  })
+}
+
+test "a second route adds to the runs, unless the same change makes room for it" {
+  with_transfers(() => {
+    set_limits("nip", nip_limits)
+    refused = put(admin(), "app", also_calling(app(), "nip"))
+    expect over_limit(refused, total: 1) == ["nip max_runs 28 27 null"]
+    expect route_at(refused, "broken.0") == route_to_nip
+
+    expect put(admin(), "app", also_calling(app(2), "nip")).status() == 204
+    expect listed_limits() == ["nip max_runs 27 19 false"]
+  })
+}
+
+test "a figure that's already over its limit can stay or fall, but not rise" {
+  with_transfers(() => {
+    set_limits("nip", `{"max_runs":5}`)
+    expect listed_limits() == ["nip max_runs 5 27 true"]
+    expect put(admin(), "switch", switch(2)).status() == 204
+    expect listed_limits() == ["nip max_runs 5 18 true"]
+    expect put(admin(), "sms", service()).status() == 204
+    expect over_limit(put(admin(), "switch", switch(3)), total: 1) == ["nip max_runs 27 18 null"]
+  })
+}
+
+test "a longer timeout further down can keep a chain busy past its limit" {
+  with_transfers(() => {
+    set_limits("ussd", ussd_limits)
+    expect listed_limits()
+      == ["ussd max_wait_ms 15000 15000 false", "ussd max_busy_ms 20000 15000 false"]
+    refused = put(admin(), "switch", switch(timeout_ms: 4000))
+    expect over_limit(refused, total: 1) == ["ussd max_busy_ms 22000 15000 null"]
+    expect refused.json_at("broken.0.route") == "null"
+
+    expect put(admin(), "switch", switch(timeout_ms: 3000)).status() == 204
+    expect listed_limits()[1] == "ussd max_busy_ms 20000 19000 false"
+  })
+}
+
+test "a new circle breaks the limits on runs below it, and on times above it" {
+  with_transfers(() => {
+    set_limits("nip", nip_limits)
+    set_limits("ussd", ussd_limits)
+    refused = put(admin(), "switch", also_calling(switch(), "api"))
+    expect over_limit(refused, total: 3) == [
+      "nip max_runs unbounded 27 [api,switch]",
+      "ussd max_wait_ms unbounded 15000 [api,switch]",
+      "ussd max_busy_ms unbounded 15000 [api,switch]",
+    ]
+    expect lines_of(refused, "broken", ["route"]) == ["null", "null", "null"]
+
+    polling =
+      change_of([("nip", also_calling(bank(800), "poll")), ("poll", service([[call("poll")]]))])
+    expect over_limit(admin().post("/changes", polling), total: 2)
+      == ["ussd max_wait_ms unbounded 15000 [poll]", "ussd max_busy_ms unbounded 15000 [poll]"]
+  })
+}
+
+test "a figure that's already unbounded refuses no change" {
+  with_transfers(() => {
+    declare([("switch", also_calling(switch(), "api"))])
+    set_limits("nip", nip_limits)
+    expect listed_limits() == ["nip max_runs 27 unbounded true"]
+    expect put(admin(), "app", app(9)).status() == 204
+    expect put(admin(), "switch", switch()).status() == 204
+    expect listed_limits() == ["nip max_runs 27 81 true"]
+  })
+}
+
+test "a refusal counts every broken limit, and shows the first ten" {
+  with_transfers(() => {
+    for name in ["ussd", "switch", "nip", "app", "api"] {
+      set_limits(name, `{"max_runs":1,"max_wait_ms":1,"max_busy_ms":1}`)
+    }
+
+    refused = put(admin(), "nip", also_calling(bank(800), "api"))
+    expect over_limit(refused, total: 13).size == 10
+    expect lines_of(refused, "broken", ["operation"]).join(" ")
+      == "api api api app app nip nip nip switch switch"
+  })
+}
+
+test "of two changes at once that are only over a limit together, just one is saved" {
+  with_transfers(() => {
+    set_limits("nip", `{"max_runs":40}`)
+    changes: List<(Name, Operation)> = [("switch", switch(4)), ("api", api(4))]
+    replies = at_once(i => put(admin(), changes[i].0, changes[i].1))
+    saved = if replies[0].status() == 204 { 0 } else { 1 }
+    expect replies[saved].status() == 204
+    expect over_limit(replies[1 - saved], total: 1) == ["nip max_runs 48 36 null"]
+    expect is_stored([changes[saved]]) and not is_stored([changes[1 - saved]])
+  })
+}

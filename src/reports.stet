@@ -14,7 +14,7 @@ import ./circles
 import ./counts
 import ./estimates { Estimate }
 import ./explanations { Explanation }
-import ./limits { Limit, Measured }
+import ./limits { Broken, Limit, Measured }
 import ./lost_keys
 import ./operation { Name }
 import ./storage
@@ -194,4 +194,10 @@ fn show_limits(reader: Reader, request: Request, name: Name) -> LimitsView {
     if own.is_empty() { fail error.not_found() }
     LimitsView { items: limits.measure(catalog, own).map(item => explained_view(catalog, item)) }
   })
+}
+
+pub data BrokenView is Json { item: format.Flat<ExplainedView>, was: Text }
+
+pub fn broken_view(after: Catalog, found: Broken) -> BrokenView {
+  BrokenView { item: format.Flat(explained_view(after, found.now)), was: figure(found.was) }
 }

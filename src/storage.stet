@@ -6,7 +6,7 @@ import server/row
 import ./access { Admin, Engineer, Reader }
 import ./catalog { Catalog, Change, Invalid }
 import ./duplicate_key { CouldChargeTwice }
-import ./limits { Limit }
+import ./limits { Limit, OverLimit }
 import ./operation { Name, Operation }
 import ./rows { CallRow, OperationRow, Rows }
 
@@ -58,9 +58,14 @@ pub fn apply(edit tx: Tx, engineer: Engineer, change: Change) {
   claim if fails error.Error(_) { lock failed _ or load failed _ or write failed _ }
 
   lock(edit tx, engineer)
-  changed = load(edit tx, engineer.reader).after(change)
+  stored = load(edit tx, engineer.reader)
+  changed = stored.after(change)
   if duplicate_key.unsafe_route(changed) is some(found) { fail found }
-  limits.check_removals(load_limits(edit tx, engineer.reader), change)
+
+  declared = load_limits(edit tx, engineer.reader)
+  limits.check_removals(declared, change)
+  broken = limits.broken_by(stored, changed, declared)
+  if not broken.is_empty() { fail OverLimit { after: changed, broken } }
   write(edit tx, engineer, change)
 }
 
