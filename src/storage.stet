@@ -6,7 +6,7 @@ import server/row
 import ./access { Admin, Engineer, Reader }
 import ./catalog { Catalog, Change, Invalid }
 import ./duplicate_key { CouldChargeTwice }
-import ./limits { Limit, OverLimit }
+import ./limits { Broken, Limit, OverLimit }
 import ./operation { Name, Operation }
 import ./rows { CallRow, OperationRow, Rows }
 
@@ -64,9 +64,19 @@ pub fn apply(edit tx: Tx, engineer: Engineer, change: Change) {
 
   declared = load_limits(edit tx, engineer.reader)
   limits.check_removals(declared, change)
+  if not declared.is_empty() { allow_time_to_judge(edit tx) }
   broken = limits.broken_by(stored, changed, declared)
   if not broken.is_empty() { fail OverLimit { after: changed, broken } }
   write(edit tx, engineer, change)
+}
+
+// Judging a change against the most limits takes about 2 s. This leaves room for a slow machine.
+pub const judging_time = 20s
+
+// Postgres would end a transaction that's idle for 3 s, as this one is while it's judged.
+fn allow_time_to_judge(edit tx: Tx) {
+  idle_ms = "{judging_time.ms()}"
+  _ = tx.one<Text>("select set_config('idle_in_transaction_session_timeout', {idle_ms}, true)")
 }
 
 // Two changes that are each fine may not be so together, so they take turns. So do changes to

@@ -134,6 +134,62 @@ def longest_unsafe_circles():
     }) == NAMES[:1] + NAMES
 
 
+def braid(top_attempts):
+    """Each operation calls the next ten, so no two calls can be counted as one."""
+    def calls_of(at):
+        return [call(to, ATTEMPTS if at else top_attempts) for to in NAMES[at + 1:at + 11]]
+
+    return {name: operation(calls_of(at)) for at, name in enumerate(NAMES)}
+
+
+def in_ten_seconds(*request):
+    began = time.monotonic()
+    reply = send(*request, port=PORTS[1])
+    assert time.monotonic() - began < 10, request[:2]
+    return reply
+
+
+def most_limits():
+    """The deepest operations are far over their limits, so each figure is needed before and after."""
+    def runs_from_top(top_attempts):
+        runs = [1]
+        for at in range(1, OPERATIONS):
+            callers = range(max(at - 10, 0), at)
+            runs.append(sum(runs[caller] * (ATTEMPTS if caller else top_attempts) for caller in callers))
+        return runs[-100:]
+
+    limited, top = NAMES[-100:], f"/operations/{NAMES[0]}"
+    declare(braid(3))
+    for name in limited:
+        assert send("PUT", f"/limits/{name}", {"max_runs": 1, "max_wait_ms": 1, "max_busy_ms": 1})[0] == 204
+    assert send("PUT", f"/limits/{NAMES[0]}", {"max_runs": 1})[1]["code"] == "too_large"
+
+    assert in_ten_seconds("POST", "/changes", {"put": braid(2)})[0] == 204
+    status, refusal = in_ten_seconds("PUT", top, braid(3)[NAMES[0]])
+    assert status == 409 and refusal["total"] == 100, (status, refusal)
+    assert [int(item["figure"]) for item in refusal["broken"]] == runs_from_top(3)[:10]
+    assert [int(item["was"]) for item in refusal["broken"]] == runs_from_top(2)[:10]
+
+    status, listed = in_ten_seconds("GET", "/limits")
+    assert listed["total"] == 300 and [int(item["figure"]) for item in listed["items"][::3]] == runs_from_top(2)[:34]
+    with ThreadPoolExecutor(8) as pool:
+        reports = pool.map(lambda _: send("GET", "/limits", port=PORTS[1]), range(8))
+        assert send("PUT", top, braid(3)[NAMES[0]], PORTS[1]) == (409, refusal)
+        assert list(reports) == [(200, listed)] * 8
+
+    status, shown = in_ten_seconds("GET", f"/limits/{NAMES[-1]}")
+    assert [link["from"] for link in shown["items"][0]["route"]] == NAMES[:-1]
+
+    status, refusal = in_ten_seconds("PUT", f"/operations/{NAMES[-1]}", operation([call(NAMES[0])]))
+    assert refusal["total"] == 300 and [item["circle"] for item in refusal["broken"]] == [NAMES] * 10
+
+    status, refusal = in_ten_seconds("POST", "/changes", {"put": chain(10, ATTEMPTS, "forward")})
+    assert int(refusal["broken"][0]["figure"]) == (10 * ATTEMPTS) ** (OPERATIONS - 100)
+
+    for name in limited:
+        assert send("DELETE", f"/limits/{name}")[0] == 204
+
+
 def longest_lost_key():
     declare(chain(10, 1, "drop"))
     lost = get("/findings/lost-keys")
@@ -219,6 +275,7 @@ try:
     longest_circle()
     most_circles()
     longest_unsafe_circles()
+    most_limits()
     longest_lost_key()
     widest_operation()
     fullest_bodies()
