@@ -11,7 +11,8 @@ import server/scenarios {
 }
 import server/test_db
 import ./catalog { Change }
-import ./model { Drawn, Model }
+import ./limits { Limit }
+import ./model { Drawn, DrawnLimit, Model }
 import ./operation { Attempts, KeyUse, Name, Operation, Timeout }
 import ./samples { Sketch, Small, bank, call, names, service }
 
@@ -607,6 +608,8 @@ type Action =
   | change(puts: [Drawn?; 3], removes: [Small?; 2])
   | replace_all(Sketch)
   | restart
+  | limit(DrawnLimit, with_other_kinds: Bool)
+  | remove_limits(Small)
 
 type Actions = List<Action> where it.size <= 12
 
@@ -622,7 +625,7 @@ test "the server agrees with a plain model through any series of changes" (actio
     var model = Model { operations: Map.of_pairs(first) }
 
     for action in actions {
-      if perform(ada, action) is some((change, reply)) {
+      if perform(ada, action, edit model) is some((change, reply)) {
         (status, code) = model.change(change) else (204, "")
         expect reply.status() == status and (status == 204 or reply.text_at("code") == code)
       }
@@ -633,8 +636,8 @@ test "the server agrees with a plain model through any series of changes" (actio
   })
 }
 
-// Returns the change that the action asked for, if any, and the reply to it.
-fn perform(engineer: TestClient, action: Action) -> (Change, Reply)? {
+// Returns the change to the catalog that the action asked for, if any, and the reply to it.
+fn perform(engineer: TestClient, action: Action, edit model: Model) -> (Change, Reply)? {
   match action {
     :put(drawn) => {
       (name, declared) = drawn.entry()
@@ -649,6 +652,19 @@ fn perform(engineer: TestClient, action: Action) -> (Change, Reply)? {
     :restart => {
       kill()
       start([])
+      none
+    }
+    :limit(drawn, with_other_kinds) => {
+      own = limits.Kind.all
+        .filter(kind => with_other_kinds or kind == drawn.kind)
+        .map(kind => Limit { ..drawn.limit(), kind })
+      body = json.encode(Map.of(own, limit => (Text(limit.kind.name), limit.allowed)))
+      name = names[drawn.name]
+      expect admin().put("/limits/{name}", body).status() == model.set_limits(name, own)
+      none
+    }
+    :remove_limits(at) => {
+      expect admin().delete("/limits/{names[at]}").status() == model.set_limits(names[at], [])
       none
     }
   }
@@ -1062,5 +1078,67 @@ test "of two changes at once that are only over a limit together, just one is sa
     expect replies[saved].status() == 204
     expect over_limit(replies[1 - saved], total: 1) == ["nip max_runs 48 36 null"]
     expect is_stored([changes[saved]]) and not is_stored([changes[1 - saved]])
+  })
+}
+
+test "once a limit has been answered, no change that breaks it is saved" {
+  set_time_limit(5m)
+  with_transfers(() => {
+    (reply, at_answer) = simulate(
+      only: [:slow],
+      () => tasks.all(
+        () => put(admin(), "switch", switch(4)),
+        () => (admin().put("/limits/nip", nip_limits).status(), attempts_at_nip()),
+      ),
+    )
+
+    // A transaction that's held up for long is rolled back, and gets 503.
+    expect at_answer.0 == 503 or at_answer == (204, attempts_at_nip())
+    expect (reply.status() == 204) == (attempts_at_nip() == "4")
+  })
+}
+
+fn attempts_at_nip() -> Text? {
+  test_db.rows("select attempts from operation_call where callee = 'nip'")[0][0]
+}
+
+test "of a limit and its operation's removal at once, just one is saved" {
+  with_transfers(() => {
+    replies = at_once(i => {
+      if i == 0 {
+        admin().put("/limits/ussd", ussd_limits)
+      } else {
+        admin().delete("/operations/ussd")
+      }
+    })
+
+    if replies[0].status() == 204 {
+      expect replies[1].text_at("code") == "has_limits" and listed_limits().size == 2
+    } else {
+      expect replies[0].status() == 404 and replies[1].status() == 204
+      expect listed_limits().is_empty()
+    }
+  })
+}
+
+test "a report of limits is of one moment, while they and the catalog are changing" {
+  set_time_limit(5m)
+  path = each("/limits", "/limits/nip")
+  with_transfers(() => {
+    set_limits("nip", nip_limits)
+    (report, _) = simulate(
+      only: [:slow],
+      () => tasks.all(
+        () => admin().get(path),
+        () => {
+          if put(admin(), "switch", switch(2)).status() == 204 {
+            _ = admin().put("/limits/nip", `{"max_runs":18}`)
+          }
+        },
+      ),
+    )
+
+    if report.status() == 503 { return }  // A snapshot that's held up for long is rolled back.
+    expect lines_of(report, "items", ["allowed", "figure"])[0] is "27 27" | "27 18" | "18 18"
   })
 }

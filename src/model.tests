@@ -1,6 +1,6 @@
 // A plain model of the service, which keeps its operations in a Map, and changes to draw for it.
 // It takes its answers from the proved functions, so it checks what's around those: the routes, the
-// SQL and the JSON.
+// SQL and the JSON. Its rules for limits are its own.
 import big { Integer }
 import json
 import ./catalog { Catalog, Change, Link }
@@ -8,6 +8,8 @@ import ./circles
 import ./counts
 import ./duplicate_key
 import ./estimates { Estimate }
+import ./explanations
+import ./limits { Kind, Limit, Measured }
 import ./lost_keys
 import ./operation { Attempts, Call, KeyUse, Milliseconds, Name, Operation, Step, Timeout }
 import ./samples { Small, names }
@@ -38,7 +40,14 @@ pub fn Drawn.entry(self) -> (Name, Operation) {
   (names[@name], Operation { moves_money: @moves_money, work_ms: @work_ms, steps })
 }
 
-pub data Model { operations: Map<Name, Operation> }
+// These are low enough for a sketch's figures to be on either side of them.
+pub data DrawnLimit { name: Small, kind: Kind, allowed: Int where 1 <= it <= 40 }
+
+pub fn DrawnLimit.limit(self) -> Limit {
+  Limit { operation: names[@name], kind: @kind, allowed: @allowed }
+}
+
+pub data Model { operations: Map<Name, Operation>, limits: List<Limit> = [] }
 
 // Makes the change if it should be saved, and returns the status and the code of a refusal if not.
 pub fn Model.change(edit self, change: Change) -> (Int, Str)? {
@@ -57,8 +66,21 @@ pub fn Model.change(edit self, change: Change) -> (Int, Str)? {
   }
 
   if duplicate_key.unsafe_route(Catalog.of(next)) is not none { return (409, "could_charge_twice") }
+  if @limits.any(limit => not next.has(limit.operation)) { return (409, "has_limits") }
+  if not broken_by(Catalog.of(@operations), Catalog.of(next), @limits).is_empty() {
+    return (409, "over_limit")
+  }
+
   @operations = next
   none
+}
+
+// Replaces an operation's limits, or with none removes them, and returns the status.
+pub fn Model.set_limits(edit self, name: Name, own: [Limit]) -> Int {
+  others = @limits.filter(limit => limit.operation != name)
+  if not @operations.has(name) or (own.is_empty() and others == @limits) { return 404 }
+  @limits = others + own
+  204
 }
 
 // The body that each path should have. An operation that isn't declared has no path here.
@@ -99,6 +121,13 @@ pub fn Model.bodies(self) -> Map<Text, Text> {
     path = lost.path_to_money(link).map(found => json.encode(found)) else "null"
     "{fields_of(link)},{field("path_to_money", path)}"
   }))
+
+  listed = in_order(catalog, @limits)
+  bodies["/limits"] = listing(listed.map(limit => limit_fields(catalog, limit)))
+  for name, own in listed.group_by(limit => limit.operation) {
+    bodies["/limits/{name}"] =
+      "\{\"items\":[{objects(own.map(limit => explained(catalog, limit)))}]}"
+  }
 
   bodies
 }
@@ -144,3 +173,56 @@ fn chain(catalog: Catalog, entry: Name) -> Text {
 fn objects(items: [Text]) -> Text { items.map(fields => "\{{fields}}").join(",") }
 
 fn listing(items: [Text]) -> Text { "\{\"total\":{items.size},\"items\":[{objects(items)}]}" }
+
+// ## Limits
+
+pub fn figure_of(catalog: Catalog, limit: Limit) -> Int? {
+  if limit.kind == :max_runs { return samples.most_runs(catalog, limit.operation) }
+  known = estimates.estimate_all(catalog)
+  found = try known.get(limit.operation)
+  samples.small(if limit.kind == :max_wait_ms { found.worst_wait_ms } else { found.worst_busy_ms })
+}
+
+fn size_of(catalog: Catalog, limit: Limit) -> Int { figure_of(catalog, limit) else Int.max_value() }
+
+pub fn is_over(catalog: Catalog, limit: Limit) -> Bool { size_of(catalog, limit) > limit.allowed }
+
+pub fn in_order(catalog: Catalog, declared: [Limit]) -> List<Limit> {
+  var listed = List<Limit>()
+  for over in [true, false] {
+    for name in names.sorted() {
+      for kind in [Kind.max_runs, Kind.max_wait_ms, Kind.max_busy_ms] {
+        limit =
+          declared.first_where(each => each.operation == name and each.kind == kind) else continue
+        if is_over(catalog, limit) == over { listed.push(limit) }
+      }
+    }
+  }
+
+  listed
+}
+
+pub fn broken_by(before: Catalog, after: Catalog, declared: [Limit]) -> List<Limit> {
+  in_order(after, declared)
+    .filter(limit => is_over(after, limit) and size_of(after, limit) > size_of(before, limit))
+}
+
+fn limit_fields(catalog: Catalog, limit: Limit) -> Text {
+  [
+    field("operation", json.quote(limit.operation)),
+    field("kind", json.quote(limit.kind.name)),
+    field("allowed", "{limit.allowed}"),
+    figure("figure", figure_of(catalog, limit).map(n => Integer.from_int(n))),
+    field("over", "{is_over(catalog, limit)}"),
+  ].join(",")
+}
+
+fn explained(catalog: Catalog, limit: Limit) -> Text {
+  item = Measured { limit, figure: figure_of(catalog, limit).map(n => Integer.from_int(n)) }
+  why = explanations.explain(catalog, item)
+  [
+    limit_fields(catalog, limit),
+    field("route", why.route.map(links => json.encode(links)) else "null"),
+    field("circle", why.circle.map(members => json.encode(members)) else "null"),
+  ].join(",")
+}
