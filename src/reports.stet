@@ -26,8 +26,12 @@ pub fn add_routes(edit router: http.Router<Bearer>) {
   router.read("GET /findings/circles", list_circles)
   router.read("GET /findings/timeouts", list_timeouts)
   router.read("GET /findings/lost-keys", list_lost_keys)
-  router.read("GET /limits", list_limits)
-  router.read("GET /limits/:name", show_limits)
+
+  // These can take a second, and a busy server wouldn't let them go past the usual limit.
+  router.with(http.Options { cpu: storage.judging_time }, group => {
+    group.read("GET /limits", list_limits)
+    group.read("GET /limits/:name", show_limits)
+  })
 }
 
 fn current(reader: Reader, with_limits: Bool) -> (Catalog, List<Limit>) {

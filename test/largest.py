@@ -172,10 +172,10 @@ def most_limits():
 
     status, listed = in_ten_seconds("GET", "/limits")
     assert listed["total"] == 300 and [int(item["figure"]) for item in listed["items"][::3]] == runs_from_top(2)[:34]
-    with ThreadPoolExecutor(8) as pool:
-        reports = pool.map(lambda _: send("GET", "/limits", port=PORTS[1]), range(8))
+    with ThreadPoolExecutor(16) as pool:
+        reports = pool.map(lambda _: send("GET", "/limits", port=PORTS[1]), range(16))
         assert send("PUT", top, braid(3)[NAMES[0]], PORTS[1]) == (409, refusal)
-        assert list(reports) == [(200, listed)] * 8
+        assert list(reports) == [(200, listed)] * 16
 
     status, shown = in_ten_seconds("GET", f"/limits/{NAMES[-1]}")
     assert [link["from"] for link in shown["items"][0]["route"]] == NAMES[:-1]
