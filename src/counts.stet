@@ -31,7 +31,7 @@ spec fn calls_to(catalog: Catalog, reached: Set<Name>, name: Name) -> [Link] {
   catalog.links.filter(link => reached.has(link.from)).filter(link => link.call.to == name)
 }
 
-spec fn value_of(runs: Map<Name, Integer>, name: Name) -> Int {
+pub spec fn value_of(runs: Map<Name, Integer>, name: Name) -> Int {
   if runs.get(name) is some(count) { count.value() } else { 0 }
 }
 
@@ -53,15 +53,19 @@ spec fn is_bounded(catalog: Catalog, entry: Name, name: Name) -> Bool {
   reaches(catalog, entry, name) and not is_past_circle(catalog, entry, name)
 }
 
+pub spec fn are_right(catalog: Catalog, entry: Name, found: Counts) -> Bool {
+  found.reached.has(entry)
+    and is_closed(catalog, found.reached)
+    and (every name: Name { found.reached.has(name) == reaches(catalog, entry, name) })
+    and (every name, _ in catalog.operations {
+      found.runs.has(name) == is_bounded(catalog, entry, name)
+    })
+    and every name, _ in found.runs { adds_up(catalog, entry, found.reached, found.runs, name) }
+}
+
 // Each operation needs its callers' counts first, and on a circle none can be first.
 pub fn count_from(catalog: Catalog, entry: Name) -> Counts {
-  claim result.reached.has(entry) and is_closed(catalog, result.reached)
-  claim every name: Name { result.reached.has(name) == reaches(catalog, entry, name) }
-  claim every name, _ in catalog.operations {
-    result.runs.has(name) == is_bounded(catalog, entry, name)
-  }
-
-  claim every name, _ in result.runs { adds_up(catalog, entry, result.reached, result.runs, name) }
+  claim are_right(catalog, entry, result)
   claim avoids_circles(catalog, result.runs)
 
   reached = reached_from(catalog, entry)
@@ -142,6 +146,26 @@ fn calls_through(links: [Link], runs: Map<Name, Integer>) -> Integer {
   }
 
   total
+}
+
+// A caller that the entry doesn't reach has no runs, so it can be left in the sum.
+pub proof fn adds_up_over_all_calls(catalog: Catalog, entry: Name, found: Counts, name: Name) {
+  require are_right(catalog, entry, found), catalog.operations.has(name)
+  require not is_past_circle(catalog, entry, name)
+
+  spec arriving = catalog.links.filter(link => link.call.to == name)
+  claim value_of(found.runs, name)
+    == (if name == entry { 1 } else { 0 })
+      + arriving.sum(link => link.call.attempts * value_of(found.runs, link.from))
+
+  prove every link in catalog.links {
+    found.reached.has(link.from) or value_of(found.runs, link.from) == 0
+  }
+
+  prove arriving.sum(link => link.call.attempts * value_of(found.runs, link.from))
+    == calls_to(catalog, found.reached, name)
+      .sum(link => link.call.attempts * value_of(found.runs, link.from))
+  if not found.reached.has(name) { prove calls_to(catalog, found.reached, name) == [] }
 }
 
 // When an operation's turn comes, its callers all have counts, unless it's past a circle.
