@@ -21,6 +21,8 @@ import ./storage
 claim never uses access.writable_operations except [storage.apply]
 claim never uses access.writable_calls except [storage.apply]
 
+claim never uses access.writable_limits except [storage.replace_limits, storage.remove_limits]
+
 claim never uses Db.write except [
   storage.apply,
   storage.replace_limits,

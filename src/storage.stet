@@ -6,7 +6,7 @@ import server/row
 import ./access { Admin, Engineer, Reader }
 import ./catalog { Catalog, Change, Invalid }
 import ./duplicate_key { CouldChargeTwice }
-import ./limits { Broken, Limit, OverLimit }
+import ./limits { HasLimits, Limit, OverLimit }
 import ./operation { Name, Operation }
 import ./rows { CallRow, OperationRow, Rows }
 
@@ -36,10 +36,19 @@ pub fn load_limits(edit tx: Tx, reader: Reader) -> List<Limit> {
 // Saves the change, or fails with the reason that it's refused.
 pub fn apply(edit tx: Tx, engineer: Engineer, change: Change) {
   claim before load(_, _) { lock returned _ }
+  claim before load_limits(_, _) { lock returned _ }
   claim before write(_, _, saved) {
     last load returned current
       and last Catalog.after(current, saved) returned checked
       and last duplicate_key.unsafe_route(checked) returned none
+  }
+
+  claim before write(_, _, saved) {
+    last load returned current
+      and last Catalog.after(current, saved) returned checked
+      and last load_limits returned held
+      and not limits.are_removed_by(held, saved)
+      and every limit in held { limits.is_kept(limit, current, checked) }
   }
 
   // It's this change that's written, and success isn't reported without that.
@@ -48,6 +57,7 @@ pub fn apply(edit tx: Tx, engineer: Engineer, change: Change) {
 
   // A refusal comes before anything is written.
   claim if fails Invalid(_) or fails CouldChargeTwice(_) { write never called }
+  claim if fails HasLimits(_) or fails OverLimit(_) { write never called }
 
   // A change is only refused for a true reason. Otherwise only the database can stop it.
   claim if fails Invalid(_) { last load returned current and not current.allows(change) }
@@ -55,7 +65,31 @@ pub fn apply(edit tx: Tx, engineer: Engineer, change: Change) {
     last Catalog.after returned checked and found.is_true_of(checked)
   }
 
-  claim if fails error.Error(_) { lock failed _ or load failed _ or write failed _ }
+  claim if fails HasLimits(_) {
+    last duplicate_key.unsafe_route returned none
+      and last load_limits returned held
+      and limits.are_removed_by(held, change)
+  }
+
+  claim if fails OverLimit(refusal) {
+    last load returned current
+      and last Catalog.after(current, change) returned checked
+      and last duplicate_key.unsafe_route(checked) returned none
+      and last load_limits returned held
+      and not limits.are_removed_by(held, change)
+      and refusal.broken.size > 0
+      and every found in refusal.broken {
+        held.has(found.now.limit) and found.is_true_of(current, checked)
+      }
+  }
+
+  claim if fails error.Error(_) {
+    lock failed _
+      or load failed _
+      or load_limits failed _
+      or allow_time_to_judge failed _
+      or write failed _
+  }
 
   lock(edit tx, engineer)
   stored = load(edit tx, engineer.reader)
@@ -96,6 +130,9 @@ fn write(edit tx: Tx, engineer: Engineer, change: Change) {
 }
 
 pub fn replace_limits(edit tx: Tx, admin: Admin, name: Name, declared: limits.Declared) {
+  claim before load_limits(_, _) { lock returned _ }
+  claim before access.writable_limits(_) { lock returned _ }
+
   reader = admin.engineer.reader
   lock(edit tx, admin.engineer)
   _ = error.found(tx.one<Name>("select name from {access.operations(reader)} where name = {name}"))
@@ -111,6 +148,8 @@ pub fn replace_limits(edit tx: Tx, admin: Admin, name: Name, declared: limits.De
 }
 
 pub fn remove_limits(edit tx: Tx, admin: Admin, name: Name) {
+  claim before access.writable_limits(_) { lock returned _ }
+
   lock(edit tx, admin.engineer)
   tx.must_change("delete from {access.writable_limits(admin)} where operation = {name}")
 }
