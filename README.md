@@ -53,6 +53,31 @@ Going round a circle is a retry too. So a circle that can reach money gets the s
 survives: no route arrives at it without a key, and every call on it, and from it to money, is
 `forward`.
 
+## Limits
+An admin can cap an operation's figures, and every change is then held to the caps:
+
+    api /limits/nip.transfer -X PUT --json '{"max_runs": 16}'
+
+| Kind | Its figure |
+|-|-|
+| `max_runs` | The largest `runs` that the operation has in any chain, including its own |
+| `max_wait_ms` | Its `worst_wait_ms` |
+| `max_busy_ms` | Its `worst_busy_ms` |
+
+Each is a whole number from 1 to 1,000,000,000,000, and at most 100 operations have limits. A change
+gets 409 `over_limit` just if it would leave a figure both over its limit and larger than it was, so a
+team can work down to a new cap. The refusal has the `total` of limits at fault, and the first ten as
+`broken`. An operation keeps its limits when it's replaced, and removing it gets 409 `has_limits`.
+
+A limit is shown with its `operation`, `kind`, `allowed`, `figure` and `over`. In `broken` it also has
+`was`, the figure before. There and in `GET /limits/:name` it has two more fields, which may be null:
+- `route`, for a finite `max_runs`, shows where to cut. It begins at the first operation by name that
+  nothing calls and whose chain has the figure, and has the largest product of attempts from there.
+- `circle`, for an unbounded figure, has the members of the first reported circle that causes it.
+
+A database from before limits opens with none. After that an older build won't start on it, since it
+would ignore them. One that's already running goes on, so stop those before you declare a limit.
+
 ## Routes
 Each takes a bearer token. The roles are reviewer, engineer and admin, and each may do all that the
 one before it may. `ADMIN_TOKEN` is an admin's.
@@ -67,13 +92,15 @@ one before it may. `ADMIN_TOKEN` is an admin's.
 | `GET /findings/timeouts` | reviewer | Calls that are `impossible` (under the callee's `no_failure_ms`), then those where the caller `gives_up_early` (under its `worst_wait_ms`) |
 | `GET /findings/lost-keys` | reviewer | Calls that drop or replace the key, those with a `path_to_money` first |
 | `GET /findings/circles` | reviewer | The `members` of each circular chain |
+| `GET /limits`, `/limits/:name` | reviewer | Lists limits, or explains one operation's. Those that are over come first |
+| `PUT`, `DELETE /limits/:name` | admin | Replaces or removes an operation's limits |
 | `GET`, `POST /accounts` | admin | Lists accounts, or adds `{"name": …, "role": …}` |
 | `POST /accounts/:id/token`, `DELETE /accounts/:id` | admin | Replaces an account's token, or removes it |
 | `GET /healthz` | no token | Says that the server is up |
 
 A saved change gets 204, and may carry an `Idempotency-Key`. A list has up to `limit` items, at most
-100. Operations and accounts go on from `after`, which is the last page's `next`, and estimates and
-findings from an `offset`.
+100. Operations and accounts go on from `after`, which is the last page's `next`, and estimates,
+findings and limits from an `offset`.
 
 Figures are strings, since they can have thousands of digits. Each is exact, or is `"unbounded"`
 because of a circle.
@@ -92,7 +119,8 @@ tested. They rely on what Stet's libraries claim, as for big integers and `graph
 **Changes**
 - A change is only written after the catalog has been locked and read, the change has been applied to
   what was read, and the search for an unsafe route has found none. The only other code of ours that
-  can write to the database is the three handlers that change accounts.
+  can write to the database is the three handlers that change accounts, and the two functions that
+  change limits, which take the same lock first.
 - If that search finds nothing, no route of any length lets a retry reach a money-moving operation
   without one key surviving from the retry on, and every circle that can reach money keeps one key. A
   request then pays under the key that it brought to the circle, however often it goes round.
@@ -101,8 +129,8 @@ tested. They rely on what Stet's libraries claim, as for big integers and `graph
   key. Its route is real, goes round that circle, loses the key and ends at money.
 - A change is valid just if it removes only operations that are declared and that it doesn't also put,
   leaves every callee declared, and stays within 2,000 operations and 20,000 calls.
-- A change that's valid and safe is written, unless locking, reading or writing fails. One that's
-  refused writes nothing. Its handler answers 204 only if it was written.
+- A change that's valid and safe, and that no limit refuses, is written unless the database fails. One
+  that's refused writes nothing. Its handler answers 204 only if it was written.
 - The rows that are made for a change read back as the catalog that was checked, **if** the statements
   replace just the named operations' rows with them, and return each caller's by step and place. The
   proof can't see what SQL does, so that part is only tested.
@@ -133,25 +161,39 @@ tested. They rely on what Stet's libraries claim, as for big integers and `graph
 - A lost key has a `path_to_money` just if its callee moves money or leads to an operation that does.
   The path begins with that call, follows declared calls and ends at money, and none is shorter.
 
+**Limits**
+- A limit's figure is the one that the estimates give for the same catalog. For `max_runs`, some chain
+  has that many `runs` and none has more, or else it's unbounded and so are some chain's.
+- A change is only written if it removes no operation that has limits, and leaves no figure both over
+  its limit and larger than it was. That's judged by the limits that were read once the lock was held.
+  Storing them and reading them back are only tested.
+- `has_limits` is only given to a valid, safe change that removes an operation with limits.
+  `over_limit` is only given to one that removes none, and it counts just the limits that are at fault,
+  each with its true figures from before and after.
+
 **Requests**
-- A request for estimates or findings loads the catalog at most once, and only once it has a turn.
+- A request for estimates, findings or limits loads the catalog at most once, and only once it has a turn.
 - Every route but `/healthz` asks for a token.
 
 ## What's checked as it runs
 - A declaration's names and ranges are checked as it's read, from a request or from the database.
-- Postgres refuses a call whose callee isn't declared. A stored catalog that isn't valid gets a 500.
-  Nothing in the database keeps another program from storing an unsafe route.
+- Postgres refuses a call whose callee isn't declared, and a limit whose operation isn't. A stored
+  catalog that isn't valid gets a 500. Nothing in the database keeps another program from storing an
+  unsafe route, or one that breaks a limit.
 
 ## What's only tested
-- **The SQL and the JSON,** where the proofs stop. Drawn series of changes and restarts go through the
-  server and Postgres, and after each one every operation and report is compared with a model. That
-  has five operations, and takes its figures from the proved functions.
+- **The SQL and the JSON,** where the proofs stop. Drawn series of changes, limits and restarts go
+  through the server and Postgres, and after each one every operation and report is compared with a
+  model. That has five operations, and takes its figures from the proved functions.
 - **That a report shows what was computed:** each figure under its own name, and `"unbounded"` where
   there's none. The claims above are about the functions that src/reports.stet calls.
 - **That changes take turns and are saved whole,** under races and simulated faults.
+- **That a limit lasts** until an admin changes it, and that changes to limits take turns with each
+  other and with the catalog's. No more than 100 operations get limits, even in a race.
+- **A limit's `route` and `circle`, and the order of limits,** against slow models on drawn catalogs.
 - **That a report is of one catalog,** when it's read during a change.
 - **Who may use each route,** by examples, and by a test that finds the routes for itself. It has
-  reviewers try to change the catalog, and both them and engineers the accounts.
+  reviewers try to change the catalog, and both them and engineers the accounts and limits.
 - **That an ended token does nothing more,** on every route while a request is arriving, and in races
   with its changes.
 - **That the `route` for an unsafe retry is a shortest one,** on drawn catalogs. A circle's needn't be.
@@ -162,3 +204,5 @@ tested. They rely on what Stet's libraries claim, as for big integers and `graph
   mended, paging, a call's `step` number, and the rest of the order of lists.
 - **Size:** test/largest.py runs the largest catalogs through two copies of the built server, and races
   changes against each other and against reports. One copy has 384 MB, and gets 100 reports at once.
+  With 300 limits whose runs have thousands of digits, a change takes about 2 s and `GET /limits` about
+  1 s, and the test allows ten. Other changes wait that long, as do requests on the change's core.
