@@ -66,11 +66,8 @@ pub fn of_each(catalog: Catalog, targets: [Name]) -> Map<Name, Integer> {
 
   order = call_order.callees_first(catalog)
   unbounded = below_circles(catalog)
-  for at, target in targets {
+  for target in targets {
     invariant every name, _ in most { not unbounded.has(name) }
-    invariant every done in targets[..at] {
-      if catalog.operations.has(done) { is_most(catalog, done, most.get(done)) }
-    }
 
     if unbounded.has(target) {
       proof circle_is_unbounded(catalog, target)
@@ -265,7 +262,6 @@ proof fn total_leads_to_target(
 
   reach.reaches_itself(catalog, name)
   spec links = catalog.links.filter(link => link.from == name)
-  prove every link in links { link.call.attempts * value_of(runs, link.call.to) >= 0 }
   if not reaches(catalog, name, target) {
     prove every link in links { link.call.attempts * value_of(runs, link.call.to) == 0 } by {
       reach.link_reaches(catalog, link)

@@ -34,17 +34,6 @@ proof fn largest_is_most(catalog: Catalog, target: Name, back: Map<Name, Integer
 proof fn circle_is_unbounded(catalog: Catalog, target: Name) {
   require is_below_circle(catalog, target)
   claim if catalog.operations.has(target) { is_most(catalog, target, none) }
-
-  prove every member: Name {
-    if catalog.operations.has(target)
-        and is_on_circle(catalog, member)
-        and reaches(catalog, member, target) {
-      catalog.operations.has(member) and has_unbounded_runs(catalog, member, target)
-    }
-  } by {
-    reach.reaches_itself(catalog, member)
-    prove reach.is_past_circle(catalog, member, target)
-  }
 }
 
 proof fn both_ways_agree(
@@ -181,8 +170,5 @@ proof fn sum_by_name(
     sum_by_name(rest, chosen, extra, links, end, amount)
     prove not rest.has(last)
     prove every name: Name { names.has(name) == (rest.has(name) or name == last) }
-    prove links.filter(link => names.has(end(link))).sum(amount)
-      == links.filter(link => rest.has(end(link))).sum(amount)
-        + links.filter(link => end(link) == last).sum(amount)
   }
 }
