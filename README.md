@@ -168,8 +168,8 @@ tested. They rely on what Stet's libraries claim, as for big integers and `graph
   its limit and larger than it was. That's judged by the limits that were read once the lock was held.
   Storing them and reading them back are only tested.
 - `has_limits` is only given to a valid, safe change that removes an operation with limits.
-  `over_limit` is only given to one that removes none, and it counts just the limits that are at fault,
-  each with its true figures from before and after.
+  `over_limit` is only given to one that removes none, and breaks a limit. Just the limits at fault are
+  found, each with its true figures from before and after.
 
 **Requests**
 - A request for estimates, findings or limits loads the catalog at most once, and only once it has a turn.
@@ -200,8 +200,8 @@ tested. They rely on what Stet's libraries claim, as for big integers and `graph
   Slow models also check the refusals, counts, waits, circles and lost keys there, in case a claim says
   the wrong thing.
 - **That a name is judged alike** by `PUT` and by `POST /changes`, on drawn names.
-- **By examples:** a refusal's wording, that a stored unsafe circle is still reported and can be
-  mended, paging, a call's `step` number, and the rest of the order of lists.
+- **By examples:** a refusal's wording, its `total` and first ten, that a stored unsafe circle is still
+  reported and can be mended, paging, a call's `step` number, and the rest of the order of lists.
 - **Size:** test/largest.py runs the largest catalogs through two copies of the built server, and races
   changes against each other and against reports. One copy has 384 MB, and gets 100 reports at once.
   With 300 limits whose runs have thousands of digits, a change takes about 2 s and `GET /limits` about

@@ -78,6 +78,10 @@ pub fn apply(edit tx: Tx, engineer: Engineer, change: Change) {
       and last load_limits returned held
       and not limits.are_removed_by(held, change)
       and refusal.broken.size > 0
+      and (every limit in held {
+        limits.is_kept(limit, current, checked)
+          or refusal.broken.any(found => found.now.limit == limit)
+      })
       and every found in refusal.broken {
         held.has(found.now.limit) and found.is_true_of(current, checked)
       }
