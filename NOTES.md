@@ -1,5 +1,10 @@
 # Notes
 
+## Open question
+- May an operation be renamed while the stored catalog is already unsafe? The ticket for renames lists
+  no such refusal, but rule 1 refuses any change that leaves the catalog unsafe, even an unrelated one.
+  That rule is kept: the rename gets 409 `could_charge_twice` until the catalog is mended.
+
 ## What must always hold
 1. No retry can reach a money-moving operation unless the same duplicate key survives every step from
    the retry to that operation. Going round a circle is a retry. A change that would allow it is
@@ -15,8 +20,12 @@
    and no request that was still arriving is served.
 9. No saved change leaves a figure both over its limit and larger than it was, whoever else is changing
    the catalog or the limits. No other change is refused as over a limit.
-10. A limit lasts, on its operation, until an admin replaces or removes it.
+10. A limit lasts, on its operation, until an admin replaces or removes it. So it follows a rename.
 11. A limit's figure agrees exactly with the estimates for the same catalog.
+12. After a rename, the estimates and findings say what they said before, apart from the name and any
+    order or tie that goes by it.
+13. A rename is saved whole or not at all. It loses no call, and undoes no change that someone else has
+    saved, even at the same moment.
 
 ## Other rules
 - There's one catalog, which all engineers share. The last change to an operation replaces it whole.
@@ -54,6 +63,11 @@
   before an undeclared operation's 404, and that comes before `too_large`. A name that no operation
   could have gets 404 under /limits, whatever the method.
 - At most 100 operations have limits. Replacing one's limits doesn't count as one more.
+- A rename is refused for the first of these: a bad body (400), an operation that isn't declared (404,
+  as for a name that none could have), a new name that's declared, even as its own (409 `name_taken`),
+  and a catalog that's already unsafe, whose `route` then has the new name.
+- An engineer may rename an operation that has limits, even one that's over them. An operation that's
+  later declared under the old name has none.
 - Changes to the catalog and to limits wait for the same lock, which has no time limit of its own.
 - Removing an account, or replacing its token, waits for its changes that are already under way. A
   report that's already under way is still sent.
