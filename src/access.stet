@@ -11,6 +11,7 @@ import server/http { SignedIn, Staff }
 import server/row
 import server/tables
 import server/verbs
+import ./operation { Name }
 
 // In order of rank, since the library knows a role by its number. Its `Staff` is an admin.
 pub type Role = reviewer | engineer | admin
@@ -143,3 +144,9 @@ Limits is tables.Shared { name = "operation_limit" }
 pub fn limits(_: Reader) -> sql.Rows<Limits> { Limits.rows().read_only() }
 
 pub fn writable_limits(_: Admin) -> sql.Writable<Limits, sql.Everyone> { Limits.rows() }
+
+// Limits follow an operation that's renamed. An engineer isn't given the table for that, and so
+// can't change what they allow.
+pub fn move_limits(edit tx: Tx, _: Engineer, from: Name, to: Name) {
+  tx.execute("update {Limits.rows()} set operation = {to} where operation = {from}")
+}

@@ -11,6 +11,7 @@ import ./catalog { Change, Invalid, Link }
 import ./duplicate_key { CouldChargeTwice }
 import ./limits { HasLimits, OverLimit }
 import ./operation { Name, Operation }
+import ./renames { CannotRename }
 import ./reports
 import ./storage
 
@@ -24,6 +25,7 @@ pub fn add_routes(edit router: http.Router<Bearer>) {
   router.with(http.Options { max_body: 8 << 20, cpu: storage.judging_time }, group => {
     group.change("PUT /operations/:name", put_operation)
     group.change("DELETE /operations/:name", remove_operation)
+    group.change("POST /operations/:name/rename", rename_operation)
     group.change("POST /changes", make_change)
   })
 }
@@ -46,6 +48,23 @@ fn put_operation(engineer: Engineer, edit tx: Tx, name: Str, declared: Operation
 
 fn remove_operation(engineer: Engineer, edit tx: Tx, name: Name) -> http.Response {
   make_change(engineer, edit tx, Change { remove: [name] })
+}
+
+data NewName is Json { to: Name }
+
+// If this took a Name, a bad one's 404 would come before a bad body's 400.
+fn rename_operation(engineer: Engineer, edit tx: Tx, name: Str, new: NewName) -> http.Response {
+  storage.rename(edit tx, engineer, error.found(Name.of(name)), new.to) catch e {
+    return match e {
+      CannotRename(:undeclared) => fail error.not_found()
+      CannotRename(:name_taken) => refuse(409, "name_taken", "{new.to} is already declared")
+      Invalid(reason) => refuse_invalid(reason)
+      CouldChargeTwice(found) => refuse_unsafe(found)
+      error.Error(other) => fail other
+    }
+  }
+
+  http.empty(204)
 }
 
 fn put_limits(admin: Admin, edit tx: Tx, name: Name, declared: limits.Declared) {

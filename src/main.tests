@@ -13,7 +13,7 @@ import server/test_db
 import ./catalog { Change }
 import ./limits { Limit }
 import ./model { Drawn, DrawnLimit, Model }
-import ./operation { Attempts, KeyUse, Name, Operation, Timeout }
+import ./operation { Attempts, KeyUse, Name, Operation, Step, Timeout }
 import ./samples { Sketch, Small, bank, call, names, service }
 
 with scenarios
@@ -558,6 +558,10 @@ test "an unsafe circle that's already stored is reported, and only a change that
     expect circle_refusal(put(admin(), "fx", service()))
       == ["transfer", "requery", "transfer", "pay"]
 
+    expect circle_refusal(rename(admin(), "pay", "bank"))
+      == ["transfer", "requery", "transfer", "bank"]
+    expect rename(admin(), "pay", "requery").text_at("code") == "name_taken"
+
     bodies = Model { operations: Map.of_pairs(requerying()) }.bodies()
     for path, body in bodies { expect admin().get(path).body == body }
     expect admin().get("/findings/circles").json_at("items.0.members") == `["requery","transfer"]`
@@ -751,6 +755,7 @@ fn set_up_team(name: Str) -> Customer {
     never_changes: [
       ([reviewer], "select * from operation"),
       ([reviewer], "select * from operation_call"),
+      // An engineer's rename does take limits along, but this test renames nothing that has any.
       ([engineer, reviewer], "select * from operation_limit"),
       ([engineer, reviewer], "select id, name, role, token_hash::text from account"),
     ],
@@ -1140,5 +1145,141 @@ test "a report of limits is of one moment, while they and the catalog are changi
 
     if report.status() == 503 { return }  // A snapshot that's held up for long is rolled back.
     expect lines_of(report, "items", ["allowed", "figure"])[0] is "27 27" | "27 18" | "18 18"
+  })
+}
+
+// ## Renames
+
+fn rename(client: TestClient, name: Str, to: Str) -> Reply {
+  client.post("/operations/{name}/rename", json.object().text("to", to).finish())
+}
+
+fn ussd(callee: Name = "api") -> Operation { service([[call(callee, 1, :new, 10_000)]]) }
+
+fn with_hasty_ussd(scene: fn()) {
+  with_transfers(() => {
+    declare([("ussd", ussd())])
+    scene()
+  })
+}
+
+fn listed_names() -> List<Text> { lines_of(admin().get("/operations"), "items", ["name"]) }
+
+fn chain_of(name: Str) -> List<Text> {
+  lines_of(admin().get("/estimates/{name}"), "chain", ["operation", "runs"])
+}
+
+test "a renamed operation keeps its declaration, its calls and its figures, after a restart too" {
+  with_hasty_ussd(() => {
+    expect rename(hire("ada", :engineer), "nip", "nibss.transfer").status() == 204
+    if each(false, true) {
+      kill()
+      start([])
+    }
+
+    expect is_stored([
+      ("nibss.transfer", bank(800)),
+      ("switch", service([[call("nibss.transfer", 3, :forward, 1000)]])),
+    ])
+    expect admin().get("/estimates/app").text_at("total_calls") == "39"
+    expect chain_of("app") == ["app 1", "api 3", "switch 9", "nibss.transfer 27"]
+    expect admin().get("/operations/nip").status() == 404
+    expect admin().get("/estimates/nip").status() == 404
+  })
+}
+
+test "the old name isn't an alias, and may be declared again" {
+  with_hasty_ussd(() => {
+    expect rename(admin(), "nip", "nibss.transfer").status() == 204
+    stale = put(admin(), "switch", switch())
+    expect stale.status() == 409 and stale.text_at("code") == "undeclared_callee"
+    dropping = put(admin(), "switch", service([[call("nibss.transfer", 3, :drop)]]))
+    expect dropping.status() == 409 and dropping.text_at("code") == "could_charge_twice"
+
+    expect put(admin(), "nip", bank()).status() == 204
+    expect chain_of("app") == ["app 1", "api 3", "switch 9", "nibss.transfer 27"]
+  })
+}
+
+test "every caller follows a rename, and so do the lists and findings" {
+  with_hasty_ussd(() => {
+    expect rename(admin(), "api", "web").status() == 204
+    expect is_stored([("app", service([[call("web", 3, :new, 30_000)]])), ("ussd", ussd("web"))])
+    expect listed_names() == ["app", "nip", "switch", "ussd", "web"]
+    expect lines_of(admin().get("/findings/timeouts"), "items", [
+      "problem", "from", "call.to", "callee.operation", "callee.worst_wait_ms",
+    ]) == ["gives_up_early ussd web web 15000"]
+  })
+}
+
+fn polling_as(poll: Name) -> List<(Name, Operation)> {
+  steps: List<Step> = [
+    [call("watch"), call(poll, timeout_ms: 2000)],
+    [call(poll, timeout_ms: 3000)],
+  ]
+  [("watch", service([[call(poll)]])), (poll, service(steps))]
+}
+
+test "an operation's calls to itself follow its rename, and keep their places" {
+  with_hasty_ussd(() => {
+    declare(polling_as("poll"))
+    expect rename(admin(), "poll", "x.poll").status() == 204
+    expect is_stored(polling_as("x.poll"))
+    expect admin().get("/findings/circles").json_at("items") == `[{"members":["watch","x.poll"]}]`
+  })
+}
+
+fn stored_rows() -> List<List<Text?>> {
+  test_db.rows("select * from operation order by 1")
+    + test_db.rows("select * from operation_call order by 1, 2, 3")
+    + test_db.rows("select * from operation_limit order by 1, 2")
+}
+
+test "a rename is refused for its body, then its operation, then its new name, and saves nothing" {
+  with_hasty_ussd(() => {
+    set_limits("nip", nip_limits)
+    before = stored_rows()
+    for name in ["nip", "nobody", "NIP"] {
+      for body in [`{}`, `{"to":"NIP"}`, `{"to":"bank","force":true}`, `{"to":null}`, `{"to":""}`] {
+        expect admin().post("/operations/{name}/rename", body).status() == 400
+      }
+    }
+
+    for name in ["nobody", "NIP"] { expect rename(admin(), name, "api").status() == 404 }
+    for to in ["api", "nip"] {
+      refused = rename(admin(), "nip", to)
+      expect refused.status() == 409 and refused.text_at("code") == "name_taken"
+    }
+
+    expect rename(admin(), "nip", "NIP").text_at("error").ends_with(name_rule)
+    expect rename(hire("remi", :reviewer), "nip", "bank").status() == 403
+    expect rename(anonymous(), "nip", "bank").status() == 401
+    expect stored_rows() == before
+  })
+}
+
+test "a rename that's sent again under its key is done once" {
+  with_hasty_ussd(() => {
+    keyed = admin().with_header("idempotency-key", "k")
+    for _ in 0..2 { expect rename(keyed, "nip", "bank").status() == 204 }
+    expect rename(admin(), "nip", "bank").status() == 404
+
+    declare([("nip", service())])
+    expect rename(keyed, "nip", "bank").status() == 204
+    expect is_stored([("nip", service()), ("bank", bank(800))])
+  })
+}
+
+test "limits follow a rename, even if they're over, and a caller's stay where they are" {
+  with_hasty_ussd(() => {
+    ada = hire("ada", :engineer)
+    set_limits("nip", `{"max_runs":5,"max_wait_ms":800}`)
+    set_limits("switch", `{"max_runs":9}`)
+    expect rename(ada, "nip", "bank").status() == 204
+    expect put(ada, "nip", bank(900)).status() == 204
+    expect listed_limits()
+      == ["bank max_runs 5 27 true", "bank max_wait_ms 800 800 false", "switch max_runs 9 9 false"]
+    expect admin().get("/limits/nip").status() == 404
+    expect over_limit(put(ada, "bank", bank(900)), total: 1) == ["bank max_wait_ms 900 800 null"]
   })
 }

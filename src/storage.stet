@@ -1,5 +1,5 @@
 // Keeps the catalog and its limits in the database. Every change to the catalog goes through
-// `apply`.
+// `apply` or `rename`.
 import error
 import server/db { Tx }
 import server/row
@@ -8,6 +8,7 @@ import ./catalog { Catalog, Change, Invalid }
 import ./duplicate_key { CouldChargeTwice }
 import ./limits { HasLimits, Limit, OverLimit }
 import ./operation { Name, Operation }
+import ./renames
 import ./rows { CallRow, OperationRow, Rows }
 
 // Returns the catalog, with its operations in order of their names. This reads two tables, so it
@@ -115,6 +116,20 @@ pub const judging_time = 20s
 fn allow_time_to_judge(edit tx: Tx) {
   idle_ms = "{judging_time.ms()}"
   _ = tx.one<Text>("select set_config('idle_in_transaction_session_timeout', {idle_ms}, true)")
+}
+
+// Saves the rename, or fails with the reason that it's refused. It alters no figure, so it isn't
+// judged against the limits.
+pub fn rename(edit tx: Tx, engineer: Engineer, from: Name, to: Name) {
+  lock(edit tx, engineer)
+  stored = load(edit tx, engineer.reader)
+  change = renames.change_for(stored, from, to)
+
+  // No change is saved that leaves the catalog unsafe, even if it was so already.
+  if duplicate_key.unsafe_route(stored.after(change)) is some(found) { fail found }
+
+  write(edit tx, engineer, change)
+  access.move_limits(edit tx, engineer, from, to)
 }
 
 // Two changes that are each fine may not be so together, so they take turns. So do changes to
