@@ -611,6 +611,7 @@ type Action =
   | delete(Small)
   | change(puts: [Drawn?; 3], removes: [Small?; 2])
   | replace_all(Sketch)
+  | rename(Small, to: Small?)  // With none, it's to a name that's free, if any is.
   | restart
   | limit(DrawnLimit, with_other_kinds: Bool)
   | remove_limits(Small)
@@ -653,6 +654,11 @@ fn perform(engineer: TestClient, action: Action, edit model: Model) -> (Change, 
       remove: removes.filter_map(at => names[try at]),
     })
     :replace_all(sketch) => post(engineer, Change { put: sketch.catalog().operations })
+    :rename(at, drawn) => {
+      to = names[drawn else (names.find_where(name => not model.operations.has(name)) else at)]
+      expect rename(engineer, names[at], to).status() == model.rename(names[at], to)
+      none
+    }
     :restart => {
       kill()
       start([])
@@ -1281,5 +1287,76 @@ test "limits follow a rename, even if they're over, and a caller's stay where th
       == ["bank max_runs 5 27 true", "bank max_wait_ms 800 800 false", "switch max_runs 9 9 false"]
     expect admin().get("/limits/nip").status() == 404
     expect over_limit(put(ada, "bank", bank(900)), total: 1) == ["bank max_wait_ms 900 800 null"]
+  })
+}
+
+test "of two renames to one name at once, just one is saved" {
+  with_hasty_ussd(() => {
+    callers: List<(Name, Operation)> = [("app", app()), ("ussd", ussd())]
+    replies = at_once(i => rename(admin(), callers[i].0, "web"))
+    saved = if replies[0].status() == 204 { 0 } else { 1 }
+    expect replies[saved].status() == 204
+    expect replies[1 - saved].status() == 409 and replies[1 - saved].text_at("code") == "name_taken"
+    expect is_stored([("web", callers[saved].1), callers[1 - saved]]) and listed_names().size == 5
+  })
+}
+
+// ADMIN_TOKEN has no account to hold, so only the catalog's lock keeps these requests apart.
+test "a rename doesn't undo a change to a caller that's saved at the same moment" {
+  renamer = each(0, 1)
+  with_hasty_ussd(() => {
+    replies = at_once(i => {
+      if i == renamer { rename(admin(), "nip", "bank") } else { put(admin(), "switch", switch(2)) }
+    })
+
+    (renamed, other) = (replies[renamer], replies[1 - renamer])
+    expect renamed.status() == 204
+    if other.status() == 204 {
+      expect is_stored([("switch", service([[call("bank", 2)]]))])
+    } else {
+      expect other.status() == 409 and other.text_at("code") == "undeclared_callee"
+      expect is_stored([("switch", service([[call("bank", 3)]]))])
+    }
+  })
+}
+
+test "a caller and its callee can be renamed at the same moment" {
+  with_hasty_ussd(() => {
+    replies = at_once(i => rename(admin(), ["switch", "nip"][i], ["hub", "bank"][i]))
+    expect replies.all(reply => reply.status() == 204)
+    expect listed_names() == ["api", "app", "bank", "hub", "ussd"]
+    expect chain_of("app") == ["app 1", "api 3", "hub 9", "bank 27"]
+  })
+}
+
+test "a limit that's saved during a rename follows it" {
+  renamer = each(0, 1)
+  with_hasty_ussd(() => {
+    replies = at_once(i => {
+      if i == renamer {
+        rename(admin(), "nip", "bank")
+      } else {
+        admin().put("/limits/nip", nip_limits)
+      }
+    })
+
+    expect replies[renamer].status() == 204
+    if replies[1 - renamer].status() == 204 {
+      expect listed_limits() == ["bank max_runs 27 27 false"]
+    } else {
+      expect replies[1 - renamer].status() == 404 and listed_limits().is_empty()
+    }
+  })
+}
+
+test "a rename is saved whole or not at all, whatever fails" {
+  set_time_limit(5m)
+  with_hasty_ussd(() => {
+    set_limits("api", `{"max_runs":3}`)
+    before = stored_rows()
+    reply = simulate(() => rename(admin(), "api", "api.v2"))  // That keeps the rows in order.
+    wait(2m)  // A rename goes on if its client is cut off.
+    after = before.map(row => row.map(cell => if cell == "api" { Text("api.v2") } else { cell }))
+    expect stored_rows() == after or (stored_rows() == before and reply.end is not :status(204))
   })
 }

@@ -2,7 +2,7 @@
 // It takes its answers from the proved functions, so it checks what's around those: the routes, the
 // SQL and the JSON. Its rules for limits are its own.
 import big { Integer }
-import json
+import json { Json }
 import ./catalog { Catalog, Change, Link }
 import ./circles
 import ./counts
@@ -73,6 +73,20 @@ pub fn Model.change(edit self, change: Change) -> (Int, Str)? {
 
   @operations = next
   none
+}
+
+// Renames an operation wherever its name is written, and returns the status.
+pub fn Model.rename(edit self, from: Name, to: Name) -> Int {
+  if not @operations.has(from) { return 404 }
+  if @operations.has(to) { return 409 }
+  @operations = respelled(@operations, from, to)
+  @limits = respelled(@limits, from, to)
+  204
+}
+
+// No name in `names` is also a word of the JSON.
+fn respelled<T: Json + Owned>(value: T, from: Name, to: Name) -> T {
+  json.decode<T>(json.encode(value).replace(json.quote(from), json.quote(to)))
 }
 
 // Replaces an operation's limits, or with none removes them, and returns the status.
