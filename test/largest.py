@@ -149,6 +149,23 @@ def in_ten_seconds(*request):
     return reply
 
 
+def rename(name, to):
+    assert in_ten_seconds("POST", f"/operations/{name}/rename", {"to": to})[0] == 204
+
+
+def most_callers():
+    """The catalog is full, and every call in it is to the operation that's renamed."""
+    def star(hub):
+        return {name: operation([call(hub, ATTEMPTS)] * 10, name == hub) for name in [hub] + NAMES[1:]}
+
+    to = "z" * 80
+    declare(star(NAMES[0]))
+    rename(NAMES[0], to)
+    assert get("/findings/timeouts")["total"] == CALLS
+    assert all(get(f"/operations/{name}") == star(to)[name] for name in [NAMES[1], NAMES[-1], to])
+    rename(to, NAMES[0])
+
+
 def most_limits():
     """The deepest operations are far over their limits, so each figure is needed before and after."""
     def runs_from_top(top_attempts):
@@ -176,6 +193,11 @@ def most_limits():
         reports = pool.map(lambda _: send("GET", "/limits", port=PORTS[1]), range(16))
         assert send("PUT", top, braid(3)[NAMES[0]], PORTS[1]) == (409, refusal)
         assert list(reports) == [(200, listed)] * 16
+
+    rename(limited[0], "0")
+    moved = [{**item, "operation": "0"} for item in listed["items"][:3]]
+    assert get("/limits") == {"total": 300, "items": moved + listed["items"][3:]}
+    rename("0", limited[0])
 
     status, shown = in_ten_seconds("GET", f"/limits/{NAMES[-1]}")
     assert [link["from"] for link in shown["items"][0]["route"]] == NAMES[:-1]
@@ -275,6 +297,7 @@ try:
     longest_circle()
     most_circles()
     longest_unsafe_circles()
+    most_callers()
     most_limits()
     longest_lost_key()
     widest_operation()
