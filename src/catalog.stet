@@ -147,6 +147,7 @@ pub spec fn Catalog.allows(self, change: Change) -> Bool {
 
 pub fn Catalog.after(self, change: Change) -> Catalog {
   claim succeeds == @allows(change)
+  claim if succeeds { change.applied_to(@operations) returns _ }
   claim if succeeds { identical(result.operations, change.applied_to(@operations)) }
 
   for name in change.remove {

@@ -54,6 +54,13 @@ data NewName is Json { to: Name }
 
 // If this took a Name, a bad one's 404 would come before a bad body's 400.
 fn rename_operation(engineer: Engineer, edit tx: Tx, name: Str, new: NewName) -> http.Response {
+  claim before storage.rename(_, _, from, to) { from == name and to == new.to }
+  claim if storage.rename returned _ {
+    succeeds and result.status == 204
+  } else {
+    fails or result.status >= 400
+  }
+
   storage.rename(edit tx, engineer, error.found(Name.of(name)), new.to) catch e {
     return match e {
       CannotRename(:undeclared) => fail error.not_found()

@@ -8,7 +8,7 @@ import ./catalog { Catalog, Change, Invalid }
 import ./duplicate_key { CouldChargeTwice }
 import ./limits { HasLimits, Limit, OverLimit }
 import ./operation { Name, Operation }
-import ./renames
+import ./renames { CannotRename }
 import ./rows { CallRow, OperationRow, Rows }
 
 // Returns the catalog, with its operations in order of their names. This reads two tables, so it
@@ -121,6 +121,38 @@ fn allow_time_to_judge(edit tx: Tx) {
 // Saves the rename, or fails with the reason that it's refused. It alters no figure, so it isn't
 // judged against the limits.
 pub fn rename(edit tx: Tx, engineer: Engineer, from: Name, to: Name) {
+  claim before load(_, _) { lock returned _ }
+  claim before write(_, _, saved) {
+    last load returned current
+      and last Catalog.after(current, saved) returned checked
+      and last duplicate_key.unsafe_route(checked) returned none
+      and renames.is_renamed(current.operations, checked.operations, from, to)
+  }
+
+  // A rename never replaces an operation or merges two.
+  claim before write(_, _, _) {
+    last load returned current and current.operations.has(from) and not current.operations.has(to)
+  }
+
+  // Success isn't reported until the limits have followed too.
+  claim before access.move_limits(_, _, was, now) { write returned _ and was == from and now == to }
+  claim succeeds == access.move_limits returned _
+
+  // A refusal comes before anything is written, and is for a true reason.
+  claim if fails and not fails error.Error(_) { write never called }
+  claim if fails CannotRename(reason) {
+    last load returned current and match reason {
+      :undeclared => not current.operations.has(from)
+      :name_taken => current.operations.has(from) and current.operations.has(to)
+    }
+  }
+
+  claim if fails CouldChargeTwice(found) {
+    last Catalog.after returned checked and found.is_true_of(checked)
+  }
+
+  claim if fails error.Error(_) { lock failed _ or load failed _ or write failed _ }
+
   lock(edit tx, engineer)
   stored = load(edit tx, engineer.reader)
   change = renames.change_for(stored, from, to)
