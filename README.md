@@ -53,6 +53,14 @@ Going round a circle is a retry too. So a circle that can reach money gets the s
 survives: no route arrives at it without a key, and every call on it, and from it to money, is
 `forward`.
 
+## Renaming an operation
+
+    api /operations/gateway/rename --json '{"to": "switch"}'
+
+Every call to it follows, in its place and with its settings, and so do its limits. The old name is left
+undeclared, and may be declared again as a new operation. If the new name is already declared, the
+rename gets 409 `name_taken`.
+
 ## Limits
 An admin can cap an operation's figures, and every change is then held to the caps:
 
@@ -85,6 +93,7 @@ one before it may. `ADMIN_TOKEN` is an admin's.
 | Route | Role | What it does |
 |-|-|-|
 | `PUT`, `DELETE /operations/:name` | engineer | Declares, replaces or removes an operation |
+| `POST /operations/:name/rename` | engineer | Gives it a new name: `{"to": name}` |
 | `POST /changes` | engineer | Does several at once: `{"put": {name: operation}, "remove": [name]}` |
 | `GET /operations`, `/operations/:name` | reviewer | Lists operations, or shows one as declared |
 | `GET /estimates` | reviewer | Each operation's figures, with the most calls first |
@@ -120,7 +129,7 @@ tested. They rely on what Stet's libraries claim, as for big integers and `graph
 - A change is only written after the catalog has been locked and read, the change has been applied to
   what was read, and the search for an unsafe route has found none. The only other code of ours that
   can write to the database is the three handlers that change accounts, and the two functions that
-  change limits, which take the same lock first.
+  change limits, which take the same lock first. A rename also moves its operation's limits.
 - If that search finds nothing, no route of any length lets a retry reach a money-moving operation
   without one key surviving from the retry on, and every circle that can reach money keeps one key. A
   request then pays under the key that it brought to the circle, however often it goes round.
@@ -131,6 +140,9 @@ tested. They rely on what Stet's libraries claim, as for big integers and `graph
   leaves every callee declared, and stays within 2,000 operations and 20,000 calls.
 - A change that's valid and safe, and that no limit refuses, is written unless the database fails. One
   that's refused writes nothing. Its handler answers 204 only if it was written.
+- A rename is only written if it leaves the catalog that was read under the lock with just that name
+  changed. Every call to it follows, and keeps its step, its place and its settings. No operation is
+  replaced or merged. `name_taken` is only given if both names are declared.
 - The rows that are made for a change read back as the catalog that was checked, **if** the statements
   replace just the named operations' rows with them, and return each caller's by step and place. The
   proof can't see what SQL does, so that part is only tested.
@@ -164,9 +176,9 @@ tested. They rely on what Stet's libraries claim, as for big integers and `graph
 **Limits**
 - A limit's figure is the one that the estimates give for the same catalog. For `max_runs`, some chain
   has that many `runs` and none has more, or else it's unbounded and so are some chain's.
-- A change is only written if it removes no operation that has limits, and leaves no figure both over
-  its limit and larger than it was. That's judged by the limits that were read once the lock was held.
-  Storing them and reading them back are only tested.
+- A change other than a rename is only written if it removes no operation that has limits, and leaves
+  no figure both over its limit and larger than it was. That's judged by the limits that were read once
+  the lock was held. Storing them and reading them back are only tested.
 - `has_limits` is only given to a valid, safe change that removes an operation with limits.
   `over_limit` is only given to one that removes none, and breaks a limit. Just the limits at fault are
   found, each with its true figures from before and after.
@@ -182,12 +194,14 @@ tested. They rely on what Stet's libraries claim, as for big integers and `graph
   unsafe route, or one that breaks a limit.
 
 ## What's only tested
-- **The SQL and the JSON,** where the proofs stop. Drawn series of changes, limits and restarts go
-  through the server and Postgres, and after each one every operation and report is compared with a
+- **The SQL and the JSON,** where the proofs stop. Drawn series of changes, renames, limits and restarts
+  go through the server and Postgres, and after each one every operation and report is compared with a
   model. That has five operations, and takes its figures from the proved functions.
 - **That a report shows what was computed:** each figure under its own name, and `"unbounded"` where
   there's none. The claims above are about the functions that src/reports.stet calls.
-- **That changes take turns and are saved whole,** under races and simulated faults.
+- **That changes and renames take turns and are saved whole,** under races and simulated faults.
+- **That a rename alters no figure or finding,** and so breaks no limit, on drawn catalogs. That it takes
+  its limits along, and that it's never refused as invalid, even in a full catalog, are tested too.
 - **That a limit lasts** until an admin changes it, and that changes to limits take turns with each
   other and with the catalog's. No more than 100 operations get limits, even in a race.
 - **A limit's `route` and `circle`, and the order of limits,** against slow models on drawn catalogs.
@@ -206,3 +220,4 @@ tested. They rely on what Stet's libraries claim, as for big integers and `graph
   changes against each other and against reports. One copy has 384 MB, and gets 100 reports at once.
   With 300 limits whose runs have thousands of digits, a change takes about 2 s and `GET /limits` about
   1 s, and the test allows ten. Other changes wait that long, as do requests on the change's core.
+  A rename takes under a second, even if all 20,000 calls have to follow it.
