@@ -125,12 +125,15 @@ because of a circle.
 These hold for every catalog, on calls that return. That the searches end without a panic is only
 tested. They rely on what Stet's libraries claim, as for big integers and `graph.reachable`.
 
+The proofs stop at HTTP and at SQL. Turning a request into a change, what the statements lock, read and
+save, and turning a figure or a refusal into a reply with its `code`, are only tested. So "written"
+below means handed to the code that sends the SQL.
+
 **Changes**
-- A change is only written after the catalog has been locked and read, the change has been applied to
-  what was read, and the search for an unsafe route has found none. The only other code of ours that
-  can write to the database is the three handlers that change accounts, and the two functions that
-  change limits, which take the same lock first. A rename also moves its operation's limits.
-- If that search finds nothing, no route of any length lets a retry reach a money-moving operation
+- A change or a rename is only written after the catalog has been locked and read, and a search of the
+  catalog that it would leave has found no unsafe route.
+- Nothing else of ours writes to the catalog. Changes to limits take the same lock first.
+- If the search finds nothing, no route of any length lets a retry reach a money-moving operation
   without one key surviving from the retry on, and every circle that can reach money keeps one key. A
   request then pays under the key that it brought to the circle, however often it goes round.
 - If the search blames a retry, its route is real, and takes that retry to money with no surviving key.
@@ -138,14 +141,15 @@ tested. They rely on what Stet's libraries claim, as for big integers and `graph
   key. Its route is real, goes round that circle, loses the key and ends at money.
 - A change is valid just if it removes only operations that are declared and that it doesn't also put,
   leaves every callee declared, and stays within 2,000 operations and 20,000 calls.
-- A change that's valid and safe, and that no limit refuses, is written unless the database fails. One
-  that's refused writes nothing. Its handler answers 204 only if it was written.
-- A rename is only written if it leaves the catalog that was read under the lock with just that name
-  changed. Every call to it follows, and keeps its step, its place and its settings. No operation is
-  replaced or merged. `name_taken` is only given if both names are declared.
+- A change that's valid and safe, and that no limit refuses, is written unless the database fails or
+  the request runs out of time, as it can behind other changes. For a rename, that's only tested.
+- A change or a rename that's refused writes nothing, and its handler answers 204 only if it was written.
+- A rename changes just that name in the catalog. Every call to the operation follows, and keeps its
+  step, its place and its settings. That its limits follow, and that no figure changes, are only tested.
+- A rename never replaces an operation or merges two. `name_taken` is only given if both names are
+  declared.
 - The rows that are made for a change read back as the catalog that was checked, **if** the statements
-  replace just the named operations' rows with them, and return each caller's by step and place. The
-  proof can't see what SQL does, so that part is only tested.
+  replace just the named operations' rows with them, and return each caller's by step and place.
 
 **Counts and circles**
 - Every declared call is followed, once. A `chain` has just the operations that its entry reaches.
@@ -162,9 +166,9 @@ tested. They rely on what Stet's libraries claim, as for big integers and `graph
   callee's `worst_busy_ms`.
 - A run that keeps to its declared work, attempts, timeouts and pauses answers within `worst_wait_ms`.
   Whenever one of its attempts begins, the callee's `worst_busy_ms` ends within the caller's.
-- A call is among the timeout findings just if its callee leads to a circle, or its timeout is under
-  the callee's `no_failure_ms` or `worst_wait_ms` in the same catalog. It's `impossible` in just the
-  first two cases, and those come first.
+- A call is listed as `impossible` just if its callee is on a circle or leads to one, or its timeout is
+  under the callee's `no_failure_ms`. Any other is listed as `gives_up_early` just if its timeout is
+  under the callee's `worst_wait_ms`. The impossible ones come first.
 - If there's no timeout finding, every operation has figures, and none is busy past its worst wait.
 
 **Lost keys**
@@ -174,18 +178,19 @@ tested. They rely on what Stet's libraries claim, as for big integers and `graph
   The path begins with that call, follows declared calls and ends at money, and none is shorter.
 
 **Limits**
-- A limit's figure is the one that the estimates give for the same catalog. For `max_runs`, some chain
-  has that many `runs` and none has more, or else it's unbounded and so are some chain's.
+- A limit's figure is the one that the estimates give for the same catalog. For `max_runs`, that's the
+  operation's largest `runs` in any chain, and is unbounded just if one of those is.
 - A change other than a rename is only written if it removes no operation that has limits, and leaves
   no figure both over its limit and larger than it was. That's judged by the limits that were read once
-  the lock was held. Storing them and reading them back are only tested.
+  the lock was held.
 - `has_limits` is only given to a valid, safe change that removes an operation with limits.
   `over_limit` is only given to one that removes none, and breaks a limit. Just the limits at fault are
   found, each with its true figures from before and after.
 
 **Requests**
-- A request for estimates, findings or limits loads the catalog at most once, and only once it has a turn.
-- Every route but `/healthz` asks for a token.
+- A request for estimates, findings or limits waits its turn among the reports, and then loads the
+  catalog at most once.
+- Every route but `/healthz` asks for a token. Checking that token, and its role, is only tested.
 
 ## What's checked as it runs
 - A declaration's names and ranges are checked as it's read, from a request or from the database.
