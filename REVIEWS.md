@@ -43,3 +43,53 @@ Each of these follows NOTES.md or a ticket, and was seen. The most harmful come 
    The ticket for circles settled both.
 6. **A stored catalog that's unsafe blocks every rename,** even of an unrelated operation, with 409
    `could_charge_twice`. That's the open question in NOTES.md. Mending the catalog still works.
+
+## 2027-01-08, at 29ac5f2 (a second look, where the first didn't)
+**No bug found.**
+
+### What was tried
+All of it went through the built server and Postgres.
+- Accounts: odd names, roles and ids, paging 265 of them, 20 replacements of one token at once, and
+  twelve admins removing each other in a ring. Near-miss tokens, a stored hash as a token, `HEAD` and
+  disguised paths let nobody in. The log had none of the tokens that were looked for.
+- About 7,800 database connections cut at drawn moments, during changes, limits, reports and removals of
+  accounts. Every 204 was saved, nothing was half saved, and no report was wrong. A change that was saved
+  but got 503 didn't undo a later one when it was sent again under its key.
+- A database from the first release (289a8ed), with two unsafe circles, opened by three new copies at
+  once. Its token, reports and `Idempotency-Key` carried over, one change mended both circles, and the
+  old build then wouldn't start. A dump and restore also kept the reports and tokens.
+- Callers that hang up, stall a body or never read, and one account asking for 300 reports, during which
+  another's took at most 2.7 s. A copy frozen in a change held up the other's for 22 s, and undid nothing.
+- A catalog with 16,000 calls above a chain of 2,000, and 300 limits. Reports and changes ran together,
+  also on one core and in 384 MB. None failed, and a change took at most 3.7 s.
+- README.md's example requests, which answer as it says.
+
+### For the owner to decide
+Each was seen, and none breaks a written rule. The most harmful come first. Cases 2 and 5 use the catalog
+from the ticket for limits.
+
+1. **A stale edit can unmark money, and `If-Match` doesn't stop it.** One engineer fetches `fee`, another
+   marks it as moving money, and the first sends their copy back with a new `work_ms`. It gets 204, even
+   with `If-Match: "stale"`, and `fee` no longer moves money. A `PUT` with `If-None-Match: *` replaces an
+   operation too. No earlier version is kept, and the log doesn't name the operation. Should those headers
+   be honored or refused? Should unmarking money need an admin?
+2. **A `PUT` that leaves out `steps` removes every call.** Put `switch` as
+   `{"moves_money": false, "work_ms": 5}`, meaning only to change its time. It gets 204, and its call to
+   `nip` is gone. Then `api` may retry it with `drop`, and that lost key has no `path_to_money`. Should
+   `steps` be required, as the other two fields are?
+3. **A removed account can see a change that's saved after its removal.** In the large catalog above, a
+   reviewer sent 30 `GET /limits` and then asked for an estimate. They were removed (204), and then an
+   operation was renamed `secret.bank`. The estimate came 13 s after the removal, with that name in it.
+   In another run one came after 24 s. NOTES.md says that a report that's under way is still sent. Does
+   that include one that's only waiting for its turn? If not, this is a bug against rule 6.
+4. **Removing an admin doesn't end the tokens that they made.** An admin adds an admin named `ci`, and
+   keeps its token. Once they're removed, that token still deletes limits. The same goes for a token that
+   they made for someone else's account. Should `GET /accounts` say who made each token?
+5. **A `max_wait_ms` limit is met by a chain that can never answer in time.** With 15000 on `ussd`, giving
+   `nip` an hour of work gets 204. `ussd`'s `no_failure_ms` is "3600000", and its limit is "15000" and not
+   over, since it gives up by then. The timeout findings do show it. Should a deadline cap
+   `no_failure_ms` too?
+6. **An unknown query is ignored, though an unknown field gets 400.** `DELETE /limits/q?kind=max_runs`
+   removes all of `q`'s limits, and `POST /changes?dry_run=true` saves the change. Should they get 400?
+7. **Mending findings while paging skips others.** With four lost keys, read `?limit=2`, mend those two
+   and read `?limit=2&offset=2`. It's empty, and only its `total` of 2 says that any are left.
