@@ -1360,3 +1360,43 @@ test "a rename is saved whole or not at all, whatever fails" {
     expect stored_rows() == after or (stored_rows() == before and reply.end is not :status(204))
   })
 }
+
+// ## Tokens that end during a read
+
+// An account's reports take their turns in order, so on a slow database this one waits for seconds.
+fn behind_other_reports(client: TestClient, path: Str) -> Reply {
+  (_, reply) = tasks.all(
+    () => tasks.map_index(30, _ => client.get("/limits")),
+    () => {
+      wait(2s)
+      client.get(path)
+    },
+  )
+
+  reply
+}
+
+test "a report whose token ends while it waits its turn gets 401" {
+  set_time_limit(5m)
+  how = each(Ending.all)
+  path = each("/estimates/app", "/findings/lost-keys", "/limits")
+  with_transfers(() => {
+    (eve, remi) = (hire("eve", :reviewer), hire("remi", :reviewer))
+    declare([("ussd", service([[call("nip", 1, :drop)]]))])
+    set_limits("nip", nip_limits)
+    set_peer("sql", :slow(100ms))
+    (ended, current, _) = tasks.all(
+      () => behind_other_reports(eve, path),
+      () => behind_other_reports(remi, path),
+      () => {
+        wait(3s)
+        end_first_token(how)
+        expect rename(admin(), "nip", "secret.bank").status() == 204
+      },
+    )
+
+    expect current.status() == 200 and current.contains("secret.bank")
+    expect not ended.contains("secret.bank")
+    expect ended.status() == 401
+  })
+}
