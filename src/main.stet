@@ -42,6 +42,13 @@ claim before reports.current(_, _) inside http.run_route { not reports.current c
 // Each report holds its own catalog, so it has to wait for a turn before it loads one.
 claim before reports.current(_, _) inside slots.run_when_free { true }
 
+// Rows are only read in a transaction that has itself found the caller's token. So nothing that's
+// saved after a token's end is shown to it.
+claim before access.operations(_) inside db.snapshot, db.change { access.check_token returned _ }
+claim before access.calls(_) inside db.snapshot, db.change { access.check_token returned _ }
+claim before access.limits(_) inside db.snapshot, db.change { access.check_token returned _ }
+claim before access.accounts(_) inside db.snapshot, db.change { access.check_token returned _ }
+
 fn add_routes(edit router: http.Router<Bearer>) {
   // Only the health check can be called without a token.
   claim before http.Router.adds(_, route, _) {

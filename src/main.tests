@@ -1400,3 +1400,41 @@ test "a report whose token ends while it waits its turn gets 401" {
     expect ended.status() == 401
   })
 }
+
+// This finds the routes for itself, so it covers any that's added later.
+test "no read shows a token what was saved after its end, at whichever statement it's held up" {
+  set_time_limit(5m)
+  how = each(Ending.all)
+  statement = each(0..12)
+  with_server(() => {
+    eve = hire("eve", :admin)
+    declare([("pay", service())])
+    paths = served_routes()
+      .filter(((method, _)) => method == "GET")
+      .map(((_, pattern)) => fill_in_path(pattern, ["pay"])[0])
+
+    set_peer("sql", :slow(100ms))
+    (replies, _) = tasks.all(
+      () => tasks.map(paths, path => eve.get(path)),
+      () => {
+        wait(100ms * statement + 50ms)
+        set_peer("sql", :slow(2s), optional: true)
+        wait(100ms)
+        set_peer("sql", :ok)
+        end_first_token(how)
+        save_secret_for_every_read()
+      },
+    )
+
+    for at, reply in replies {
+      expect reply.status() is 200 | 401 | 404 and not reply.contains("secret")
+      expect paths[at] == "/healthz" or admin().get(paths[at]).contains("secret")
+    }
+  })
+}
+
+fn save_secret_for_every_read() {
+  declare([("pay", service([[call("secret", 1, :drop)]])), ("secret", service([[call("pay")]]))])
+  for name in ["pay", "secret"] { set_limits(name, nip_limits) }
+  _ = hire("secret", :reviewer)
+}
