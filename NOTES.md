@@ -17,7 +17,7 @@
 6. Only engineers and admins change the catalog, and only people with a token see it.
 7. A report is of one catalog and its limits, even if it's read while a change is being saved.
 8. Once a token's replacement or its account's removal is answered, nothing more is saved under it,
-   and no request that was still arriving is served.
+   no request that was still arriving is served, and nothing that's saved later is ever shown to it.
 9. No saved change leaves a figure both over its limit and larger than it was, whoever else is changing
    the catalog or the limits. No other change is refused as over a limit.
 10. A limit lasts, on its operation, until an admin replaces or removes it. So it follows a rename.
@@ -70,7 +70,8 @@
   later declared under the old name has none.
 - Changes to the catalog and to limits wait for the same lock, which has no time limit of its own.
 - Removing an account, or replacing its token, waits for its changes that are already under way. A
-  report that's already under way is still sent.
+  report that has already begun to read the catalog is still sent. One that's waiting its turn gets 401
+  when that wait ends.
 - Each copy works on four reports at once. Others wait, with accounts taking turns, and get 503 after
   25 seconds.
 - A name has 1 to 80 of a-z, 0-9, dot, hyphen and underscore, and doesn't begin with a dot. Declaring

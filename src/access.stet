@@ -48,15 +48,12 @@ fn find_bearer(take token_hash: [u8; 32]) -> auth.LookupResult<Bearer> {
 // ## Callers
 // A token can end while its request's body is arriving, so each of these looks it up again.
 
-pub check Reader {}
+pub check Reader { by: SignedIn<Bearer> }
 
 pub Reader is verbs.Caller<Bearer> {
   checks = ["current token"]
   may_write = false
-  fn admit(take by: SignedIn<Bearer>, _: (), edit tx: Tx) -> Reader {
-    check_token(edit tx, by)
-    Reader {}
-  }
+  fn admit(take by: SignedIn<Bearer>, _: (), edit tx: Tx) -> Reader { admit_reader(edit tx, by) }
 }
 
 // An engineer or an admin.
@@ -66,8 +63,7 @@ pub Engineer is verbs.Caller<Bearer> {
   checks = ["current token"]
   role = Int(Role.engineer)
   fn admit(take by: SignedIn<Bearer>, _: (), edit tx: Tx) -> Engineer {
-    check_token(edit tx, by)
-    Engineer { reader: Reader {} }
+    Engineer { reader: admit_reader(edit tx, by) }
   }
 }
 
@@ -76,16 +72,22 @@ pub check Admin { staff: Staff<Bearer>, pub engineer: Engineer }
 pub Admin is verbs.Caller<Bearer> {
   checks = ["current token"]
   fn admit(take staff: Staff<Bearer>, _: (), edit tx: Tx) -> Admin {
-    check_token(edit tx, http.caller_of_staff(staff))
-    Admin { staff, engineer: Engineer { reader: Reader {} } }
+    reader = admit_reader(edit tx, http.caller_of_staff(staff))
+    Admin { staff, engineer: Engineer { reader } }
   }
+}
+
+fn admit_reader(edit tx: Tx, take by: SignedIn<Bearer>) -> Reader {
+  reader = Reader { by }
+  check_token(edit tx, reader)
+  reader
 }
 
 // In a change, this also holds the account until the commit, so nothing is saved after its token's
 // end is answered. A shared lock would let overlapping changes put off that end for good.
-fn check_token(edit tx: Tx, by: SignedIn<Bearer>) {
-  hash = by.id.token_hash else return
-  account = Accounts.writable(by.owner()).where("token_hash = {hash}")
+pub fn check_token(edit tx: Tx, reader: Reader) {
+  hash = reader.by.id.token_hash else return
+  account = Accounts.writable(reader.by.owner()).where("token_hash = {hash}")
   found = if is_snapshot(edit tx) {
     tx.one<Int>("select id from {account}")
   } else {

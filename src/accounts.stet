@@ -10,7 +10,7 @@ import server/verbs { Verbs }
 import ./access { Admin, Bearer, Role }
 
 pub fn add_routes(edit router: http.Router<Bearer>) {
-  router.read("GET /accounts", list_accounts)
+  router.query("GET /accounts", list_accounts)
   router.change("POST /accounts", add_account)
   router.change("DELETE /accounts/:id", remove_account)
 
@@ -20,8 +20,8 @@ pub fn add_routes(edit router: http.Router<Bearer>) {
 
 data Account is Json, Row { id: Int, name: Text, role: Role }
 
-fn list_accounts(admin: Admin, paging: owned.Wanted<100>) -> Page<Account> {
-  db.page<Account>(access.accounts(admin), "id", paging.page())
+fn list_accounts(admin: Admin, edit tx: Tx, paging: owned.Wanted<100>) -> Page<Account> {
+  tx.page<Account>(access.accounts(admin), "id", paging.page())
 }
 
 type Name = Text where 1 <= it.char_count() <= 100

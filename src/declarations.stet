@@ -16,7 +16,7 @@ import ./reports
 import ./storage
 
 pub fn add_routes(edit router: http.Router<Bearer>) {
-  router.read("GET /operations", list_operations)
+  router.query("GET /operations", list_operations)
   router.query("GET /operations/:name", show_operation)
   router.change("PUT /limits/:name", put_limits)
   router.change("DELETE /limits/:name", remove_limits)
@@ -32,8 +32,8 @@ pub fn add_routes(edit router: http.Router<Bearer>) {
 
 data Listed is Json, Row { name: Text, moves_money: Bool }
 
-fn list_operations(reader: Reader, paging: owned.Wanted<100>) -> Page<Listed> {
-  db.page<Listed>(access.operations(reader), "name", paging.page())
+fn list_operations(reader: Reader, edit tx: Tx, paging: owned.Wanted<100>) -> Page<Listed> {
+  tx.page<Listed>(access.operations(reader), "name", paging.page())
 }
 
 fn show_operation(reader: Reader, edit tx: Tx, name: Name) -> Operation {

@@ -1401,6 +1401,25 @@ test "a report whose token ends while it waits its turn gets 401" {
   })
 }
 
+test "a report whose turn never comes gets 401 if its token has ended, and otherwise 503" {
+  set_time_limit(5m)
+  with_server(() => {
+    clients = [hire("eve", :reviewer), hire("remi", :reviewer)]
+    set_peer("sql", :slow(50ms))
+    (statuses, _) = tasks.all(
+      () => tasks.map(clients, client => tasks.map_index(40, _ => client.get("/limits").status())),
+      () => {
+        wait(2s)  // By now they've all been admitted.
+        set_peer("sql", :slow(300ms))
+        wait(20s)
+        end_first_token(:removed)
+      },
+    )
+
+    expect Set.of(statuses[0]) == Set.of([200, 401]) and Set.of(statuses[1]) == Set.of([200, 503])
+  })
+}
+
 // This finds the routes for itself, so it covers any that's added later.
 test "no read shows a token what was saved after its end, at whichever statement it's held up" {
   set_time_limit(5m)

@@ -36,6 +36,7 @@ pub fn add_routes(edit router: http.Router<Bearer>) {
 
 fn current(reader: Reader, with_limits: Bool) -> (Catalog, List<Limit>) {
   db.snapshot(tx => {
+    access.check_token(edit tx, reader)  // It may have ended while the report waited.
     catalog = storage.load(edit tx, reader)
     (catalog, if with_limits { storage.load_limits(edit tx, reader) } else { List<Limit>() })
   })
@@ -61,7 +62,10 @@ fn take_turn<View: Copy + Owned>(
   slots.run_when_free("reports", () => max_reports_at_once, 25s, () => {
     (catalog, declared) = current(reader, with_limits)
     request.compute(() => view(catalog, declared))
-  }) else fail error.new(503, "too many reports are waiting")
+  }) else {
+    db.snapshot(tx => access.check_token(edit tx, reader))  // A 401 comes first.
+    fail error.new(503, "too many reports are waiting")
+  }
 }
 
 data Paging is http.Query { offset: Size = 0, limit: Int where 1 <= it <= 100 = 100 }
