@@ -1457,3 +1457,24 @@ fn save_secret_for_every_read() {
   for name in ["pay", "secret"] { set_limits(name, nip_limits) }
   _ = hire("secret", :reviewer)
 }
+
+// ## Conditions
+
+fn if_match(tags: Str) -> TestClient { admin().with_header("if-match", tags) }
+
+fn if_none_match(tags: Str) -> TestClient { admin().with_header("if-none-match", tags) }
+
+fn is_412(reply: Reply) -> Bool {
+  reply.status() == 412 and reply.text_at("code") == "precondition_failed"
+}
+
+test "an edit whose condition fails doesn't unmark money" {
+  with_server(() => {
+    declare([("fee", bank(5))])
+    for client in [if_match(`"stale"`), if_none_match("*")] {
+      expect is_412(put(client, "fee", service(work_ms: 9)))
+    }
+
+    expect is_stored([("fee", bank(5))])
+  })
+}
