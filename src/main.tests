@@ -12,7 +12,7 @@ import server/scenarios {
 import server/test_db
 import ./catalog { Change }
 import ./limits { Limit }
-import ./model { Drawn, DrawnLimit, Model }
+import ./model { Drawn, DrawnCondition, DrawnLimit, Model }
 import ./operation { Attempts, KeyUse, Name, Operation, Step, Timeout }
 import ./samples { Sketch, Small, bank, call, names, service }
 
@@ -607,11 +607,12 @@ test "an account that the database couldn't hold is a bad request" {
 }
 
 type Action =
-  | put(Drawn)
-  | delete(Small)
+  | put(Drawn, DrawnCondition?)
+  | delete(Small, DrawnCondition?)
   | change(puts: [Drawn?; 3], removes: [Small?; 2])
   | replace_all(Sketch)
-  | rename(Small, to: Small?)  // With none, it's to a name that's free, if any is.
+  // With no `to`, it's to a name that's free, if any is.
+  | rename(Small, to: Small?, DrawnCondition?)
   | restart
   | limit(DrawnLimit, with_other_kinds: Bool)
   | remove_limits(Small)
@@ -629,40 +630,52 @@ test "the server agrees with a plain model through any series of changes" (actio
     declare(first)
     var model = Model { operations: Map.of_pairs(first) }
 
+    compare(remi, edit model)
     for action in actions {
-      if perform(ada, action, edit model) is some((change, reply)) {
-        (status, code) = model.change(change) else (204, "")
-        expect reply.status() == status and (status == 204 or reply.text_at("code") == code)
-      }
-
-      for path, body in model.bodies() { expect remi.get(path).body == body }
-      expect remi.get("/operations").int_at("items.size") == model.operations.size
+      perform(ada, action, edit model)
+      compare(remi, edit model)
     }
   })
 }
 
-// Returns the change to the catalog that the action asked for, if any, and the reply to it.
-fn perform(engineer: TestClient, action: Action, edit model: Model) -> (Change, Reply)? {
-  match action {
-    :put(drawn) => {
-      (name, declared) = drawn.entry()
-      (Change { put: Map.of_pairs([(name, declared)]) }, put(engineer, name, declared))
+fn compare(reviewer: TestClient, edit model: Model) {
+  for path, body in model.bodies() {
+    reply = reviewer.get(path)
+    expect reply.body == body
+    if path.strip_prefix("/operations/") is some(name) {
+      model.remember_tag(Name(name), reply.header("etag"))
     }
-    :delete(at) => (Change { remove: [names[at]] }, engineer.delete("/operations/{names[at]}"))
-    :change(puts, removes) => post(engineer, Change {
+  }
+
+  expect reviewer.get("/operations").int_at("items.size") == model.operations.size
+}
+
+fn perform(engineer: TestClient, action: Action, edit model: Model) {
+  match action {
+    :put(drawn, condition) => {
+      (name, declared) = drawn.entry()
+      (client, is_met) = with_condition(engineer, condition, name, model)
+      change = Change { put: Map.of_pairs([(name, declared)]) }
+      expect_answer(put(client, name, declared), model.change(change, is_met))
+    }
+    :delete(at, condition) => {
+      (client, is_met) = with_condition(engineer, condition, names[at], model)
+      change = Change { remove: [names[at]] }
+      expect_answer(client.delete("/operations/{names[at]}"), model.change(change, is_met))
+    }
+    :change(puts, removes) => post(engineer, edit model, Change {
       put: Map.of_pairs(puts.filter_map(drawn => drawn?.entry())),
       remove: removes.filter_map(at => names[try at]),
     })
-    :replace_all(sketch) => post(engineer, Change { put: sketch.catalog().operations })
-    :rename(at, drawn) => {
+    :replace_all(sketch) => post(engineer, edit model, Change { put: sketch.catalog().operations })
+    :rename(at, drawn, condition) => {
       to = names[drawn else (names.find_where(name => not model.operations.has(name)) else at)]
-      expect rename(engineer, names[at], to).status() == model.rename(names[at], to)
-      none
+      (client, is_met) = with_condition(engineer, condition, names[at], model)
+      expect rename(client, names[at], to).status() == model.rename(names[at], to, is_met)
     }
     :restart => {
       kill()
       start([])
-      none
     }
     :limit(drawn, with_other_kinds) => {
       own = limits.Kind.all
@@ -671,17 +684,44 @@ fn perform(engineer: TestClient, action: Action, edit model: Model) -> (Change, 
       body = json.encode(Map.of(own, limit => (Text(limit.kind.name), limit.allowed)))
       name = names[drawn.name]
       expect admin().put("/limits/{name}", body).status() == model.set_limits(name, own)
-      none
     }
     :remove_limits(at) => {
       expect admin().delete("/limits/{names[at]}").status() == model.set_limits(names[at], [])
-      none
     }
   }
 }
 
-fn post(engineer: TestClient, change: Change) -> (Change, Reply) {
-  (change, engineer.post("/changes", json.encode(change)))
+fn post(engineer: TestClient, edit model: Model, change: Change) {
+  expect_answer(
+    engineer.post("/changes", json.encode(change)),
+    model.change(change, meets_condition: true),
+  )
+}
+
+fn expect_answer(reply: Reply, refusal: (Int, Str)?) {
+  (status, code) = refusal else (204, "")
+  expect reply.status() == status and (status == 204 or reply.text_at("code") == code)
+}
+
+// Returns a client that sends the condition, and whether the operation meets it.
+fn with_condition(
+  client: TestClient,
+  drawn: DrawnCondition?,
+  name: Name,
+  model: Model,
+) -> (TestClient, Bool) {
+  condition = drawn else return (client, true)
+  var sender = copy client
+  for (header, sent) in [
+    ("if-match", condition.if_match),
+    ("if-none-match", condition.if_none_match),
+  ] {
+    if sent is some(tags) {
+      sender = sender.with_header(header, model.header_for(tags, name))
+    }
+  }
+
+  (sender, model.meets(condition, name))
 }
 
 // Every report differs between these two, and from any mix of one's operations with the other's
@@ -1477,4 +1517,38 @@ test "an edit whose condition fails doesn't unmark money" {
 
     expect is_stored([("fee", bank(5))])
   })
+}
+
+// This finds the routes for itself, so it covers any that's added later.
+test "no route that changes something ignores a condition" {
+  client = each(if_match(`"stale"`), if_match(""), if_none_match("*"))
+  with_transfers(() => {
+    _ = hire("ada", :engineer)
+    declare([("1", service())])
+    set_limits("1", nip_limits)
+    before = everything_stored()
+    for (method, pattern) in served_routes().filter(((method, _)) => method != "GET") {
+      reply = client.call(method, fill_in_path(pattern, ["1"])[0], good_body(method, pattern))
+      if pattern.starts_with("/operations/") {
+        expect is_412(reply)
+      } else {
+        expect reply.status() == 400 and reply.text_at("field") == client.headers.last()?.0
+      }
+    }
+
+    expect everything_stored() == before
+  })
+}
+
+table good_body(method: Str, pattern: Str) -> Str {
+  "PUT"  | "/operations/:name"        => `{"moves_money":false,"work_ms":7,"steps":[]}`
+  "PUT"  | "/limits/:name"            => `{"max_runs":7}`
+  "POST" | "/operations/:name/rename" => `{"to":"other"}`
+  "POST" | "/changes"                 => `{"remove":["ussd"]}`
+  "POST" | "/accounts"                => `{"name":"bola","role":"admin"}`
+  _      | _                          => ""
+}
+
+fn everything_stored() -> List<List<Text?>> {
+  stored_rows() + test_db.rows("select id, name, role, token_hash::text from account order by 1")
 }

@@ -1,6 +1,6 @@
 // A plain model of the service, which keeps its operations in a Map, and changes to draw for it.
 // It takes its answers from the proved functions, so it checks what's around those: the routes, the
-// SQL and the JSON. Its rules for limits are its own.
+// SQL and the JSON. Its rules for limits and conditions are its own.
 import big { Integer }
 import json { Json }
 import ./catalog { Catalog, Change, Link }
@@ -47,10 +47,14 @@ pub fn DrawnLimit.limit(self) -> Limit {
   Limit { operation: names[@name], kind: @kind, allowed: @allowed }
 }
 
-pub data Model { operations: Map<Name, Operation>, limits: List<Limit> = [] }
+pub data Model {
+  operations: Map<Name, Operation>,
+  limits: List<Limit> = [],
+  fetched: List<Fetched> = [],  // each declaration that's been shown, with the latest first
+}
 
 // Makes the change if it should be saved, and returns the status and the code of a refusal if not.
-pub fn Model.change(edit self, change: Change) -> (Int, Str)? {
+pub fn Model.change(edit self, change: Change, meets_condition: Bool) -> (Int, Str)? {
   var next = copy @operations
   for name in change.remove {
     if change.put.has(name) { return (400, "put_and_removed") }
@@ -58,6 +62,7 @@ pub fn Model.change(edit self, change: Change) -> (Int, Str)? {
     _ = next.swap_remove(name)
   }
 
+  if not meets_condition { return (412, "precondition_failed") }
   for name, declared in change.put { next[name] = declared }
   if next.any(
     (_, declared) => declared.steps.any(step => step.any(made => not next.has(made.to)))
@@ -76,8 +81,9 @@ pub fn Model.change(edit self, change: Change) -> (Int, Str)? {
 }
 
 // Renames an operation wherever its name is written, and returns the status.
-pub fn Model.rename(edit self, from: Name, to: Name) -> Int {
+pub fn Model.rename(edit self, from: Name, to: Name, meets_condition: Bool) -> Int {
   if not @operations.has(from) { return 404 }
+  if not meets_condition { return 412 }
   if @operations.has(to) { return 409 }
   @operations = respelled(@operations, from, to)
   @limits = respelled(@limits, from, to)
@@ -239,4 +245,51 @@ fn explained(catalog: Catalog, limit: Limit) -> Text {
     field("route", why.route.map(links => json.encode(links)) else "null"),
     field("circle", why.circle.map(members => json.encode(members)) else "null"),
   ].join(",")
+}
+
+// ## Conditions
+
+pub data Fetched { declared: Operation, tag: Text }
+
+pub fn Model.remember_tag(edit self, name: Name, tag: Str) {
+  now = Fetched { declared: @operations[name], tag }
+  expect @fetched.all(other => (other.tag == tag) == (other.declared == now.declared))
+  if not @fetched.has(now) { @fetched.insert(0, now) }
+}
+
+// With no place in `fetched`, it's the operation's own tag, if it has one.
+pub data DrawnTag { place: Small?, is_weak: Bool }
+pub type DrawnTags = star | listed([DrawnTag?; 2])
+pub data DrawnCondition { if_match: DrawnTags?, if_none_match: DrawnTags? }
+
+fn Model.source_of(self, drawn: DrawnTag, name: Name) -> Fetched {
+  own = @fetched.find_where(each => @operations.get(name) == each.declared)
+  @fetched[(drawn.place else own else 0) % @fetched.size]
+}
+
+pub fn Model.header_for(self, tags: DrawnTags, name: Name) -> Text {
+  :listed(slots) = tags else return "*"
+  slots
+    .filter_map(slot => {
+      drawn = try slot
+      Text("{if drawn.is_weak { "W/" } else { "" }}{@source_of(drawn, name).tag}")
+    })
+    .join(", ")
+}
+
+// This compares declarations, and never their tags.
+pub fn Model.meets(self, condition: DrawnCondition, name: Name) -> Bool {
+  (condition.if_match.map(tags => @is_named_by(tags, name, counts_weak: false)) else true)
+    and not (condition.if_none_match.map(tags => @is_named_by(tags, name, counts_weak: true))
+      else false)
+}
+
+fn Model.is_named_by(self, tags: DrawnTags, name: Name, counts_weak: Bool) -> Bool {
+  current = @operations.get(name) else return false
+  :listed(slots) = tags else return true
+  slots.any(slot => {
+    slot is some(drawn)
+      and (counts_weak or not drawn.is_weak)
+      and @source_of(drawn, name).declared == current
+  })
 }
