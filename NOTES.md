@@ -26,9 +26,13 @@
     order or tie that goes by it.
 13. A rename is saved whole or not at all. It loses no call, and undoes no change that someone else has
     saved, even at the same moment.
+14. A change with a condition is only saved if that condition holds, whoever else is changing the catalog.
 
 ## Other rules
 - There's one catalog, which all engineers share. The last change to an operation replaces it whole.
+- A rename's condition is about the operation that's renamed, and not the new name. A condition that's
+  neither `*` nor a list of quoted tags fails, with 412. A read ignores conditions, so none gets 304.
+- A declaration that's put back as it was has its old `ETag` again, and equal ones share theirs.
 - A change is judged by the whole catalog that it would leave. So an operation can't be removed while
   another calls it, and marking one as moving money can be refused for its callers' retries.
 - A circle with a member that moves money or leads to money has to keep one key. It does just if
@@ -64,8 +68,8 @@
   could have gets 404 under /limits, whatever the method.
 - At most 100 operations have limits. Replacing one's limits doesn't count as one more.
 - A rename is refused for the first of these: a bad body (400), an operation that isn't declared (404,
-  as for a name that none could have), a new name that's declared, even as its own (409 `name_taken`),
-  and a catalog that's already unsafe, whose `route` then has the new name.
+  as for a name that none could have), a failed condition (412), a new name that's declared, even as its
+  own (409 `name_taken`), and a catalog that's already unsafe, whose `route` then has the new name.
 - An engineer may rename an operation that has limits, even one that's over them. An operation that's
   later declared under the old name has none.
 - Changes to the catalog and to limits wait for the same lock, which has no time limit of its own.

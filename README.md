@@ -53,6 +53,16 @@ Going round a circle is a retry too. So a circle that can reach money gets the s
 survives: no route arrives at it without a key, and every call on it, and from it to money, is
 `forward`.
 
+## Editing what you fetched
+The last edit wins, unless it has a condition. `GET /operations/:name` gives an `ETag`, which is a hash of
+the declaration. Send it back in `If-Match`, and a `PUT`, a `DELETE` or a rename of that operation is only
+saved if the declaration is still the same. `If-Match: *` only replaces, and `If-None-Match: *` only
+declares anew.
+
+A failed condition gets 412 `precondition_failed`, after any 400 or 404 and before any 409. A saved change
+that's sent again under its `Idempotency-Key` still gets 204. Any other route that changes something
+answers either header with 400.
+
 ## Renaming an operation
 
     api /operations/gateway/rename --json '{"to": "switch"}'

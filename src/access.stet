@@ -12,6 +12,7 @@ import server/row
 import server/tables
 import server/verbs
 import ./operation { Name }
+import ./unexpected
 
 // In order of rank, since the library knows a role by its number. Its `Staff` is an admin.
 pub type Role = reviewer | engineer | admin
@@ -48,12 +49,16 @@ fn find_bearer(take token_hash: [u8; 32]) -> auth.LookupResult<Bearer> {
 // ## Callers
 // A token can end while its request's body is arriving, so each of these looks it up again.
 
+data Given { request: http.Request }
+
 pub check Reader { by: SignedIn<Bearer> }
 
 pub Reader is verbs.Caller<Bearer> {
   checks = ["current token"]
   may_write = false
-  fn admit(take by: SignedIn<Bearer>, _: (), edit tx: Tx) -> Reader { admit_reader(edit tx, by) }
+  fn admit(take by: SignedIn<Bearer>, given: Given, edit tx: Tx) -> Reader {
+    admit_reader(edit tx, by, given.request)
+  }
 }
 
 // An engineer or an admin.
@@ -62,8 +67,8 @@ pub check Engineer { pub reader: Reader }
 pub Engineer is verbs.Caller<Bearer> {
   checks = ["current token"]
   role = Int(Role.engineer)
-  fn admit(take by: SignedIn<Bearer>, _: (), edit tx: Tx) -> Engineer {
-    Engineer { reader: admit_reader(edit tx, by) }
+  fn admit(take by: SignedIn<Bearer>, given: Given, edit tx: Tx) -> Engineer {
+    Engineer { reader: admit_reader(edit tx, by, given.request) }
   }
 }
 
@@ -71,15 +76,16 @@ pub check Admin { staff: Staff<Bearer>, pub engineer: Engineer }
 
 pub Admin is verbs.Caller<Bearer> {
   checks = ["current token"]
-  fn admit(take staff: Staff<Bearer>, _: (), edit tx: Tx) -> Admin {
-    reader = admit_reader(edit tx, http.caller_of_staff(staff))
+  fn admit(take staff: Staff<Bearer>, given: Given, edit tx: Tx) -> Admin {
+    reader = admit_reader(edit tx, http.caller_of_staff(staff), given.request)
     Admin { staff, engineer: Engineer { reader } }
   }
 }
 
-fn admit_reader(edit tx: Tx, take by: SignedIn<Bearer>) -> Reader {
+fn admit_reader(edit tx: Tx, take by: SignedIn<Bearer>, request: http.Request) -> Reader {
   reader = Reader { by }
   check_token(edit tx, reader)
+  unexpected.refuse(request)  // Here it comes after a 401 or a 403, and before any handler.
   reader
 }
 

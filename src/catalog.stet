@@ -150,12 +150,15 @@ pub fn Catalog.after(self, change: Change) -> Catalog {
   claim if succeeds { change.applied_to(@operations) returns _ }
   claim if succeeds { identical(result.operations, change.applied_to(@operations)) }
 
+  @check_removals(change)
+  Catalog.of(change.applied_to(@operations))
+}
+
+pub fn Catalog.check_removals(self, change: Change) {
   for name in change.remove {
     if change.put.has(name) { fail Invalid.put_and_removed(name) }
     if not @operations.has(name) { fail Invalid.nothing_to_remove(name) }
   }
-
-  Catalog.of(change.applied_to(@operations))
 }
 
 pub fn Change.applied_to(self, before: Map<Name, Operation>) -> Map<Name, Operation> {

@@ -3,11 +3,12 @@ import error
 import json { Json }
 import sql { Row }
 import server/db { Page, Tx }
-import server/http
+import server/http { Request }
 import server/owned
 import server/verbs { Verbs }
 import ./access { Admin, Bearer, Engineer, Reader }
 import ./catalog { Change, Invalid, Link }
+import ./conditions { Condition, ConditionFailed }
 import ./duplicate_key { CouldChargeTwice }
 import ./limits { HasLimits, OverLimit }
 import ./operation { Name, Operation }
@@ -26,7 +27,7 @@ pub fn add_routes(edit router: http.Router<Bearer>) {
     group.change("PUT /operations/:name", put_operation)
     group.change("DELETE /operations/:name", remove_operation)
     group.change("POST /operations/:name/rename", rename_operation)
-    group.change("POST /changes", make_change)
+    group.change("POST /changes", post_change)
   })
 }
 
@@ -36,34 +37,60 @@ fn list_operations(reader: Reader, edit tx: Tx, paging: owned.Wanted<100>) -> Pa
   tx.page<Listed>(access.operations(reader), "name", paging.page())
 }
 
-fn show_operation(reader: Reader, edit tx: Tx, name: Name) -> Operation {
-  error.found(storage.find(edit tx, reader, name))
+fn show_operation(reader: Reader, edit tx: Tx, name: Name) -> http.Response {
+  declared = error.found(storage.find(edit tx, reader, name))
+  http.json(200, json.encode(declared)).header("etag", conditions.etag(declared))
 }
 
 // If this took a Name, a bad one would get 404, which doesn't say what's wrong with it.
-fn put_operation(engineer: Engineer, edit tx: Tx, name: Str, declared: Operation) -> http.Response {
+fn put_operation(
+  engineer: Engineer,
+  edit tx: Tx,
+  request: Request,
+  name: Str,
+  declared: Operation,
+) -> http.Response {
   checked = error.check_field("name", Name.of(name), operation.name_rule)
-  make_change(engineer, edit tx, Change { put: Map.of_pairs([(checked, declared)]) })
+  change = Change { put: Map.of_pairs([(checked, declared)]) }
+  make_change(engineer, edit tx, change, Condition.of(request, checked))
 }
 
-fn remove_operation(engineer: Engineer, edit tx: Tx, name: Name) -> http.Response {
-  make_change(engineer, edit tx, Change { remove: [name] })
+fn remove_operation(
+  engineer: Engineer,
+  edit tx: Tx,
+  request: Request,
+  name: Name,
+) -> http.Response {
+  make_change(engineer, edit tx, Change { remove: [name] }, Condition.of(request, name))
+}
+
+fn post_change(engineer: Engineer, edit tx: Tx, change: Change) -> http.Response {
+  make_change(engineer, edit tx, change, condition: none)
 }
 
 data NewName is Json { to: Name }
 
 // If this took a Name, a bad one's 404 would come before a bad body's 400.
-fn rename_operation(engineer: Engineer, edit tx: Tx, name: Str, new: NewName) -> http.Response {
-  claim before storage.rename(_, _, from, to) { from == name and to == new.to }
+fn rename_operation(
+  engineer: Engineer,
+  edit tx: Tx,
+  request: Request,
+  name: Str,
+  new: NewName,
+) -> http.Response {
+  claim before storage.rename(_, _, from, to, _) { from == name and to == new.to }
   claim if storage.rename returned _ {
     succeeds and result.status == 204
   } else {
     fails or result.status >= 400
   }
 
-  storage.rename(edit tx, engineer, error.found(Name.of(name)), new.to) catch e {
+  checked = error.found(Name.of(name))
+  condition = Condition.of(request, checked)
+  storage.rename(edit tx, engineer, checked, new.to, condition) catch e {
     return match e {
       CannotRename(:undeclared) => fail error.not_found()
+      ConditionFailed(_) => refuse_condition()
       CannotRename(:name_taken) => refuse(409, "name_taken", "{new.to} is already declared")
       Invalid(reason) => refuse_invalid(reason)
       CouldChargeTwice(found) => refuse_unsafe(found)
@@ -86,8 +113,13 @@ fn remove_limits(admin: Admin, edit tx: Tx, name: Name) {
   storage.remove_limits(edit tx, admin, name)
 }
 
-fn make_change(engineer: Engineer, edit tx: Tx, change: Change) -> http.Response {
-  claim before storage.apply(_, _, applied) { identical(applied, change) }
+fn make_change(
+  engineer: Engineer,
+  edit tx: Tx,
+  change: Change,
+  condition: Condition?,
+) -> http.Response {
+  claim before storage.apply(_, _, applied, _) { identical(applied, change) }
   claim storage.apply called
   claim if storage.apply returned _ {
     succeeds and result.status == 204
@@ -95,8 +127,9 @@ fn make_change(engineer: Engineer, edit tx: Tx, change: Change) -> http.Response
     fails or result.status >= 400
   }
 
-  storage.apply(edit tx, engineer, change) catch e {
+  storage.apply(edit tx, engineer, change, condition) catch e {
     return match e {
+      ConditionFailed(_) => refuse_condition()
       Invalid(reason) => refuse_invalid(reason)
       CouldChargeTwice(found) => refuse_unsafe(found)
       HasLimits(found) => refuse(
@@ -117,6 +150,10 @@ data Refused is Json { error: Text, code: Text }
 
 fn refuse(status: u16, code: Str, message: Str) -> http.Response {
   http.json(status, json.encode(Refused { error: message, code }))
+}
+
+fn refuse_condition() -> http.Response {
+  refuse(412, "precondition_failed", "the operation doesn't meet If-Match or If-None-Match")
 }
 
 fn refuse_invalid(reason: Invalid) -> http.Response {

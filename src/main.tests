@@ -1519,9 +1519,105 @@ test "an edit whose condition fails doesn't unmark money" {
   })
 }
 
+fn tag_of(name: Str) -> Text { admin().get("/operations/{name}").header("etag") }
+
+test "an old tag is refused, and the current one lasts until its operation changes" {
+  with_transfers(() => {
+    declare([("fee", service(work_ms: 5))])
+    stale = if_match(tag_of("fee"))
+    declare([("fee", bank(5))])
+    expect is_412(put(stale, "fee", service(work_ms: 9)))
+    expect is_412(stale.delete("/operations/fee")) and is_412(rename(stale, "fee", "levy"))
+    expect is_stored([("fee", bank(5))])
+
+    fresh = if_match(tag_of("fee"))
+    declare([("ussd", Operation { ..ussd(), work_ms: 1 })])
+    kill()
+    start([])
+    for _ in 0..2 {
+      expect put(fresh.with_header("idempotency-key", "k"), "fee", bank(9)).status() == 204
+    }
+
+    expect is_412(put(fresh, "fee", bank(9)))
+  })
+}
+
+test "a rename changes its callers' tags, and a condition can tell whether a name is declared" {
+  with_transfers(() => {
+    stale = if_match(tag_of("switch"))
+    expect rename(if_match(tag_of("nip")), "nip", "bank").status() == 204
+    expect is_412(put(stale, "switch", switch()))
+    expect_answer(put(admin(), "switch", switch()), (409, "undeclared_callee"))
+
+    expect is_412(put(if_match("*"), "nip", bank()))
+    expect if_match("*").delete("/operations/nip").status() == 404
+    expect is_412(put(if_none_match("*"), "bank", bank()))
+    expect put(if_none_match("*"), "nip", bank()).status() == 204
+    expect if_match("*").delete("/operations/nip").status() == 204
+  })
+}
+
+test "a failed condition comes after each 400 and 404, and before each 409" {
+  with_transfers(() => {
+    set_limits("nip", nip_limits)
+    set_limits("ussd", ussd_limits)
+    (stale, before) = (if_match(`"stale"`), stored_rows())
+    expect stale.put("/operations/nip", `{}`).status() == 400
+    expect put(stale, "NIP", bank()).status() == 400 and rename(stale, "nip", "NIP").status() == 400
+    for name in ["nobody", "NIP"] {
+      expect stale.delete("/operations/{name}").status() == 404
+      expect rename(stale, name, "api").status() == 404
+    }
+
+    expect is_412(put(stale, "switch", switch(3, :drop)))
+      and is_412(put(stale, "switch", switch(4)))
+    expect is_412(stale.delete("/operations/nip")) and is_412(stale.delete("/operations/ussd"))
+    expect is_412(rename(stale, "nip", "api"))
+    expect_answer(rename(if_match("*"), "nip", "api"), (409, "name_taken"))
+    expect stored_rows() == before
+  })
+}
+
+test "conditions are read as HTTP defines them, and one that can't be read fails" {
+  with_server(() => {
+    declare([("fee", bank())])
+    tag = tag_of("fee")
+    for client in [
+      if_match("{`"other", `.repeat(3000)}{tag}"),
+      if_match(tag).with_header("if-none-match", `"a,*,b"`),
+      if_match(tag).with_header("if-unmodified-since", "never"),
+      if_none_match(" "),
+    ] {
+      expect put(client, "fee", bank()).status() == 204
+    }
+
+    for client in [
+      if_match("W/{tag}"),
+      if_match(tag.trim_chars("\"")),
+      if_match(tag).with_header("if-none-match", "*"),
+      if_none_match("\"other\", W/{tag}"),
+      if_none_match("other"),
+    ] {
+      expect is_412(put(client, "fee", bank()))
+      expect client.get("/operations/fee").status() == 200
+    }
+  })
+}
+
+test "of two edits at once with the same tag, just one is saved" {
+  with_transfers(() => {
+    client = if_match(tag_of("switch"))
+    edits = [1, 2].map(work_ms => Operation { ..switch(), work_ms })
+    replies = at_once(i => put(client, "switch", edits[i]))
+    saved = if replies[0].status() == 204 { 0 } else { 1 }
+    expect replies[saved].status() == 204 and is_412(replies[1 - saved])
+    expect is_stored([("switch", edits[saved])])
+  })
+}
+
 // This finds the routes for itself, so it covers any that's added later.
 test "no route that changes something ignores a condition" {
-  client = each(if_match(`"stale"`), if_match(""), if_none_match("*"))
+  client = each(if_match(`"stale"`), if_match(" "), if_none_match("*"))
   with_transfers(() => {
     _ = hire("ada", :engineer)
     declare([("1", service())])

@@ -5,6 +5,7 @@ import server/db { Tx }
 import server/row
 import ./access { Admin, Engineer, Reader }
 import ./catalog { Catalog, Change, Invalid }
+import ./conditions { Condition, ConditionFailed }
 import ./duplicate_key { CouldChargeTwice }
 import ./limits { HasLimits, Limit, OverLimit }
 import ./operation { Name, Operation }
@@ -35,7 +36,7 @@ pub fn load_limits(edit tx: Tx, reader: Reader) -> List<Limit> {
 }
 
 // Saves the change, or fails with the reason that it's refused.
-pub fn apply(edit tx: Tx, engineer: Engineer, change: Change) {
+pub fn apply(edit tx: Tx, engineer: Engineer, change: Change, condition: Condition?) {
   claim before load(_, _) { lock returned _ }
   claim before load_limits(_, _) { lock returned _ }
   claim before write(_, _, saved) {
@@ -98,6 +99,11 @@ pub fn apply(edit tx: Tx, engineer: Engineer, change: Change) {
 
   lock(edit tx, engineer)
   stored = load(edit tx, engineer.reader)
+  if condition is some(sent) and not sent.holds(stored) {
+    stored.check_removals(change)  // Of the other refusals, only these come first.
+    fail ConditionFailed {}
+  }
+
   changed = stored.after(change)
   if duplicate_key.unsafe_route(changed) is some(found) { fail found }
 
@@ -120,7 +126,7 @@ fn allow_time_to_judge(edit tx: Tx) {
 
 // Saves the rename, or fails with the reason that it's refused. It alters no figure, so it isn't
 // judged against the limits.
-pub fn rename(edit tx: Tx, engineer: Engineer, from: Name, to: Name) {
+pub fn rename(edit tx: Tx, engineer: Engineer, from: Name, to: Name, condition: Condition) {
   claim before load(_, _) { lock returned _ }
   claim before write(_, _, saved) {
     last load returned current
@@ -155,6 +161,7 @@ pub fn rename(edit tx: Tx, engineer: Engineer, from: Name, to: Name) {
 
   lock(edit tx, engineer)
   stored = load(edit tx, engineer.reader)
+  if stored.operations.has(from) and not condition.holds(stored) { fail ConditionFailed {} }
   change = renames.change_for(stored, from, to)
 
   // No change is saved that leaves the catalog unsafe, even if it was so already.
