@@ -151,8 +151,11 @@ below means handed to the code that sends the SQL.
   key. Its route is real, goes round that circle, loses the key and ends at money.
 - A change is valid just if it removes only operations that are declared and that it doesn't also put,
   leaves every callee declared, and stays within 2,000 operations and 20,000 calls.
-- A change that's valid and safe, and that no limit refuses, is written unless the database fails or
-  the request runs out of time, as it can behind other changes. For a rename, that's only tested.
+- A change or a rename with a condition is only written if that holds of the catalog that was read under
+  the lock, and only fails as `precondition_failed` if it doesn't. Reading the headers, making tags and
+  comparing the two are only tested.
+- A change that's valid and safe, and that no limit or condition refuses, is written unless the database
+  fails or the request runs out of time, as it can behind other changes. For a rename, that's only tested.
 - A change or a rename that's refused writes nothing, and its handler answers 204 only if it was written.
 - A rename changes just that name in the catalog. Every call to the operation follows, and keeps its
   step, its place and its settings. That its limits follow, and that no figure changes, are only tested.

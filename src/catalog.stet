@@ -155,6 +155,9 @@ pub fn Catalog.after(self, change: Change) -> Catalog {
 }
 
 pub fn Catalog.check_removals(self, change: Change) {
+  claim succeeds
+    == every name in change.remove { @operations.has(name) and not change.put.has(name) }
+
   for name in change.remove {
     if change.put.has(name) { fail Invalid.put_and_removed(name) }
     if not @operations.has(name) { fail Invalid.nothing_to_remove(name) }

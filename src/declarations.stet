@@ -119,7 +119,10 @@ fn make_change(
   change: Change,
   condition: Condition?,
 ) -> http.Response {
-  claim before storage.apply(_, _, applied, _) { identical(applied, change) }
+  claim before storage.apply(_, _, applied, sent) {
+    identical(applied, change) and sent == condition
+  }
+
   claim storage.apply called
   claim if storage.apply returned _ {
     succeeds and result.status == 204

@@ -53,16 +53,26 @@ pub fn apply(edit tx: Tx, engineer: Engineer, change: Change, condition: Conditi
       and every limit in held { limits.is_kept(limit, current, checked) }
   }
 
+  claim before write(_, _, _) {
+    last load returned current and if condition is some(sent) { sent.holds(current) }
+  }
+
   // It's this change that's written, and success isn't reported without that.
   claim before write(_, _, saved) { identical(saved, change) }
   claim succeeds == write returned _
 
   // A refusal comes before anything is written.
   claim if fails Invalid(_) or fails CouldChargeTwice(_) { write never called }
-  claim if fails HasLimits(_) or fails OverLimit(_) { write never called }
+  claim if fails HasLimits(_) or fails OverLimit(_) or fails ConditionFailed(_) {
+    write never called
+  }
 
   // A change is only refused for a true reason. Otherwise only the database can stop it.
   claim if fails Invalid(_) { last load returned current and not current.allows(change) }
+  claim if fails ConditionFailed(_) {
+    last load returned current and condition is some(sent) and not sent.holds(current)
+  }
+
   claim if fails CouldChargeTwice(found) {
     last Catalog.after returned checked and found.is_true_of(checked)
   }
@@ -135,6 +145,8 @@ pub fn rename(edit tx: Tx, engineer: Engineer, from: Name, to: Name, condition: 
       and renames.is_renamed(current.operations, checked.operations, from, to)
   }
 
+  claim before write(_, _, _) { last load returned current and condition.holds(current) }
+
   // A rename never replaces an operation or merges two.
   claim before write(_, _, _) {
     last load returned current and current.operations.has(from) and not current.operations.has(to)
@@ -146,6 +158,7 @@ pub fn rename(edit tx: Tx, engineer: Engineer, from: Name, to: Name, condition: 
 
   // A refusal comes before anything is written, and is for a true reason.
   claim if fails and not fails error.Error(_) { write never called }
+  claim if fails ConditionFailed(_) { last load returned current and not condition.holds(current) }
   claim if fails CannotRename(reason) {
     last load returned current and match reason {
       :undeclared => not current.operations.has(from)
