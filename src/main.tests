@@ -1648,3 +1648,32 @@ table good_body(method: Str, pattern: Str) -> Str {
 fn everything_stored() -> List<List<Text?>> {
   stored_rows() + test_db.rows("select id, name, role, token_hash::text from account order by 1")
 }
+
+// ## Queries
+
+fn refused_field(reply: Reply) -> Text {
+  expect reply.status() == 400
+  reply.text_at("field")
+}
+
+test "a query parameter that its route doesn't take gets 400, after a 401 or a 403" {
+  with_transfers(() => {
+    set_limits("nip", `{"max_runs":27,"max_wait_ms":1000}`)
+    before = stored_rows()
+    expect refused_field(admin().delete("/limits/nip?kind=max_runs")) == "kind"
+    expect hire("ada", :engineer).delete("/limits/nip?kind=max_runs").status() == 403
+    expect anonymous().delete("/limits/nip?kind=max_runs").status() == 401
+
+    removal = change_of([], ["ussd"])
+    expect refused_field(admin().post("/changes?dry_run=true", removal)) == "dry_run"
+    expect hire("remi", :reviewer).post("/changes?dry_run=true", removal).status() == 403
+    expect stored_rows() == before
+
+    expect refused_field(admin().get("/findings/timeouts?operation=app")) == "operation"
+    expect refused_field(admin().get("/operations?offset=2")) == "offset"
+    expect refused_field(admin().get("/estimates/app?limit=1")) == "limit"
+    for path in ["/estimates?limit=2&offset=1", "/operations?limit=2", "/healthz?x=1"] {
+      expect admin().get(path).status() == 200
+    }
+  })
+}
