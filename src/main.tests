@@ -1618,11 +1618,7 @@ test "of two edits at once with the same tag, just one is saved" {
 // This finds the routes for itself, so it covers any that's added later.
 test "no route that changes something ignores a condition" {
   client = each(if_match(`"stale"`), if_match(" "), if_none_match("*"))
-  with_transfers(() => {
-    _ = hire("ada", :engineer)
-    declare([("1", service())])
-    set_limits("1", nip_limits)
-    before = everything_stored()
+  changes_nothing(() => {
     for (method, pattern) in served_routes().filter(((method, _)) => method != "GET") {
       reply = client.call(method, fill_in_path(pattern, ["1"])[0], good_body(method, pattern))
       if pattern.starts_with("/operations/") {
@@ -1631,7 +1627,17 @@ test "no route that changes something ignores a condition" {
         expect reply.status() == 400 and reply.text_at("field") == client.headers.last()?.0
       }
     }
+  })
+}
 
+// With "1" in its path and its `good_body`, any route would succeed in this scene.
+fn changes_nothing(scene: fn()) {
+  with_transfers(() => {
+    _ = hire("ada", :engineer)
+    declare([("1", service())])
+    set_limits("1", nip_limits)
+    before = everything_stored()
+    scene()
     expect everything_stored() == before
   })
 }
@@ -1676,4 +1682,27 @@ test "a query parameter that its route doesn't take gets 400, after a 401 or a 4
       expect admin().get(path).status() == 200
     }
   })
+}
+
+// This finds the routes for itself, and tells from a list's reply how it's paged.
+test "each route refuses every query parameter but those that page it" (drawn: Spelling) {
+  set_time_limit(5m)
+  changes_nothing(() => {
+    for (method, pattern) in served_routes().filter(((_, pattern)) => pattern != "/healthz") {
+      (path, body) = (fill_in_path(pattern, ["1"])[0], good_body(method, pattern))
+      is_list = method == "GET" and path == pattern
+      taken = if is_list { paging_of(admin().get(path)) } else { List<Text>() }
+      for name in [Text(drawn), "after", "limit", "offset"] {
+        // No parameter has this as a good value, so one that's taken is seen to be read.
+        refused = admin().call(method, "{path}?{name.percent_encode()}=!", body)
+        expect refused.status() == 400
+        expect refused.text_at("error").ends_with("isn't taken by this route") != taken.has(name)
+        expect taken.has(name) or refused.text_at("field") == name
+      }
+    }
+  })
+}
+
+fn paging_of(list: Reply) -> List<Text> {
+  if list.body.starts_with(`{"total":`) { ["offset", "limit"] } else { ["after", "limit"] }
 }
