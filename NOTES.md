@@ -81,5 +81,7 @@
 - A name has 1 to 80 of a-z, 0-9, dot, hyphen and underscore, and doesn't begin with a dot. Declaring
   any other gets 400 with that rule, and a `GET` or a `DELETE` of it gets 404. But on any route, a
   path that's ambiguous, as with an encoded slash, gets 400 `odd_path`, and one over 4,096 bytes 414.
+- A query parameter or a condition that its route doesn't take gets 400, even if it's empty. That comes
+  after a 401 or a 403, and before the route's own refusals or a repeat's 204. The `field` names the first.
 - The catalog holds 2,000 operations and 20,000 calls, and a change's body 8 MiB. A call makes at most
   1,000 attempts, and a declared time is at most 30 days.

@@ -119,7 +119,8 @@ one before it may. `ADMIN_TOKEN` is an admin's.
 
 A saved change gets 204, and may carry an `Idempotency-Key`. A list has up to `limit` items, at most
 100. Operations and accounts go on from `after`, which is the last page's `next`, and estimates,
-findings and limits from an `offset`.
+findings and limits from an `offset`. Any other query parameter gets 400, with its name as the `field`,
+except on `/healthz`.
 
 Figures are strings, since they can have thousands of digits. Each is exact, or is `"unbounded"`
 because of a circle.

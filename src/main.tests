@@ -1684,6 +1684,18 @@ test "a query parameter that its route doesn't take gets 400, after a 401 or a 4
   })
 }
 
+test "a parameter counts by its decoded name, wherever it is and even with no value" {
+  with_transfers(() => {
+    for query in ["x", "x=", "limit=2&x=1", "x=1&y=2", "%78=1"] {
+      expect refused_field(admin().get("/operations?{query}")) == "x"
+    }
+
+    expect admin().get("/operations?=1").status() == 400
+    expect admin().get("/operations?%6cimit=2").int_at("items.size") == 2
+    expect admin().get("/operations/nip?").status() == 200
+  })
+}
+
 // This finds the routes for itself, and tells from a list's reply how it's paged.
 test "each route refuses every query parameter but those that page it" (drawn: Spelling) {
   set_time_limit(5m)
