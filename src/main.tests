@@ -1718,3 +1718,21 @@ test "each route refuses every query parameter but those that page it" (drawn: S
 fn paging_of(list: Reply) -> List<Text> {
   if list.body.starts_with(`{"total":`) { ["offset", "limit"] } else { ["after", "limit"] }
 }
+
+// ## Missing fields
+
+test "a declaration without steps gets 400, and an empty list removes every call" {
+  with_transfers(() => {
+    partial = `{"moves_money":false,"work_ms":5}`
+    for name in [Text("switch"), "fee", "a".repeat(80)] {
+      expect refused_field(admin().put("/operations/{name}", partial)) == "steps"
+      in_change = admin().post("/changes", "\{\"put\":\{\"{name}\":{partial}}}")
+      expect refused_field(in_change).ends_with(".steps")
+    }
+
+    expect admin().get("/estimates/app").text_at("total_calls") == "39"
+    whole = `{"moves_money":false,"work_ms":5,"steps":[]}`
+    expect admin().put("/operations/switch", whole).status() == 204
+    expect admin().get("/estimates/app").text_at("total_calls") == "12"
+  })
+}
