@@ -1736,3 +1736,39 @@ test "a declaration without steps gets 400, and an empty list removes every call
     expect admin().get("/estimates/app").text_at("total_calls") == "12"
   })
 }
+
+// This finds the fields for itself, so it covers any that's added later.
+test "nothing but a backoff can be lost by leaving it out, or as a null" {
+  declared = json.decode<json.Tree>(json.encode(switch()))
+  changes_nothing(() => {
+    for (field, body) in with_a_gap(declared).filter(((field, _)) => field != "backoff_ms") {
+      expect refused_field(admin().put("/operations/switch", body.json())).ends_with(field)
+      in_change = admin().post("/changes", `{"put":{"switch":` + body.json() + "}}")
+      expect refused_field(in_change).ends_with(field)
+    }
+  })
+}
+
+// Each way to leave out one field or make it null, with that field's name.
+fn with_a_gap(whole: json.Tree) -> List<(Text, json.Tree)> {
+  var found = List<(Text, json.Tree)>()
+  match whole {
+    :list(items) => for at, item in items {
+      for (field, gapped) in with_a_gap(item) {
+        found.push((field, :list(items[..at] + [gapped] + items[at + 1..])))
+      }
+    }
+    :object(_) => for json.Member { name, value } in whole.root().entries() {
+      var changed = copy whole
+      _ = changed.remove(name)
+      found.push((name, changed))
+      for (field, gapped) in [(Text(name), json.Tree.null)] + with_a_gap(value.tree()) {
+        _ = changed.put(name, gapped)
+        found.push((field, changed))
+      }
+    }
+    else => {}
+  }
+
+  found
+}
