@@ -23,7 +23,7 @@ Declare three retries at each of two layers, and see what one payment can turn i
         "steps": [[{"to": "gateway", "timeout_ms": 5000, "attempts": 4, "key": "new"}]]},
       "gateway": {"moves_money": false, "work_ms": 20,
         "steps": [[{"to": "nip.transfer", "timeout_ms": 2000, "attempts": 4, "key": "forward"}]]},
-      "nip.transfer": {"moves_money": true, "work_ms": 800}}}'
+      "nip.transfer": {"moves_money": true, "work_ms": 800, "steps": []}}}'
 
     api /estimates/checkout    # nip.transfer can run 16 times
     api /findings/timeouts     # checkout gives up at 5000 ms, and gateway can take 8020
@@ -35,8 +35,9 @@ with the code `could_charge_twice`, and the `route` that shows how:
       "steps": [[{"to": "nip.transfer", "timeout_ms": 2000, "attempts": 1, "key": "new"}]]}'
 
 ## Declaring an operation
-An operation has `moves_money`, `work_ms` (its own time, apart from its calls) and `steps`. Steps run
-in sequence, and each is a list of calls that run in parallel. A call has:
+An operation has `moves_money`, `work_ms` (its own time, apart from its calls) and `steps`. All three
+are required, so one that makes no calls says `"steps": []`. Steps run in sequence, and each is a list of
+calls that run in parallel. A call has:
 
 | Field | Meaning |
 |-|-|

@@ -210,7 +210,7 @@ test "a change with one bad part saves nothing" {
     for body in [
       `{"put":{"Bank":` + declared + "}}",
       `{"put":{"bank":` + declared + `,"bank":` + declared + "}}",
-      `{"put":{"bank":{"moves_money":true,"work_ms":1,"step":[]}}}`,
+      `{"put":{"bank":{"moves_money":true,"work_ms":1,"steps":[],"step":[]}}}`,
     ] {
       expect admin().post("/changes", body).status() == 400
     }

@@ -46,8 +46,9 @@ pub data Call is Json {
 // Calls that are made in parallel.
 pub type Step = List<Call> where not it.is_empty(), "must have at least one call"
 
+// No field has a default, since a declaration replaces the last one whole.
 pub data Operation is Json {
   moves_money: Bool,
-  work_ms: Milliseconds,   // its own time, apart from its calls
-  steps: List<Step> = [],  // Each begins when the one before it has ended.
+  work_ms: Milliseconds,  // its own time, apart from its calls
+  steps: List<Step>,      // Each begins when the one before it has ended.
 }

@@ -9,9 +9,10 @@ test "a call's backoff may be left out" {
 
 test "a declaration that's incomplete or out of range isn't read" {
   text = each(
-    `{"work_ms":5}`,
-    `{"moves_money":true}`,
-    `{"moves_money":true,"work_ms":-1}`,
+    `{"work_ms":5,"steps":[]}`,
+    `{"moves_money":true,"steps":[]}`,
+    `{"moves_money":true,"work_ms":5}`,
+    `{"moves_money":true,"work_ms":-1,"steps":[]}`,
     `{"moves_money":true,"work_ms":5,"steps":[[]]}`,
     with_call(`"to":"bank","timeout_ms":9,"attempts":2`),
     with_call(`"to":"bank","timeout_ms":9,"key":"new"`),

@@ -18,7 +18,9 @@ pub fn service(steps: [Step] = [], work_ms: Milliseconds = 0) -> Operation {
   Operation { moves_money: false, work_ms, steps: copy steps }
 }
 
-pub fn bank(work_ms: Milliseconds = 0) -> Operation { Operation { moves_money: true, work_ms } }
+pub fn bank(work_ms: Milliseconds = 0) -> Operation {
+  Operation { moves_money: true, work_ms, steps: [] }
+}
 
 pub fn catalog_of(operations: [(Name, Operation)]) -> Catalog {
   Catalog.of(Map.of_pairs(operations))
@@ -45,8 +47,12 @@ pub data SketchedCall {
 }
 
 pub fn Sketch.catalog(self) -> Catalog {
-  var operations =
-    @operations.map(each => Operation { moves_money: each.moves_money, work_ms: each.work_ms })
+  var operations = @operations.map(each => Operation {
+    moves_money: each.moves_money,
+    work_ms: each.work_ms,
+    steps: [],
+  })
+
   for slot in @calls {
     drawn = slot else continue
     if drawn.from == drawn.to and not @may_circle { continue }

@@ -235,8 +235,8 @@ def widest_operation():
 def fullest_bodies():
     """Small items fill a body with far more than a catalog can hold."""
     tiny = {"to": "a", "timeout_ms": 1, "attempts": 1, "key": "new"}
-    leaf = {"moves_money": False, "work_ms": 0}
-    for change in [{"a": operation([tiny] * 135_000)}, {f"{at}": leaf for at in range(160_000)}]:
+    leaf = {"moves_money": False, "work_ms": 0, "steps": []}
+    for change in [{"a": operation([tiny] * 135_000)}, {f"{at}": leaf for at in range(135_000)}]:
         assert send("POST", "/changes", {"put": change})[1]["code"] == "too_large"
     assert send("POST", "/changes", {"put": {"a": operation([{}] * 1_300_000)}})[0] == 400
 
