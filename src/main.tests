@@ -1316,6 +1316,20 @@ test "a rename that's sent again under its key is done once" {
   })
 }
 
+test "only an admin renames an operation that has limits" {
+  with_transfers(() => {
+    ada = hire("ada", :engineer)
+    set_limits("nip", nip_limits)
+    expect_answer(rename(ada, "nip", "nip.old"), (409, "has_limits"))
+    expect_answer(rename(ada, "nip", "api"), (409, "name_taken"))
+    expect is_412(rename(ada.with_header("if-match", `"stale"`), "nip", "nip.old"))
+    expect rename(ada, "switch", "hub").status() == 204
+
+    expect rename(each(admin(), hire("bola", :admin)), "nip", "nip.old").status() == 204
+    expect listed_limits() == ["nip.old max_runs 27 27 false"]
+  })
+}
+
 test "limits follow a rename, even if they're over, and a caller's stay where they are" {
   with_hasty_ussd(() => {
     ada = hire("ada", :engineer)
