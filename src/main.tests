@@ -612,7 +612,7 @@ type Action =
   | change(puts: [Drawn?; 3], removes: [Small?; 2])
   | replace_all(Sketch)
   // With no `to`, it's to a name that's free, if any is.
-  | rename(Small, to: Small?, DrawnCondition?)
+  | rename(Small, to: Small?, DrawnCondition?, by_admin: Bool)
   | restart
   | limit(DrawnLimit, with_other_kinds: Bool)
   | remove_limits(Small)
@@ -621,6 +621,23 @@ type Actions = List<Action> where it.size <= 12
 
 test "the server agrees with a plain model through any series of changes" (actions: Actions) {
   set_time_limit(5m)
+  follow_model(actions)
+}
+
+// Drawn limits alone are seldom on the operation that's then renamed or removed.
+test "no series of changes lets an engineer take a limit off a name" (actions: Actions) {
+  set_time_limit(5m)
+  capping = List.filled_by(
+    5,
+    name => Action.limit(
+      DrawnLimit { name, kind: :max_runs, allowed: 40 },
+      with_other_kinds: false,
+    ),
+  )
+  follow_model(capping + actions)
+}
+
+fn follow_model(actions: [Action]) {
   with_server(() => {
     (ada, remi) = (hire("ada", :engineer), hire("remi", :reviewer))
 
@@ -632,7 +649,10 @@ test "the server agrees with a plain model through any series of changes" (actio
 
     compare(remi, edit model)
     for action in actions {
+      before = stored_limits()
       perform(ada, action, edit model)
+      is_admins = action is :limit(_, _) | :remove_limits(_) | :rename(_, _, _, true)
+      expect is_admins or stored_limits() == before
       compare(remi, edit model)
     }
   })
@@ -668,10 +688,11 @@ fn perform(engineer: TestClient, action: Action, edit model: Model) {
       remove: removes.filter_map(at => names[try at]),
     })
     :replace_all(sketch) => post(engineer, edit model, Change { put: sketch.catalog().operations })
-    :rename(at, drawn, condition) => {
+    :rename(at, drawn, condition, by_admin) => {
       to = names[drawn else (names.find_where(name => not model.operations.has(name)) else at)]
-      (client, is_met) = with_condition(engineer, condition, names[at], model)
-      expect rename(client, names[at], to).status() == model.rename(names[at], to, is_met)
+      sender = if by_admin { admin() } else { engineer }
+      (client, is_met) = with_condition(sender, condition, names[at], model)
+      expect rename(client, names[at], to).status() == model.rename(names[at], to, is_met, by_admin)
     }
     :restart => {
       kill()
@@ -1278,7 +1299,11 @@ test "an operation's calls to itself follow its rename, and keep their places" {
 fn stored_rows() -> List<List<Text?>> {
   test_db.rows("select * from operation order by 1")
     + test_db.rows("select * from operation_call order by 1, 2, 3")
-    + test_db.rows("select * from operation_limit order by 1, 2")
+    + stored_limits()
+}
+
+fn stored_limits() -> List<List<Text?>> {
+  test_db.rows("select * from operation_limit order by 1, 2")
 }
 
 test "a rename is refused for its body, then its operation, then its new name, and saves nothing" {

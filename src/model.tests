@@ -81,10 +81,11 @@ pub fn Model.change(edit self, change: Change, meets_condition: Bool) -> (Int, S
 }
 
 // Renames an operation wherever its name is written, and returns the status.
-pub fn Model.rename(edit self, from: Name, to: Name, meets_condition: Bool) -> Int {
+pub fn Model.rename(edit self, from: Name, to: Name, meets_condition: Bool, by_admin: Bool) -> Int {
   if not @operations.has(from) { return 404 }
   if not meets_condition { return 412 }
   if @operations.has(to) { return 409 }
+  if not by_admin and @limits.any(limit => limit.operation == from) { return 409 }
   @operations = respelled(@operations, from, to)
   @limits = respelled(@limits, from, to)
   204
