@@ -20,7 +20,8 @@
    no request that was still arriving is served, and nothing that's saved later is ever shown to it.
 9. No saved change leaves a figure both over its limit and larger than it was, whoever else is changing
    the catalog or the limits. No other change is refused as over a limit.
-10. A limit lasts, on its operation, until an admin replaces or removes it. So it follows a rename.
+10. A limit lasts, on its operation, until an admin replaces or removes it. So it follows a rename. Only
+    an admin can take a limit off a name.
 11. A limit's figure agrees exactly with the estimates for the same catalog.
 12. After a rename, the estimates and findings say what they said before, apart from the name and any
     order or tie that goes by it.
@@ -69,8 +70,9 @@
 - At most 100 operations have limits. Replacing one's limits doesn't count as one more.
 - A rename is refused for the first of these: a bad body (400), an operation that isn't declared (404,
   as for a name that none could have), a failed condition (412), a new name that's declared, even as its
-  own (409 `name_taken`), and a catalog that's already unsafe, whose `route` then has the new name.
-- An engineer may rename an operation that has limits, even one that's over them. An operation that's
+  own (409 `name_taken`), a catalog that's already unsafe (409 `could_charge_twice`, whose `route` has the
+  new name), and limits on the operation if an engineer asks (409 `has_limits`).
+- An admin may rename an operation that has limits, even one that's over them. An operation that's
   later declared under the old name has none.
 - Changes to the catalog and to limits wait for the same lock, which has no time limit of its own.
 - Removing an account, or replacing its token, waits for its changes that are already under way. A

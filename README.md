@@ -70,7 +70,8 @@ answers either header with 400.
 
 Every call to it follows, in its place and with its settings, and so do its limits. The old name is left
 undeclared, and may be declared again as a new operation. If the new name is already declared, the
-rename gets 409 `name_taken`.
+rename gets 409 `name_taken`. Only an admin can rename an operation that has limits, and an engineer gets
+409 `has_limits`.
 
 ## Limits
 An admin can cap an operation's figures, and every change is then held to the caps:
@@ -198,9 +199,11 @@ below means handed to the code that sends the SQL.
 - A change other than a rename is only written if it removes no operation that has limits, and leaves
   no figure both over its limit and larger than it was. That's judged by the limits that were read once
   the lock was held.
-- `has_limits` is only given to a valid, safe change that removes an operation with limits.
-  `over_limit` is only given to one that removes none, and breaks a limit. Just the limits at fault are
-  found, each with its true figures from before and after.
+- A rename by someone who isn't an admin is only written if its operation had no limits once the lock was
+  held.
+- `has_limits` is only given to a valid, safe change that removes an operation with limits, or renames one
+  for someone who isn't an admin. `over_limit` is only given to one that removes none, and breaks a limit.
+  Just the limits at fault are found, each with its true figures from before and after.
 
 **Requests**
 - A request for estimates, findings or limits waits its turn among the reports, and then loads the

@@ -8,7 +8,7 @@ limits src/main.stet
   // One file says which rows a statement can reach.
   only src/access may use server/tables
   only src/storage may use src/access.writable_operations, src/access.writable_calls
-  only src/storage may use src/access.writable_limits, src/access.move_limits
+  only src/storage may use src/access.writable_limits
   nobody may use db.unchecked
 
   // These callers don't look the token up again, as those in src/access do.

@@ -11,7 +11,6 @@ import server/http { SignedIn, Staff }
 import server/row
 import server/tables
 import server/verbs
-import ./operation { Name }
 import ./unexpected
 
 // In order of rank, since the library knows a role by its number. Its `Staff` is an admin.
@@ -79,6 +78,18 @@ pub Admin is verbs.Caller<Bearer> {
   fn admit(take staff: Staff<Bearer>, given: Given, edit tx: Tx) -> Admin {
     reader = admit_reader(edit tx, http.caller_of_staff(staff), given.request)
     Admin { staff, engineer: Engineer { reader } }
+  }
+}
+
+// An engineer or an admin, on a route where an admin may do more.
+pub check MaybeAdmin { pub engineer: Engineer, pub admin: Admin? }
+
+pub MaybeAdmin is verbs.Caller<Bearer> {
+  checks = ["current token"]
+  role = Int(Role.engineer)
+  fn admit(take by: http.MaybeStaff<Bearer>, given: Given, edit tx: Tx) -> MaybeAdmin {
+    engineer = Engineer { reader: admit_reader(edit tx, by.caller, given.request) }
+    MaybeAdmin { engineer, admin: by.staff.map(staff => Admin { staff, engineer }) }
   }
 }
 
@@ -152,9 +163,3 @@ Limits is tables.Shared { name = "operation_limit" }
 pub fn limits(_: Reader) -> sql.Rows<Limits> { Limits.rows().read_only() }
 
 pub fn writable_limits(_: Admin) -> sql.Writable<Limits, sql.Everyone> { Limits.rows() }
-
-// Limits follow an operation that's renamed. An engineer isn't given the table for that, and so
-// can't change what they allow.
-pub fn move_limits(edit tx: Tx, _: Engineer, from: Name, to: Name) {
-  tx.execute("update {Limits.rows()} set operation = {to} where operation = {from}")
-}

@@ -6,7 +6,7 @@ import server/db { Page, Tx }
 import server/http { Request }
 import server/owned
 import server/verbs { Verbs }
-import ./access { Admin, Bearer, Engineer, Reader }
+import ./access { Admin, Bearer, Engineer, MaybeAdmin, Reader }
 import ./catalog { Change, Invalid, Link }
 import ./conditions { Condition, ConditionFailed }
 import ./duplicate_key { CouldChargeTwice }
@@ -72,7 +72,7 @@ data NewName is Json { to: Name }
 
 // If this took a Name, a bad one's 404 would come before a bad body's 400.
 fn rename_operation(
-  engineer: Engineer,
+  caller: MaybeAdmin,
   edit tx: Tx,
   request: Request,
   name: Str,
@@ -87,13 +87,15 @@ fn rename_operation(
 
   checked = error.found(Name.of(name))
   condition = Condition.of(request, checked)
-  storage.rename(edit tx, engineer, checked, new.to, condition) catch e {
+  storage.rename(edit tx, caller, checked, new.to, condition) catch e {
     return match e {
       CannotRename(:undeclared) => fail error.not_found()
       ConditionFailed(_) => refuse_condition()
       CannotRename(:name_taken) => refuse(409, "name_taken", "{new.to} is already declared")
       Invalid(reason) => refuse_invalid(reason)
       CouldChargeTwice(found) => refuse_unsafe(found)
+      HasLimits(_) =>
+        refuse(409, "has_limits", "{checked} has limits, so only an admin can rename it")
       error.Error(other) => fail other
     }
   }

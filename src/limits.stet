@@ -45,7 +45,8 @@ pub spec fn are_removed_by(limits: [Limit], change: Change) -> Bool {
   any limit in limits { change.remove.has(limit.operation) }
 }
 
-// Otherwise an engineer could shed a limit, by removing its operation and declaring it again.
+// Otherwise an engineer could shed a limit, by removing or renaming its operation and declaring it
+// again.
 pub fn check_removals(limits: [Limit], change: Change) {
   claim fails == are_removed_by(limits, change)
 

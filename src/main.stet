@@ -21,8 +21,11 @@ import ./storage
 claim never uses access.writable_operations except [storage.apply, storage.rename]
 claim never uses access.writable_calls except [storage.apply, storage.rename]
 
-claim never uses access.writable_limits except [storage.replace_limits, storage.remove_limits]
-claim never uses access.move_limits except [storage.rename]
+claim never uses access.writable_limits except [
+  storage.rename,
+  storage.replace_limits,
+  storage.remove_limits,
+]
 
 claim never uses Db.write except [
   storage.apply,
@@ -36,7 +39,14 @@ claim never uses Db.write except [
 
 // A report loads the catalog once, from one snapshot, so it can't mix two.
 claim never uses storage.load except [storage.apply, storage.rename, reports.current]
-claim never uses storage.load_limits except [storage.apply, storage.replace_limits, reports.current]
+
+claim never uses storage.load_limits except [
+  storage.apply,
+  storage.rename,
+  storage.replace_limits,
+  reports.current,
+]
+
 claim before reports.current(_, _) inside http.run_route { not reports.current called }
 
 // Each report holds its own catalog, so it has to wait for a turn before it loads one.
@@ -52,7 +62,7 @@ claim before access.accounts(_) inside db.snapshot, db.change { access.check_tok
 fn add_routes(edit router: http.Router<Bearer>) {
   // Only the health check can be called without a token.
   claim before http.Router.adds(_, route, _) {
-    route.entry is :credential or route.entry is :staff or route.text == "GET /healthz"
+    route.entry is :credential | :maybe_staff | :staff or route.text == "GET /healthz"
   }
 
   accounts.add_routes(edit router)

@@ -568,6 +568,9 @@ test "an unsafe circle that's already stored is reported, and only a change that
     expect admin().get("/findings/lost-keys").json_at("items.0.path_to_money")
       == `["transfer","pay"]`
 
+    set_limits("pay", nip_limits)
+    expect_answer(rename(hire("ada", :engineer), "pay", "bank"), (409, "could_charge_twice"))
+
     expect put(admin(), "transfer", service([[call("pay")], [call("requery")]])).status() == 204
     expect put(admin(), "fx", service()).status() == 204
   })
@@ -822,7 +825,6 @@ fn set_up_team(name: Str) -> Customer {
     never_changes: [
       ([reviewer], "select * from operation"),
       ([reviewer], "select * from operation_call"),
-      // An engineer's rename does take limits along, but this test renames nothing that has any.
       ([engineer, reviewer], "select * from operation_limit"),
       ([engineer, reviewer], "select id, name, role, token_hash::text from account"),
     ],
@@ -1360,7 +1362,7 @@ test "limits follow a rename, even if they're over, and a caller's stay where th
     ada = hire("ada", :engineer)
     set_limits("nip", `{"max_runs":5,"max_wait_ms":800}`)
     set_limits("switch", `{"max_runs":9}`)
-    expect rename(ada, "nip", "bank").status() == 204
+    expect rename(admin(), "nip", "bank").status() == 204
     expect put(ada, "nip", bank(900)).status() == 204
     expect listed_limits()
       == ["bank max_runs 5 27 true", "bank max_wait_ms 800 800 false", "switch max_runs 9 9 false"]
@@ -1424,6 +1426,24 @@ test "a limit that's saved during a rename follows it" {
       expect listed_limits() == ["bank max_runs 27 27 false"]
     } else {
       expect replies[1 - renamer].status() == 404 and listed_limits().is_empty()
+    }
+  })
+}
+
+test "of a limit and an engineer's rename of its operation at once, just one is saved" {
+  renamer = each(0, 1)
+  with_transfers(() => {
+    (ada, bola) = (hire("ada", :engineer), hire("bola", :admin))
+    replies = at_once(i => {
+      if i == renamer { rename(ada, "nip", "bank") } else { bola.put("/limits/nip", nip_limits) }
+    })
+
+    if replies[1 - renamer].status() == 204 {
+      expect_answer(replies[renamer], (409, "has_limits"))
+      expect listed_limits() == ["nip max_runs 27 27 false"]
+    } else {
+      expect replies[1 - renamer].status() == 404 and replies[renamer].status() == 204
+      expect listed_limits().is_empty()
     }
   })
 }

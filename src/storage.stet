@@ -3,7 +3,7 @@
 import error
 import server/db { Tx }
 import server/row
-import ./access { Admin, Engineer, Reader }
+import ./access { Admin, Engineer, MaybeAdmin, Reader }
 import ./catalog { Catalog, Change, Invalid }
 import ./conditions { Condition, ConditionFailed }
 import ./duplicate_key { CouldChargeTwice }
@@ -136,7 +136,7 @@ fn allow_time_to_judge(edit tx: Tx) {
 
 // Saves the rename, or fails with the reason that it's refused. It alters no figure, so it isn't
 // judged against the limits.
-pub fn rename(edit tx: Tx, engineer: Engineer, from: Name, to: Name, condition: Condition) {
+pub fn rename(edit tx: Tx, caller: MaybeAdmin, from: Name, to: Name, condition: Condition) {
   claim before load(_, _) { lock returned _ }
   claim before write(_, _, saved) {
     last load returned current
@@ -152,9 +152,16 @@ pub fn rename(edit tx: Tx, engineer: Engineer, from: Name, to: Name, condition: 
     last load returned current and current.operations.has(from) and not current.operations.has(to)
   }
 
-  // Success isn't reported until the limits have followed too.
-  claim before access.move_limits(_, _, was, now) { write returned _ and was == from and now == to }
-  claim succeeds == access.move_limits returned _
+  // Only an admin takes a limit off a name.
+  claim before load_limits(_, _) { lock returned _ }
+  claim before write(_, _, _) {
+    last load_limits returned held
+      and (caller.admin is not none or every limit in held { limit.operation != from })
+  }
+
+  // Success isn't reported until any limits have followed too.
+  claim before move_limits(_, _, was, now) { write returned _ and was == from and now == to }
+  claim succeeds == (write returned _ and (caller.admin is none or move_limits returned _))
 
   // A refusal comes before anything is written, and is for a true reason.
   claim if fails and not fails error.Error(_) { write never called }
@@ -170,8 +177,18 @@ pub fn rename(edit tx: Tx, engineer: Engineer, from: Name, to: Name, condition: 
     last Catalog.after returned checked and found.is_true_of(checked)
   }
 
-  claim if fails error.Error(_) { lock failed _ or load failed _ or write failed _ }
+  claim if fails HasLimits(_) {
+    caller.admin is none
+      and last duplicate_key.unsafe_route returned none
+      and last load_limits returned held
+      and any limit in held { limit.operation == from }
+  }
 
+  claim if fails error.Error(_) {
+    lock failed _ or load failed _ or load_limits failed _ or write failed _
+  }
+
+  engineer = caller.engineer
   lock(edit tx, engineer)
   stored = load(edit tx, engineer.reader)
   if stored.operations.has(from) and not condition.holds(stored) { fail ConditionFailed {} }
@@ -180,8 +197,15 @@ pub fn rename(edit tx: Tx, engineer: Engineer, from: Name, to: Name, condition: 
   // No change is saved that leaves the catalog unsafe, even if it was so already.
   if duplicate_key.unsafe_route(stored.after(change)) is some(found) { fail found }
 
+  declared = load_limits(edit tx, engineer.reader)
+  if caller.admin is none { limits.check_removals(declared, change) }
+
   write(edit tx, engineer, change)
-  access.move_limits(edit tx, engineer, from, to)
+  if caller.admin is some(admin) { move_limits(edit tx, admin, from, to) }
+}
+
+fn move_limits(edit tx: Tx, admin: Admin, from: Name, to: Name) {
+  tx.execute("update {access.writable_limits(admin)} set operation = {to} where operation = {from}")
 }
 
 // Two changes that are each fine may not be so together, so they take turns. So do changes to
