@@ -7,7 +7,7 @@ import sys
 import time
 import urllib.error
 import urllib.request
-from concurrent.futures import ThreadPoolExecutor
+from concurrent.futures import FIRST_COMPLETED, ThreadPoolExecutor, wait
 
 TOKEN = "a token that's only for this test"
 PORTS = [int(os.environ["PORT"]), int(os.environ["PORT"]) + 1]
@@ -18,11 +18,15 @@ if hasattr(sys, "set_int_max_str_digits"):
     sys.set_int_max_str_digits(0)
 
 
-def send(method, path, body=None, port=PORTS[0]):
+def send(*request, **options):
+    return exchange(*request, **options)[:2]
+
+
+def exchange(method, path, body=None, port=PORTS[0], headers={}, token=TOKEN):
     request = urllib.request.Request(
         f"http://127.0.0.1:{port}{path}",
         data=None if body is None else json.dumps(body).encode(),
-        headers={"authorization": f"Bearer {TOKEN}", "content-type": "application/json"},
+        headers={"authorization": f"Bearer {token}", "content-type": "application/json", **headers},
         method=method,
     )
     began = time.monotonic()
@@ -32,7 +36,11 @@ def send(method, path, body=None, port=PORTS[0]):
         reply = refusal
     text = reply.read()
     print(f"{method} {path[:24]} {reply.status} {len(text)} bytes {time.monotonic() - began:.2f} s")
-    return reply.status, json.loads(text) if text.startswith(b"{") else None
+    return reply.status, json.loads(text) if text.startswith(b"{") else None, reply.headers
+
+
+def if_unchanged(path, port=PORTS[0]):
+    return {"if-match": exchange("GET", path, port=port)[2]["etag"]}
 
 
 def get(path):
@@ -142,15 +150,15 @@ def braid(top_attempts):
     return {name: operation(calls_of(at)) for at, name in enumerate(NAMES)}
 
 
-def in_ten_seconds(*request):
+def in_ten_seconds(*request, **options):
     began = time.monotonic()
-    reply = send(*request, port=PORTS[1])
+    reply = send(*request, port=PORTS[1], **options)
     assert time.monotonic() - began < 10, request[:2]
     return reply
 
 
-def rename(name, to):
-    assert in_ten_seconds("POST", f"/operations/{name}/rename", {"to": to})[0] == 204
+def rename(name, to, headers={}):
+    assert in_ten_seconds("POST", f"/operations/{name}/rename", {"to": to}, headers=headers)[0] == 204
 
 
 def most_callers():
@@ -160,10 +168,25 @@ def most_callers():
 
     to = "z" * 80
     declare(star(NAMES[0]))
-    rename(NAMES[0], to)
+    rename(NAMES[0], to, if_unchanged(f"/operations/{NAMES[0]}"))
     assert get("/findings/timeouts")["total"] == CALLS
     assert all(get(f"/operations/{name}") == star(to)[name] for name in [NAMES[1], NAMES[-1], to])
     rename(to, NAMES[0])
+
+
+def rename_behind_a_removed_reviewer(name, to):
+    """The reviewer's reports are still waiting on one copy when the other removes the account."""
+    account = f"/accounts/{send('POST', '/accounts', {'name': 'eve', 'role': 'reviewer'})[1]['id']}"
+    token = send("POST", f"{account}/token")[1]["token"]
+    before = get("/limits")
+    with ThreadPoolExecutor(30) as pool:
+        reports = [pool.submit(send, "GET", "/limits", token=token) for _ in range(30)]
+        wait(reports, return_when=FIRST_COMPLETED)
+        assert send("DELETE", account, port=PORTS[1])[0] == 204
+        rename(name, to)
+    replies = [report.result() for report in reports]
+    assert {status for status, _ in replies} == {200, 401}
+    assert all(body == before for status, body in replies if status == 200)
 
 
 def most_limits():
@@ -194,7 +217,7 @@ def most_limits():
         assert send("PUT", top, braid(3)[NAMES[0]], PORTS[1]) == (409, refusal)
         assert list(reports) == [(200, listed)] * 16
 
-    rename(limited[0], "0")
+    rename_behind_a_removed_reviewer(limited[0], "0")
     moved = [{**item, "operation": "0"} for item in listed["items"][:3]]
     assert get("/limits") == {"total": 300, "items": moved + listed["items"][3:]}
     rename("0", limited[0])
@@ -224,8 +247,13 @@ def longest_lost_key():
 def widest_operation():
     hub = operation([call(NAMES[1 + at % (OPERATIONS - 1)], ATTEMPTS) for at in range(CALLS)])
     declare({NAMES[0]: hub, **{name: operation([], moves_money=True) for name in NAMES[1:]}})
-    assert send("PUT", f"/operations/{NAMES[0]}", hub)[0] == 204
-    assert get(f"/operations/{NAMES[0]}") == hub
+    path = f"/operations/{NAMES[0]}"
+    condition = if_unchanged(path, PORTS[1])
+    assert send("PUT", path, {**hub, "steps": hub["steps"][:-1]}, headers=condition)[0] == 204
+    assert send("PUT", path, hub, headers=condition)[0] == send("DELETE", path, headers=condition)[0] == 412
+    assert send("PUT", path + "?" + "a&" * 15_000, {})[1]["field"] == "a"
+    assert send("PUT", path, hub)[0] == 204
+    assert get(path) == hub
     assert int(get(f"/estimates/{NAMES[0]}")["total_calls"]) == CALLS * ATTEMPTS
 
     status, _ = send("POST", "/changes", {"remove": NAMES})
@@ -254,6 +282,18 @@ def race_between_copies():
         declare({"app": operation([call("gateway")]), "gateway": operation([call("bank")]), "bank": operation([], True)})
         with ThreadPoolExecutor(2) as pool:
             assert sorted(pool.map(lambda change: send("PUT", *change)[0], changes)) == [204, 409]
+
+
+def edits_with_one_tag():
+    def edit(at):
+        return send("PUT", "/operations/fee", {**operation([]), "work_ms": at}, PORTS[at % 2], condition)[0]
+
+    for _ in range(10):
+        declare({"fee": operation([])})
+        condition = if_unchanged("/operations/fee")
+        with ThreadPoolExecutor(4) as pool:
+            statuses = list(pool.map(edit, range(4)))
+        assert sorted(statuses) == [204, 412, 412, 412] and get("/operations/fee")["work_ms"] == statuses.index(204)
 
 
 def read_during_changes():
@@ -303,6 +343,7 @@ try:
     widest_operation()
     fullest_bodies()
     race_between_copies()
+    edits_with_one_tag()
     read_during_changes()
 finally:
     for server in servers:
