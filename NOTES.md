@@ -1,10 +1,5 @@
 # Notes
 
-## Open question
-- May an operation be renamed while the stored catalog is already unsafe? The ticket for renames lists
-  no such refusal, but rule 1 refuses any change that leaves the catalog unsafe, even an unrelated one.
-  That rule is kept: the rename gets 409 `could_charge_twice` until the catalog is mended.
-
 ## What must always hold
 1. No retry can reach a money-moving operation unless the same duplicate key survives every step from
    the retry to that operation. Going round a circle is a retry. A change that would allow it is
@@ -44,7 +39,7 @@
   `route` comes back to an operation that it has passed, includes a call that loses the key, and ends
   at the operation that could charge twice. It needn't be a shortest one.
 - A stored catalog that's already unsafe still opens and gives every report. A change to it is saved
-  only if it leaves the whole catalog safe.
+  only if it leaves the whole catalog safe, so every rename is refused until it's mended.
 - Timeout problems, other circles and lost keys don't refuse a change by themselves.
 - Outside callers are taken to send a key. So a `new` key in an operation that nothing calls is
   accepted, and isn't listed as lost.
@@ -79,11 +74,12 @@
   report that has already begun to read the catalog is still sent. One that's waiting its turn gets 401
   when that wait ends.
 - Each copy works on four reports at once. Others wait, with accounts taking turns, and get 503 after
-  25 seconds.
+  25 seconds if their token hasn't ended.
 - A name has 1 to 80 of a-z, 0-9, dot, hyphen and underscore, and doesn't begin with a dot. Declaring
   any other gets 400 with that rule, and a `GET` or a `DELETE` of it gets 404. But on any route, a
   path that's ambiguous, as with an encoded slash, gets 400 `odd_path`, and one over 4,096 bytes 414.
-- A query parameter or a condition that its route doesn't take gets 400, even if it's empty. That comes
-  after a 401 or a 403, and before the route's own refusals or a repeat's 204. The `field` names the first.
+- A query parameter, or a change's condition, that its route doesn't take gets 400, even if it's empty.
+  The `field` names the first. That comes after a 401 or a 403, and before the route's own refusals or a
+  repeat's 204.
 - The catalog holds 2,000 operations and 20,000 calls, and a change's body 8 MiB. A call makes at most
   1,000 attempts, and a declared time is at most 30 days.

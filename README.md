@@ -134,6 +134,13 @@ because of a circle.
 | `worst_wait_ms` | Its time to answer if each of its attempts runs to its timeout, as when replies are lost |
 | `worst_busy_ms` | The time until its whole chain has stopped, since a callee goes on after its caller gives up |
 
+## Warnings
+- A limit doesn't cover a copy of its operation under another name, and holds nothing back while its
+  figure is already unbounded.
+- `max_wait_ms` can be met by giving up, so it takes `max_busy_ms` to cap the whole chain.
+- Removing an admin doesn't end the tokens that they made for other accounts.
+- Offsets shift when the catalog changes, so paging during a change can skip or repeat an item.
+
 ## What's proved
 These hold for every catalog, on calls that return. That the searches end without a panic is only
 tested. They rely on what Stet's libraries claim, as for big integers and `graph.reachable`.
@@ -209,6 +216,8 @@ below means handed to the code that sends the SQL.
 - A request for estimates, findings or limits waits its turn among the reports, and then loads the
   catalog at most once.
 - Every route but `/healthz` asks for a token. Checking that token, and its role, is only tested.
+- Operations, calls, limits and the list of accounts are only read in a transaction in which the token's
+  check has already passed. That a read's transaction sees just one moment is only tested.
 
 ## What's checked as it runs
 - A declaration's names and ranges are checked as it's read, from a request or from the database.
@@ -217,22 +226,26 @@ below means handed to the code that sends the SQL.
   unsafe route, or one that breaks a limit.
 
 ## What's only tested
-- **The SQL and the JSON,** where the proofs stop. Drawn series of changes, renames, limits and restarts
-  go through the server and Postgres, and after each one every operation and report is compared with a
-  model. That has five operations, and takes its figures from the proved functions.
+- **The SQL and the JSON,** where the proofs stop. Drawn series of changes, renames, conditions, limits and
+  restarts go through the server and Postgres, and after each one every operation, `ETag` and report is
+  compared with a model. That has five operations, and takes its figures from the proved functions.
 - **That a report shows what was computed:** each figure under its own name, and `"unbounded"` where
   there's none. The claims above are about the functions that src/reports.stet calls.
 - **That changes and renames take turns and are saved whole,** under races and simulated faults.
 - **That a rename alters no figure or finding,** and so breaks no limit, on drawn catalogs. That it takes
   its limits along, and that it's never refused as invalid, even in a full catalog, are tested too.
-- **That a limit lasts** until an admin changes it, and that changes to limits take turns with each
-  other and with the catalog's. No more than 100 operations get limits, even in a race.
+- **That a limit stays on its name** until an admin changes it, and that changes to limits take turns
+  with each other and with the catalog's. No more than 100 operations get limits, even in a race.
 - **A limit's `route` and `circle`, and the order of limits,** against slow models on drawn catalogs.
 - **That a report is of one catalog,** when it's read during a change.
 - **Who may use each route,** by examples, and by a test that finds the routes for itself. It has
   reviewers try to change the catalog, and both them and engineers the accounts and limits.
 - **That an ended token does nothing more,** on every route while a request is arriving, and in races
-  with its changes.
+  with its changes. Nor is it shown a later change, wherever one of its reads is held up.
+- **That conditions follow HTTP,** where a 412 comes among the refusals, and that just one of several
+  edits with the same tag is saved, even on two copies.
+- **That a route refuses the query parameters and conditions that it doesn't take,** by tests that find
+  the routes for themselves. Another leaves out each field of a declaration.
 - **That the `route` for an unsafe retry is a shortest one,** on drawn catalogs. A circle's needn't be.
   Slow models also check the refusals, counts, waits, circles and lost keys there, in case a claim says
   the wrong thing.

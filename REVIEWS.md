@@ -1,4 +1,6 @@
 # Reviews
+Each review describes the commit that it names. The owner has since settled all of the cases below. The
+first review's 1 and 2, and the second's 1, 2, 3 and 6, led to changes, and the rest stay as built.
 
 ## 2027-01-08, at ea6e486 (after renames)
 **No bug found.**

@@ -46,7 +46,8 @@ fn find_bearer(take token_hash: [u8; 32]) -> auth.LookupResult<Bearer> {
 }
 
 // ## Callers
-// A token can end while its request's body is arriving, so each of these looks it up again.
+// A token can end while its request's body is arriving, so each of these looks it up again. A
+// handler that reads in a later snapshot has to call `check_token` there too.
 
 data Given { request: http.Request }
 
