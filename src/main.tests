@@ -741,7 +741,8 @@ fn with_condition(
     ("if-none-match", condition.if_none_match),
   ] {
     if sent is some(tags) {
-      sender = sender.with_header(header, model.header_for(tags, name))
+      // Without the space, the test client would leave out a header whose list is empty.
+      sender = sender.with_header(header, " {model.header_for(tags, name)}")
     }
   }
 
