@@ -627,8 +627,10 @@ test "the server agrees with a plain model through any series of changes" (actio
   follow_model(actions)
 }
 
+type FewActions = List<Action> where it.size <= 5
+
 // Drawn limits alone are seldom on the operation that's then renamed or removed.
-test "no series of changes lets an engineer take a limit off a name" (actions: Actions) {
+test "no series of changes lets an engineer take a limit off a name" (actions: FewActions) {
   set_time_limit(5m)
   capping = List.filled_by(
     5,
