@@ -697,7 +697,7 @@ fn perform(engineer: TestClient, action: Action, edit model: Model) {
       to = names[drawn else (names.find_where(name => not model.operations.has(name)) else at)]
       sender = if by_admin { admin() } else { engineer }
       (client, is_met) = with_condition(sender, condition, names[at], model)
-      expect rename(client, names[at], to).status() == model.rename(names[at], to, is_met, by_admin)
+      expect_answer(rename(client, names[at], to), model.rename(names[at], to, is_met, by_admin))
     }
     :restart => {
       kill()
@@ -726,7 +726,7 @@ fn post(engineer: TestClient, edit model: Model, change: Change) {
 
 fn expect_answer(reply: Reply, refusal: (Int, Str)?) {
   (status, code) = refusal else (204, "")
-  expect reply.status() == status and (status == 204 or reply.text_at("code") == code)
+  expect reply.status() == status and (code.is_empty() or reply.text_at("code") == code)
 }
 
 // Returns a client that sends the condition, and whether the operation meets it.

@@ -80,15 +80,21 @@ pub fn Model.change(edit self, change: Change, meets_condition: Bool) -> (Int, S
   none
 }
 
-// Renames an operation wherever its name is written, and returns the status.
-pub fn Model.rename(edit self, from: Name, to: Name, meets_condition: Bool, by_admin: Bool) -> Int {
-  if not @operations.has(from) { return 404 }
-  if not meets_condition { return 412 }
-  if @operations.has(to) { return 409 }
-  if not by_admin and @limits.any(limit => limit.operation == from) { return 409 }
+// Renames an operation wherever its name is written, or returns a refusal as `change` does.
+pub fn Model.rename(
+  edit self,
+  from: Name,
+  to: Name,
+  meets_condition: Bool,
+  by_admin: Bool,
+) -> (Int, Str)? {
+  if not @operations.has(from) { return (404, "") }
+  if not meets_condition { return (412, "precondition_failed") }
+  if @operations.has(to) { return (409, "name_taken") }
+  if not by_admin and @limits.any(limit => limit.operation == from) { return (409, "has_limits") }
   @operations = respelled(@operations, from, to)
   @limits = respelled(@limits, from, to)
-  204
+  none
 }
 
 // No name in `names` is also a word of the JSON.
