@@ -25,61 +25,60 @@
 14. A change with a condition is only saved if that condition holds, whoever else is changing the catalog.
 
 ## Other rules
-- There's one catalog, which all engineers share. The last change to an operation replaces it whole.
-- A rename's condition is about the operation that's renamed, and not the new name. A condition that's
-  neither `*` nor a list of quoted tags fails, with 412. A read ignores conditions, so none gets 304.
-- A declaration that's put back as it was has its old `ETag` again, and equal ones share theirs.
+
+### The order of refusals
+A request is refused for the first of these that applies.
+1. Its path is ambiguous, as with an encoded slash (400 `odd_path`), or is over 4,096 bytes (414).
+2. It has no good token (401), or its role is too low (403).
+3. It has a query parameter, or else it's a change with a condition, that its route doesn't take, even
+   an empty one (400). The `field` names the first.
+4. Its `Idempotency-Key` was used for another request (409 `key_reused`). If it repeats a saved one, it
+   gets that one's answer here, whatever has changed since.
+5. Its body is bad (400), and then what it's about isn't there (404). A name that no operation could
+   have gets 404, under /limits even with a bad body, but declaring one gets 400 with the rule for names.
+6. Its condition fails (412).
+7. It conflicts with what's stored (409), in the order `name_taken`, `too_large`, `undeclared_callee`,
+   `could_charge_twice`, `has_limits` and `over_limit`.
+
+### Changes
 - A change is judged by the whole catalog that it would leave. So an operation can't be removed while
-  another calls it, and marking one as moving money can be refused for its callers' retries.
-- A circle with a member that moves money or leads to money has to keep one key. It does just if
-  every call between its members, and on every route from a member to money, is `forward`, and no
-  route arrives at it without a key, as one does after a `drop` with no later `new`.
-- A circle that doesn't gets 409 `could_charge_twice`. If a call's own attempts could charge twice
-  too, the answer is about those. Otherwise the `error` says that a circle is the cause, and the
-  `route` comes back to an operation that it has passed, includes a call that loses the key, and ends
-  at the operation that could charge twice. It needn't be a shortest one.
-- A stored catalog that's already unsafe still opens and gives every report. A change to it is saved
-  only if it leaves the whole catalog safe, so every rename is refused until it's mended.
-- Timeout problems, other circles and lost keys don't refuse a change by themselves.
-- Outside callers are taken to send a key. So a `new` key in an operation that nothing calls is
-  accepted, and isn't listed as lost.
-- A call with a `new` key may retry, though a key was dropped above it.
-- Two routes to one money-moving operation are counted, and not refused.
-- A money-moving operation honors a key that reaches it. For one that doesn't, declare the calls to it
-  as `drop`.
-- Every declared call is assumed to be made, on every run. No operation is assumed to stop duplicates
-  on their way to another.
-- An answer that comes just as its timeout ends is in time. A call to an operation whose figures are
-  unbounded is `impossible`.
-- Circles that share a member are reported as one. An operation that calls itself is a circle.
-- `runs` is still exact for the parts of a chain that no circle leads to.
-- A `max_runs` figure is the largest `runs` that the operation has in any one chain, including its own.
-  Separate chains aren't added up. A figure is over a limit only if it's larger, and unbounded is
-  larger than every number and equal to itself.
-- A limit is saved even if its figure is already over it, or the stored catalog is unsafe.
-- A change that's invalid or unsafe is refused for that. Otherwise removing an operation that has limits
-  gets 409 `has_limits`, and only then can a change get 409 `over_limit`.
-- A limit is a whole number from 1 to 1,000,000,000,000, so a null gets 400. A bad body gets its 400
-  before an undeclared operation's 404, and that comes before `too_large`. A name that no operation
-  could have gets 404 under /limits, whatever the method.
-- At most 100 operations have limits. Replacing one's limits doesn't count as one more.
-- A rename is refused for the first of these: a bad body (400), an operation that isn't declared (404,
-  as for a name that none could have), a failed condition (412), a new name that's declared, even as its
-  own (409 `name_taken`), a catalog that's already unsafe (409 `could_charge_twice`, whose `route` has the
-  new name), and limits on the operation if an engineer asks (409 `has_limits`).
-- An admin may rename an operation that has limits, even one that's over them. An operation that's
-  later declared under the old name has none.
+  another calls it, and marking one as moving money can be refused for its callers' retries. Timeout
+  problems and lost keys don't refuse a change by themselves.
+- A stored catalog that's already unsafe still opens, gives every report and takes limits. Only a
+  change that mends it is saved, so until then every rename is refused, with the new name in its `route`.
+- Renaming an operation to its own name gets `name_taken`.
+- A rename's condition is about the operation that's renamed, and not the new name. A condition that's
+  neither `*` nor a list of quoted tags fails. A read ignores conditions, so none gets 304.
+- Equal declarations have the same `ETag`, so one that's put back as it was has its old tag again.
 - Changes to the catalog and to limits wait for the same lock, which has no time limit of its own.
+
+### Keys and circles
+- A `new` key in an operation that nothing calls is accepted, and isn't listed as lost. A call with a
+  `new` key may retry, though a key was dropped above it.
+- A money-moving operation honors a key that reaches it. For one that doesn't, declare the calls to it
+  as `drop`. No operation is assumed to stop duplicates on their way to another.
+- Circles that share a member are one circle, and an operation that calls itself is a circle. One that
+  has to keep its key, and doesn't, is only blamed if no call's own attempts could charge twice. The
+  `error` then says that a circle is the cause, and the `route` comes back to an operation that it has
+  passed, includes a call that loses the key, and ends at money. It needn't be a shortest one.
+
+### Figures and limits
+- Every declared call is assumed to be made, on every run. Two routes to one money-moving operation are
+  counted, and not refused.
+- An answer that comes just as its timeout ends is in time.
+- A figure is over a limit only if it's larger. Unbounded is larger than every number, and equal to itself.
+- A limit is saved, and an admin may rename its operation, even if its figure is already over it.
+- A null limit gets 400. Replacing an operation's limits doesn't count toward the 100 that may have them.
+
+### Tokens and waiting
+- Each copy works on four reports at once. Others wait, with accounts taking turns, and get 503 after
+  25 seconds.
 - Removing an account, or replacing its token, waits for its changes that are already under way. A
   report that has already begun to read the catalog is still sent. One that's waiting its turn gets 401
-  when that wait ends.
-- Each copy works on four reports at once. Others wait, with accounts taking turns, and get 503 after
-  25 seconds if their token hasn't ended.
-- A name has 1 to 80 of a-z, 0-9, dot, hyphen and underscore, and doesn't begin with a dot. Declaring
-  any other gets 400 with that rule, and a `GET` or a `DELETE` of it gets 404. But on any route, a
-  path that's ambiguous, as with an encoded slash, gets 400 `odd_path`, and one over 4,096 bytes 414.
-- A query parameter, or a change's condition, that its route doesn't take gets 400, even if it's empty.
-  The `field` names the first. That comes after a 401 or a 403, and before the route's own refusals or a
-  repeat's 204.
+  when that wait ends, even if its turn never comes.
+
+### Sizes
+- An operation's name has 1 to 80 of a-z, 0-9, dot, hyphen and underscore, and doesn't begin with a dot.
+- An account's name has 1 to 100 characters, and needn't be unique.
 - The catalog holds 2,000 operations and 20,000 calls, and a change's body 8 MiB. A call makes at most
   1,000 attempts, and a declared time is at most 30 days.
