@@ -191,8 +191,7 @@ test "a callee can be replaced while it's called, but not removed" {
     expect put(admin(), "bank", bank(5)).status() == 204
     expect admin().get("/operations/pay").text_at("steps.0.0.to") == "bank"
 
-    refused = admin().delete("/operations/bank")
-    expect refused.status() == 409 and refused.text_at("code") == "undeclared_callee"
+    expect answer(admin().delete("/operations/bank")) == "409 undeclared_callee"
     expect admin().post("/changes", change_of([], ["bank", "pay"])).status() == 204
     expect admin().delete("/operations/bank").status() == 404
     expect admin().get("/operations").int_at("items.size") == 0
@@ -226,7 +225,7 @@ test "declaring a bad name gets the rule for names, and reading or removing it g
   with_server(() => {
     for name in [Text("initiateTransfer"), "a".repeat(81)] {
       refused = put(admin(), name, bank())
-      expect refused.status() == 400 and refused.text_at("field") == "name"
+      expect refused_field(refused) == "name"
       expect refused.text_at("error") == "name: {name_rule}"
       expect admin().get("/operations/{name}").status() == 404
       expect admin().get("/estimates/{name}").status() == 404
@@ -257,7 +256,7 @@ test "a name is judged alike, whether it's declared by its path or in a body" (n
     if "/operations/{name.percent_encode()}".size > 4096 {
       expect by_path.status() == 414
     } else if name is "." | ".." or name.bytes.any(byte => byte is '/' | 0..=31 | 127) {
-      expect by_path.status() == 400 and by_path.text_at("code") == "odd_path"
+      expect answer(by_path) == "400 odd_path"
     } else {
       expect by_path.status() == 400 and by_path.text_at("error") == "name: {name_rule}"
     }
@@ -297,17 +296,17 @@ test "a change that could charge twice is refused with its route, whichever end 
     declare([("app", app), ("gateway", service([[call("bank")]])), ("bank", bank())])
 
     refused = put(admin(), "gateway", service([[call("bank", 1, :new)]]))
-    expect refused.status() == 409 and refused.text_at("code") == "could_charge_twice"
+    expect answer(refused) == "409 could_charge_twice"
     expect refused.int_at("route.size") == 2 and refused.text_at("route.0.from") == "app"
     expect refused.json_at("route.1")
       == `{"from":"gateway","step":1,"call":{"to":"bank","timeout_ms":1000,"attempts":1,"backoff_ms":0,"key":"new"}}`
     expect admin().get("/operations/gateway").text_at("steps.0.0.key") == "forward"
 
     declare([("gateway", service([[call("bank", 1, :drop)]])), ("bank", service())])
-    expect put(admin(), "bank", bank()).text_at("code") == "could_charge_twice"
+    expect answer(put(admin(), "bank", bank())) == "409 could_charge_twice"
 
     declare([("app", service([[call("gateway")]])), ("bank", bank())])
-    expect put(admin(), "app", app).text_at("code") == "could_charge_twice"
+    expect answer(put(admin(), "app", app)) == "409 could_charge_twice"
   })
 }
 
@@ -446,7 +445,7 @@ test "a reviewer sees where the key is lost, before anyone adds a retry" {
 
 // Returns the operations that the refusal's route passes.
 fn circle_refusal(reply: Reply) -> List<Text> {
-  expect reply.status() == 409 and reply.text_at("code") == "could_charge_twice"
+  expect answer(reply) == "409 could_charge_twice"
   expect reply.text_at("error").starts_with("going round a circle could reach")
   [reply.text_at("route.0.from")]
     + List.filled_by(reply.int_at("route.size"), at => reply.text_at("route.{at}.call.to"))
@@ -537,7 +536,7 @@ test "where a retry and a circle could both charge twice, the answer is about th
   with_server(() => {
     declare_circle_that_keeps_its_key()
     refused = put(admin(), "requery", service([[call("transfer", 2, :drop)]]))
-    expect refused.status() == 409 and refused.int_at("route.size") == 2
+    expect answer(refused) == "409 could_charge_twice" and refused.int_at("route.size") == 2
     expect refused.text_at("error")
       == "a retry could reach pay, which moves money, without its duplicate key"
   })
@@ -560,7 +559,7 @@ test "an unsafe circle that's already stored is reported, and only a change that
 
     expect circle_refusal(rename(admin(), "pay", "bank"))
       == ["transfer", "requery", "transfer", "bank"]
-    expect rename(admin(), "pay", "requery").text_at("code") == "name_taken"
+    expect answer(rename(admin(), "pay", "requery")) == "409 name_taken"
 
     bodies = Model { operations: Map.of_pairs(requerying()) }.bodies()
     for path, body in bodies { expect admin().get(path).body == body }
@@ -569,7 +568,7 @@ test "an unsafe circle that's already stored is reported, and only a change that
       == `["transfer","pay"]`
 
     set_limits("pay", nip_limits)
-    expect_answer(rename(hire("ada", :engineer), "pay", "bank"), (409, "could_charge_twice"))
+    expect answer(rename(hire("ada", :engineer), "pay", "bank")) == "409 could_charge_twice"
 
     expect put(admin(), "transfer", service([[call("pay")], [call("requery")]])).status() == 204
     expect put(admin(), "fx", service()).status() == 204
@@ -681,12 +680,12 @@ fn perform(engineer: TestClient, action: Action, edit model: Model) {
       (name, declared) = drawn.entry()
       (client, is_met) = with_condition(engineer, condition, name, model)
       change = Change { put: Map.of_pairs([(name, declared)]) }
-      expect_answer(put(client, name, declared), model.change(change, is_met))
+      expect answer(put(client, name, declared)) == model.change(change, is_met)
     }
     :delete(at, condition) => {
       (client, is_met) = with_condition(engineer, condition, names[at], model)
       change = Change { remove: [names[at]] }
-      expect_answer(client.delete("/operations/{names[at]}"), model.change(change, is_met))
+      expect answer(client.delete("/operations/{names[at]}")) == model.change(change, is_met)
     }
     :change(puts, removes) => post(engineer, edit model, Change {
       put: Map.of_pairs(puts.filter_map(drawn => drawn?.entry())),
@@ -697,7 +696,7 @@ fn perform(engineer: TestClient, action: Action, edit model: Model) {
       to = names[drawn else (names.find_where(name => not model.operations.has(name)) else at)]
       sender = if by_admin { admin() } else { engineer }
       (client, is_met) = with_condition(sender, condition, names[at], model)
-      expect_answer(rename(client, names[at], to), model.rename(names[at], to, is_met, by_admin))
+      expect answer(rename(client, names[at], to)) == model.rename(names[at], to, is_met, by_admin)
     }
     :restart => {
       kill()
@@ -718,15 +717,14 @@ fn perform(engineer: TestClient, action: Action, edit model: Model) {
 }
 
 fn post(engineer: TestClient, edit model: Model, change: Change) {
-  expect_answer(
-    engineer.post("/changes", json.encode(change)),
-    model.change(change, meets_condition: true),
-  )
+  expect answer(engineer.post("/changes", json.encode(change)))
+    == model.change(change, meets_condition: true)
 }
 
-fn expect_answer(reply: Reply, refusal: (Int, Str)?) {
-  (status, code) = refusal else (204, "")
-  expect reply.status() == status and (code.is_empty() or reply.text_at("code") == code)
+// A reply's status, and then its `code` if it has one, as in "409 has_limits".
+fn answer(reply: Reply) -> Text {
+  code = if reply.body.is_empty() { none } else { json.parse(reply.body).at("code").opt_text() }
+  if code is some(given) { "{reply.status()} {given}" } else { "{reply.status()}" }
 }
 
 // Returns a client that sends the condition, and whether the operation meets it.
@@ -942,15 +940,14 @@ test "an operation that has limits can't be removed, and the other refusals come
   with_transfers(() => {
     set_limits("nip", nip_limits)
     set_limits("ussd", ussd_limits)
-    expect put(admin(), "switch", switch(4, :drop)).text_at("code") == "could_charge_twice"
-    expect admin().delete("/operations/nip").text_at("code") == "undeclared_callee"
+    expect answer(put(admin(), "switch", switch(4, :drop))) == "409 could_charge_twice"
+    expect answer(admin().delete("/operations/nip")) == "409 undeclared_callee"
     for (key, code) in [(KeyUse.drop, "could_charge_twice"), (KeyUse.forward, "has_limits")] {
       change = change_of([("switch", switch(4, key))], ["ussd"])
-      expect admin().post("/changes", change).text_at("code") == code
+      expect answer(admin().post("/changes", change)) == "409 {code}"
     }
 
-    refused = admin().delete("/operations/ussd")
-    expect refused.status() == 409 and refused.text_at("code") == "has_limits"
+    expect answer(admin().delete("/operations/ussd")) == "409 has_limits"
     expect admin().delete("/limits/ussd").status() == 204
     expect admin().delete("/operations/ussd").status() == 204
   })
@@ -1021,7 +1018,7 @@ test "at most 100 operations have limits, even if two ask for the last place at 
     replies = at_once(i => admin().put("/limits/op{i}", nip_limits))
     expect replies.map(reply => reply.status()).sorted() == [204, 409]
     late = if replies[0].status() == 409 { 0 } else { 1 }
-    expect replies[late].text_at("code") == "too_large"
+    expect answer(replies[late]) == "409 too_large"
     expect replies[late].text_at("error") == "at most 100 operations can have limits"
 
     set_limits("op2", ussd_limits)
@@ -1042,7 +1039,7 @@ fn at_once(send: fn(Int) -> Reply) -> List<Reply> {
 
 // Returns each broken limit's operation, kind, figure, figure before and circle.
 fn over_limit(reply: Reply, total: Int) -> List<Text> {
-  expect reply.status() == 409 and reply.text_at("code") == "over_limit"
+  expect answer(reply) == "409 over_limit"
   expect reply.int_at("total") == total
   lines_of(reply, "broken", ["operation", "kind", "figure", "was", "circle"])
 }
@@ -1190,7 +1187,7 @@ test "of a limit and its operation's removal at once, just one is saved" {
     })
 
     if replies[0].status() == 204 {
-      expect replies[1].text_at("code") == "has_limits" and listed_limits().size == 2
+      expect answer(replies[1]) == "409 has_limits" and listed_limits().size == 2
     } else {
       expect replies[0].status() == 404 and replies[1].status() == 204
       expect listed_limits().is_empty()
@@ -1263,10 +1260,9 @@ test "a renamed operation keeps its declaration, its calls and its figures, afte
 test "the old name isn't an alias, and may be declared again" {
   with_hasty_ussd(() => {
     expect rename(admin(), "nip", "nibss.transfer").status() == 204
-    stale = put(admin(), "switch", switch())
-    expect stale.status() == 409 and stale.text_at("code") == "undeclared_callee"
+    expect answer(put(admin(), "switch", switch())) == "409 undeclared_callee"
     dropping = put(admin(), "switch", service([[call("nibss.transfer", 3, :drop)]]))
-    expect dropping.status() == 409 and dropping.text_at("code") == "could_charge_twice"
+    expect answer(dropping) == "409 could_charge_twice"
 
     expect put(admin(), "nip", bank()).status() == 204
     expect chain_of("app") == ["app 1", "api 3", "switch 9", "nibss.transfer 27"]
@@ -1323,8 +1319,7 @@ test "a rename is refused for its body, then its operation, then its new name, a
 
     for name in ["nobody", "NIP"] { expect rename(admin(), name, "api").status() == 404 }
     for to in ["api", "nip"] {
-      refused = rename(admin(), "nip", to)
-      expect refused.status() == 409 and refused.text_at("code") == "name_taken"
+      expect answer(rename(admin(), "nip", to)) == "409 name_taken"
     }
 
     expect rename(admin(), "nip", "NIP").text_at("error").ends_with(name_rule)
@@ -1350,9 +1345,10 @@ test "only an admin renames an operation that has limits" {
   with_transfers(() => {
     ada = hire("ada", :engineer)
     set_limits("nip", nip_limits)
-    expect_answer(rename(ada, "nip", "nip.old"), (409, "has_limits"))
-    expect_answer(rename(ada, "nip", "api"), (409, "name_taken"))
-    expect is_412(rename(ada.with_header("if-match", `"stale"`), "nip", "nip.old"))
+    expect answer(rename(ada, "nip", "nip.old")) == "409 has_limits"
+    expect answer(rename(ada, "nip", "api")) == "409 name_taken"
+    expect answer(rename(ada.with_header("if-match", `"stale"`), "nip", "nip.old"))
+      == condition_failed
     expect rename(ada, "switch", "hub").status() == 204
 
     expect rename(each(admin(), hire("bola", :admin)), "nip", "nip.old").status() == 204
@@ -1380,7 +1376,7 @@ test "of two renames to one name at once, just one is saved" {
     replies = at_once(i => rename(admin(), callers[i].0, "web"))
     saved = if replies[0].status() == 204 { 0 } else { 1 }
     expect replies[saved].status() == 204
-    expect replies[1 - saved].status() == 409 and replies[1 - saved].text_at("code") == "name_taken"
+    expect answer(replies[1 - saved]) == "409 name_taken"
     expect is_stored([("web", callers[saved].1), callers[1 - saved]]) and listed_names().size == 5
   })
 }
@@ -1398,7 +1394,7 @@ test "a rename doesn't undo a change to a caller that's saved at the same moment
     if other.status() == 204 {
       expect is_stored([("switch", service([[call("bank", 2)]]))])
     } else {
-      expect other.status() == 409 and other.text_at("code") == "undeclared_callee"
+      expect answer(other) == "409 undeclared_callee"
       expect is_stored([("switch", service([[call("bank", 3)]]))])
     }
   })
@@ -1442,7 +1438,7 @@ test "of a limit and an engineer's rename of its operation at once, just one is 
     })
 
     if replies[1 - renamer].status() == 204 {
-      expect_answer(replies[renamer], (409, "has_limits"))
+      expect answer(replies[renamer]) == "409 has_limits"
       expect listed_limits() == ["nip max_runs 27 27 false"]
     } else {
       expect replies[1 - renamer].status() == 404 and replies[renamer].status() == 204
@@ -1566,15 +1562,13 @@ fn if_match(tags: Str) -> TestClient { admin().with_header("if-match", tags) }
 
 fn if_none_match(tags: Str) -> TestClient { admin().with_header("if-none-match", tags) }
 
-fn is_412(reply: Reply) -> Bool {
-  reply.status() == 412 and reply.text_at("code") == "precondition_failed"
-}
+const condition_failed: Str = "412 precondition_failed"
 
 test "an edit whose condition fails doesn't unmark money" {
   with_server(() => {
     declare([("fee", bank(5))])
     for client in [if_match(`"stale"`), if_none_match("*")] {
-      expect is_412(put(client, "fee", service(work_ms: 9)))
+      expect answer(put(client, "fee", service(work_ms: 9))) == condition_failed
     }
 
     expect is_stored([("fee", bank(5))])
@@ -1588,8 +1582,9 @@ test "an old tag is refused, and the current one lasts until its operation chang
     declare([("fee", service(work_ms: 5))])
     stale = if_match(tag_of("fee"))
     declare([("fee", bank(5))])
-    expect is_412(put(stale, "fee", service(work_ms: 9)))
-    expect is_412(stale.delete("/operations/fee")) and is_412(rename(stale, "fee", "levy"))
+    expect answer(put(stale, "fee", service(work_ms: 9))) == condition_failed
+    expect answer(stale.delete("/operations/fee")) == condition_failed
+    expect answer(rename(stale, "fee", "levy")) == condition_failed
     expect is_stored([("fee", bank(5))])
 
     fresh = if_match(tag_of("fee"))
@@ -1600,7 +1595,7 @@ test "an old tag is refused, and the current one lasts until its operation chang
       expect put(fresh.with_header("idempotency-key", "k"), "fee", bank(9)).status() == 204
     }
 
-    expect is_412(put(fresh, "fee", bank(9)))
+    expect answer(put(fresh, "fee", bank(9))) == condition_failed
   })
 }
 
@@ -1608,12 +1603,12 @@ test "a rename changes its callers' tags, and a condition can tell whether a nam
   with_transfers(() => {
     stale = if_match(tag_of("switch"))
     expect rename(if_match(tag_of("nip")), "nip", "bank").status() == 204
-    expect is_412(put(stale, "switch", switch()))
-    expect_answer(put(admin(), "switch", switch()), (409, "undeclared_callee"))
+    expect answer(put(stale, "switch", switch())) == condition_failed
+    expect answer(put(admin(), "switch", switch())) == "409 undeclared_callee"
 
-    expect is_412(put(if_match("*"), "nip", bank()))
+    expect answer(put(if_match("*"), "nip", bank())) == condition_failed
     expect if_match("*").delete("/operations/nip").status() == 404
-    expect is_412(put(if_none_match("*"), "bank", bank()))
+    expect answer(put(if_none_match("*"), "bank", bank())) == condition_failed
     expect put(if_none_match("*"), "nip", bank()).status() == 204
     expect if_match("*").delete("/operations/nip").status() == 204
   })
@@ -1631,11 +1626,12 @@ test "a failed condition comes after each 400 and 404, and before each 409" {
       expect rename(stale, name, "api").status() == 404
     }
 
-    expect is_412(put(stale, "switch", switch(3, :drop)))
-      and is_412(put(stale, "switch", switch(4)))
-    expect is_412(stale.delete("/operations/nip")) and is_412(stale.delete("/operations/ussd"))
-    expect is_412(rename(stale, "nip", "api"))
-    expect_answer(rename(if_match("*"), "nip", "api"), (409, "name_taken"))
+    expect answer(put(stale, "switch", switch(3, :drop))) == condition_failed
+    expect answer(put(stale, "switch", switch(4))) == condition_failed
+    expect answer(stale.delete("/operations/nip")) == condition_failed
+    expect answer(stale.delete("/operations/ussd")) == condition_failed
+    expect answer(rename(stale, "nip", "api")) == condition_failed
+    expect answer(rename(if_match("*"), "nip", "api")) == "409 name_taken"
     expect stored_rows() == before
   })
 }
@@ -1660,7 +1656,7 @@ test "conditions are read as HTTP defines them, and one that can't be read fails
       if_none_match("\"other\", W/{tag}"),
       if_none_match("other"),
     ] {
-      expect is_412(put(client, "fee", bank()))
+      expect answer(put(client, "fee", bank())) == condition_failed
       expect client.get("/operations/fee").status() == 200
     }
   })
@@ -1672,7 +1668,7 @@ test "of two edits at once with the same tag, just one is saved" {
     edits = [1, 2].map(work_ms => Operation { ..switch(), work_ms })
     replies = at_once(i => put(client, "switch", edits[i]))
     saved = if replies[0].status() == 204 { 0 } else { 1 }
-    expect replies[saved].status() == 204 and is_412(replies[1 - saved])
+    expect replies[saved].status() == 204 and answer(replies[1 - saved]) == condition_failed
     expect is_stored([("switch", edits[saved])])
   })
 }
@@ -1684,9 +1680,9 @@ test "no route that changes something ignores a condition" {
     for (method, pattern) in served_routes().filter(((method, _)) => method != "GET") {
       reply = client.call(method, fill_in_path(pattern, ["1"])[0], good_body(method, pattern))
       if pattern.starts_with("/operations/") {
-        expect is_412(reply)
+        expect answer(reply) == condition_failed
       } else {
-        expect reply.status() == 400 and reply.text_at("field") == client.headers.last()?.0
+        expect refused_field(reply) == client.headers.last()?.0
       }
     }
   })

@@ -53,48 +53,49 @@ pub data Model {
   fetched: List<Fetched> = [],  // each declaration that's been shown, with the latest first
 }
 
-// Makes the change if it should be saved, and returns the status and the code of a refusal if not.
-pub fn Model.change(edit self, change: Change, meets_condition: Bool) -> (Int, Str)? {
+// Makes the change if it should be saved, and returns the answer's status and code.
+pub fn Model.change(edit self, change: Change, meets_condition: Bool) -> Text {
   var next = copy @operations
   for name in change.remove {
-    if change.put.has(name) { return (400, "put_and_removed") }
-    if not @operations.has(name) { return (404, "nothing_to_remove") }
+    if change.put.has(name) { return "400 put_and_removed" }
+    if not @operations.has(name) { return "404 nothing_to_remove" }
     _ = next.swap_remove(name)
   }
 
-  if not meets_condition { return (412, "precondition_failed") }
+  if not meets_condition { return "412 precondition_failed" }
   for name, declared in change.put { next[name] = declared }
   if next.any(
     (_, declared) => declared.steps.any(step => step.any(made => not next.has(made.to)))
   ) {
-    return (409, "undeclared_callee")
+    return "409 undeclared_callee"
   }
 
-  if duplicate_key.unsafe_route(Catalog.of(next)) is not none { return (409, "could_charge_twice") }
-  if @limits.any(limit => not next.has(limit.operation)) { return (409, "has_limits") }
+  if duplicate_key.unsafe_route(Catalog.of(next)) is not none { return "409 could_charge_twice" }
+  if @limits.any(limit => not next.has(limit.operation)) { return "409 has_limits" }
   if not broken_by(Catalog.of(@operations), Catalog.of(next), @limits).is_empty() {
-    return (409, "over_limit")
+    return "409 over_limit"
   }
 
   @operations = next
-  none
+  "204"
 }
 
-// Renames an operation wherever its name is written, or returns a refusal as `change` does.
+// Renames an operation wherever its name is written, unless that's refused, and answers as `change`
+// does.
 pub fn Model.rename(
   edit self,
   from: Name,
   to: Name,
   meets_condition: Bool,
   by_admin: Bool,
-) -> (Int, Str)? {
-  if not @operations.has(from) { return (404, "") }
-  if not meets_condition { return (412, "precondition_failed") }
-  if @operations.has(to) { return (409, "name_taken") }
-  if not by_admin and @limits.any(limit => limit.operation == from) { return (409, "has_limits") }
+) -> Text {
+  if not @operations.has(from) { return "404" }
+  if not meets_condition { return "412 precondition_failed" }
+  if @operations.has(to) { return "409 name_taken" }
+  if not by_admin and @limits.any(limit => limit.operation == from) { return "409 has_limits" }
   @operations = respelled(@operations, from, to)
   @limits = respelled(@limits, from, to)
-  none
+  "204"
 }
 
 // No name in `names` is also a word of the JSON.
