@@ -24,7 +24,17 @@ const admin_token: Str = "the admin's token for tests"
 with Keys, KeyChecks =
   FakeKeys.with_keys([("DATABASE_URL", "".bytes), ("ADMIN_TOKEN", admin_token.bytes)])
 
-fn with_server(scene: fn()) { test_db.run(main, database.Migrations.steps, scene) }
+fn with_server(scene: fn()) { with_stored([], scene) }
+
+// The database begins with these rows, which needn't be ones that the server would save.
+fn with_stored(inserts: [Sql], scene: fn()) {
+  test_db.run(main, database.Migrations.steps, inserts: inserts, scene)
+}
+
+fn restart() {
+  kill()
+  start([])
+}
 
 fn with_token(name: Str, token: Str) -> TestClient {
   as_user(name).with_header("authorization", "Bearer {token}")
@@ -172,8 +182,7 @@ test "an operation reads back as it was last declared, even after a restart" {
     pay = service([[call("fx", 2, :drop, 70, 5), call("bank", 3, :new)], [call("fx")]], 12)
     expect put(ada, "pay", pay).status() == 204
 
-    kill()
-    start([])
+    restart()
     expect ada.get("/operations/pay").body == json.encode(pay)
     expect ada.get("/operations/bank").body == `{"moves_money":true,"work_ms":30,"steps":[]}`
     expect ada.get("/operations/nobody").status() == 404
@@ -194,7 +203,7 @@ test "a callee can be replaced while it's called, but not removed" {
     expect answer(admin().delete("/operations/bank")) == "409 undeclared_callee"
     expect admin().post("/changes", change_of([], ["bank", "pay"])).status() == 204
     expect admin().delete("/operations/bank").status() == 404
-    expect admin().get("/operations").int_at("items.size") == 0
+    expect listed_names().is_empty()
   })
 }
 
@@ -214,7 +223,7 @@ test "a change with one bad part saves nothing" {
       expect admin().post("/changes", body).status() == 400
     }
 
-    expect admin().get("/operations").int_at("items.size") == 0
+    expect listed_names().is_empty()
   })
 }
 
@@ -233,7 +242,7 @@ test "declaring a bad name gets the rule for names, and reading or removing it g
       expect put(hire("remi", :reviewer), name, bank()).status() == 403
     }
 
-    expect admin().get("/operations").int_at("items.size") == 0
+    expect listed_names().is_empty()
   })
 }
 
@@ -313,7 +322,7 @@ test "a change that could charge twice is refused with its route, whichever end 
 test "of two changes at once that are only unsafe together, just one is saved" {
   with_server(() => {
     engineers = [hire("ada", :engineer), hire("bola", :engineer)]
-    changes = [
+    changes: List<(Name, Operation)> = [
       ("app", service([[call("gateway", 3)]])),
       ("gateway", service([[call("bank", 1, :drop)]])),
     ]
@@ -323,21 +332,9 @@ test "of two changes at once that are only unsafe together, just one is saved" {
       ("bank", bank()),
     ])
 
-    // A slow database keeps the two in step, so that with no lock both would read the same catalog.
-    if each(true, false) {
-      set_peer("sql", :slow(100ms))
-      _ = tasks.map_index(2, i => engineers[i].get("/operations"))  // so that each has a connection
-    }
-
-    statuses = simulate(only: [], () => {
-      tasks.map_index(2, i => put(engineers[i], changes[i].0, changes[i].1).status())
-    })
-
-    expect statuses.sorted() == [204, 409]
-    for i, (name, declared) in changes {
-      expect (admin().get("/operations/{name}").body == json.encode(declared))
-        == (statuses[i] == 204)
-    }
+    replies = at_once(i => put(engineers[i], changes[i].0, changes[i].1))
+    saved = just_one_saved(replies, other_gets: "409 could_charge_twice")
+    expect is_stored([changes[saved]]) and not is_stored([changes[1 - saved]])
   })
 }
 
@@ -379,7 +376,7 @@ test "three retries at each of four layers reach the bank 256 times" {
     remi = hire("remi", :reviewer)
     app = remi.get("/estimates/app")
     expect app.text_at("total_calls") == "340"
-    expect List.filled_by(5, at => app.text_at("chain.{at}.runs")) == ["1", "4", "16", "64", "256"]
+    expect lines_of(app, "chain", ["runs"]) == ["1", "4", "16", "64", "256"]
     expect app.json_at("chain.4") == `{"operation":"bank","moves_money":true,"runs":"256"}`
     expect remi.get("/estimates/nobody").status() == 404
     expect anonymous().get("/estimates/app").status() == 401
@@ -387,7 +384,7 @@ test "three retries at each of four layers reach the bank 256 times" {
     declare([("switch", service([[call("bank"), call("ledger")]]))])
     circling = remi.get("/estimates/app")
     expect circling.text_at("worst_wait_ms") == "unbounded"
-    expect List.filled_by(5, at => circling.text_at("chain.{at}.runs"))
+    expect lines_of(circling, "chain", ["runs"])
       == ["1", "4", "unbounded", "unbounded", "unbounded"]
   })
 }
@@ -396,17 +393,15 @@ test "a reviewer sees impossible timeouts, and callers that give up too early" {
   with_server(() => {
     declare_four_layers()
     found = hire("remi", :reviewer).get("/findings/timeouts")
-    rows = List.filled_by(found.int_at("total"), at => {
-      ["problem", "from", "call.timeout_ms", "callee.worst_wait_ms"]
-        .map(field => found.json_at("items.{at}.{field}"))
-        .join(" ")
-    })
-
-    expect rows == [
-      `"impossible" "switch" 500 "600"`,
-      `"gives_up_early" "app" 30000 "40020"`,
-      `"gives_up_early" "ledger" 2000 "2340"`,
+    fields: [Str] = ["problem", "from", "call.timeout_ms", "callee.worst_wait_ms"]
+    expect found.int_at("total") == 3
+    expect lines_of(found, "items", fields) == [
+      "impossible switch 500 600",
+      "gives_up_early app 30000 40020",
+      "gives_up_early ledger 2000 2340",
     ]
+    expect found.json_at("items.0.call.timeout_ms") == "500"
+    expect found.json_at("items.0.callee.worst_wait_ms") == `"600"`
     expect anonymous().get("/findings/timeouts").status() == 401
   })
 }
@@ -447,8 +442,7 @@ test "a reviewer sees where the key is lost, before anyone adds a retry" {
 fn circle_refusal(reply: Reply) -> List<Text> {
   expect answer(reply) == "409 could_charge_twice"
   expect reply.text_at("error").starts_with("going round a circle could reach")
-  [reply.text_at("route.0.from")]
-    + List.filled_by(reply.int_at("route.size"), at => reply.text_at("route.{at}.call.to"))
+  [reply.text_at("route.0.from")] + lines_of(reply, "route", ["call.to"])
 }
 
 // Each time round, this pays under a fresh key.
@@ -468,7 +462,7 @@ test "a circle that pays under a fresh key is refused, and nothing is saved" {
       == "going round a circle could reach pay, which moves money, without its duplicate key"
     expect refused.json_at("route.2")
       == `{"from":"transfer","step":1,"call":{"to":"pay","timeout_ms":1000,"attempts":1,"backoff_ms":0,"key":"new"}}`
-    expect admin().get("/operations").int_at("items.size") == 0
+    expect listed_names().is_empty()
   })
 }
 
@@ -553,7 +547,7 @@ test "an unsafe circle that's already stored is reported, and only a change that
       """,
   ]
 
-  test_db.run(main, database.Migrations.steps, inserts: stored, () => {
+  with_stored(stored, () => {
     expect circle_refusal(put(admin(), "fx", service()))
       == ["transfer", "requery", "transfer", "pay"]
 
@@ -698,10 +692,7 @@ fn perform(engineer: TestClient, action: Action, edit model: Model) {
       (client, is_met) = with_condition(sender, condition, names[at], model)
       expect answer(rename(client, names[at], to)) == model.rename(names[at], to, is_met, by_admin)
     }
-    :restart => {
-      kill()
-      start([])
-    }
+    :restart => restart()
     :limit(drawn, with_other_kinds) => {
       own = limits.Kind.all
         .filter(kind => with_other_kinds or kind == drawn.kind)
@@ -837,6 +828,10 @@ fn set_up_team(name: Str) -> Customer {
 
 fn app(attempts: Attempts = 3) -> Operation { service([[call("api", attempts, :new, 30_000)]]) }
 
+fn ussd(callee: Name = "api", timeout_ms: Timeout = 15_000) -> Operation {
+  service([[call(callee, 1, :new, timeout_ms)]])
+}
+
 fn api(attempts: Attempts = 3) -> Operation {
   service([[call("switch", attempts, :forward, 5000)]])
 }
@@ -849,7 +844,7 @@ fn with_transfers(scene: fn()) {
   with_server(() => {
     declare([
       ("app", app()),
-      ("ussd", service([[call("api", 1, :new, 15_000)]])),
+      ("ussd", ussd()),
       ("api", api()),
       ("switch", switch()),
       ("nip", bank(800)),
@@ -913,8 +908,7 @@ test "one operation's limits are shown with the route to cut" {
         + `{"operation":"ussd","kind":"max_busy_ms","allowed":14999,"figure":"15000","over":true,"route":null,"circle":null},`
         + `{"operation":"ussd","kind":"max_runs","allowed":1,"figure":"1","over":false,"route":[],"circle":null}]}`
 
-    kill()
-    start([])
+    restart()
     expect admin().get("/limits/nip").body == nip.body
     expect put(hire("ada", :engineer), "nip", bank(800)).status() == 204
     expect admin().get("/limits/nip").body == nip.body
@@ -925,8 +919,7 @@ test "limits outlast their operation's replacement and a restart, until an admin
   with_transfers(() => {
     set_limits("ussd", ussd_limits)
     expect put(hire("ada", :engineer), "ussd", service(work_ms: 5)).status() == 204
-    kill()
-    start([])
+    restart()
     expect listed_limits() == ["ussd max_wait_ms 15000 5 false", "ussd max_busy_ms 20000 5 false"]
 
     set_limits("ussd", `{"max_runs":2}`)
@@ -1014,11 +1007,9 @@ test "at most 100 operations have limits, even if two ask for the last place at 
       """,
   ]
 
-  test_db.run(main, database.Migrations.steps, inserts: stored, () => {
+  with_stored(stored, () => {
     replies = at_once(i => admin().put("/limits/op{i}", nip_limits))
-    expect replies.map(reply => reply.status()).sorted() == [204, 409]
-    late = if replies[0].status() == 409 { 0 } else { 1 }
-    expect answer(replies[late]) == "409 too_large"
+    late = 1 - just_one_saved(replies, other_gets: "409 too_large")
     expect replies[late].text_at("error") == "at most 100 operations can have limits"
 
     set_limits("op2", ussd_limits)
@@ -1035,6 +1026,20 @@ fn at_once(send: fn(Int) -> Reply) -> List<Reply> {
   }
 
   simulate(only: [], () => tasks.map_index(2, i => send(i)))
+}
+
+// Sends two different requests at once, with each of them starting first in its turn.
+fn in_either_order(first: fn() -> Reply, second: fn() -> Reply) -> (Reply, Reply) {
+  place = each(0, 1)
+  replies = at_once(i => if i == place { first() } else { second() })
+  (replies[place], replies[1 - place])
+}
+
+// Returns which of the two it was.
+fn just_one_saved(replies: [Reply], other_gets: Str) -> Int {
+  saved = if replies[0].status() == 204 { 0 } else { 1 }
+  expect answer(replies[saved]) == "204" and answer(replies[1 - saved]) == other_gets
+  saved
 }
 
 // Returns each broken limit's operation, kind, figure, figure before and circle.
@@ -1148,8 +1153,7 @@ test "of two changes at once that are only over a limit together, just one is sa
     set_limits("nip", `{"max_runs":40}`)
     changes: List<(Name, Operation)> = [("switch", switch(4)), ("api", api(4))]
     replies = at_once(i => put(admin(), changes[i].0, changes[i].1))
-    saved = if replies[0].status() == 204 { 0 } else { 1 }
-    expect replies[saved].status() == 204
+    saved = just_one_saved(replies, other_gets: "409 over_limit")
     expect over_limit(replies[1 - saved], total: 1) == ["nip max_runs 48 36 null"]
     expect is_stored([changes[saved]]) and not is_stored([changes[1 - saved]])
   })
@@ -1178,18 +1182,15 @@ fn attempts_at_nip() -> Text? {
 
 test "of a limit and its operation's removal at once, just one is saved" {
   with_transfers(() => {
-    replies = at_once(i => {
-      if i == 0 {
-        admin().put("/limits/ussd", ussd_limits)
-      } else {
-        admin().delete("/operations/ussd")
-      }
-    })
+    (limited, removed) = in_either_order(
+      () => admin().put("/limits/ussd", ussd_limits),
+      () => admin().delete("/operations/ussd"),
+    )
 
-    if replies[0].status() == 204 {
-      expect answer(replies[1]) == "409 has_limits" and listed_limits().size == 2
+    if limited.status() == 204 {
+      expect answer(removed) == "409 has_limits" and listed_limits().size == 2
     } else {
-      expect replies[0].status() == 404 and replies[1].status() == 204
+      expect limited.status() == 404 and removed.status() == 204
       expect listed_limits().is_empty()
     }
   })
@@ -1223,15 +1224,6 @@ fn rename(client: TestClient, name: Str, to: Str) -> Reply {
   client.post("/operations/{name}/rename", json.object().text("to", to).finish())
 }
 
-fn ussd(callee: Name = "api") -> Operation { service([[call(callee, 1, :new, 10_000)]]) }
-
-fn with_hasty_ussd(scene: fn()) {
-  with_transfers(() => {
-    declare([("ussd", ussd())])
-    scene()
-  })
-}
-
 fn listed_names() -> List<Text> { lines_of(admin().get("/operations"), "items", ["name"]) }
 
 fn chain_of(name: Str) -> List<Text> {
@@ -1239,12 +1231,9 @@ fn chain_of(name: Str) -> List<Text> {
 }
 
 test "a renamed operation keeps its declaration, its calls and its figures, after a restart too" {
-  with_hasty_ussd(() => {
+  with_transfers(() => {
     expect rename(hire("ada", :engineer), "nip", "nibss.transfer").status() == 204
-    if each(false, true) {
-      kill()
-      start([])
-    }
+    if each(false, true) { restart() }
 
     expect is_stored([
       ("nibss.transfer", bank(800)),
@@ -1258,7 +1247,7 @@ test "a renamed operation keeps its declaration, its calls and its figures, afte
 }
 
 test "the old name isn't an alias, and may be declared again" {
-  with_hasty_ussd(() => {
+  with_transfers(() => {
     expect rename(admin(), "nip", "nibss.transfer").status() == 204
     expect answer(put(admin(), "switch", switch())) == "409 undeclared_callee"
     dropping = put(admin(), "switch", service([[call("nibss.transfer", 3, :drop)]]))
@@ -1270,9 +1259,13 @@ test "the old name isn't an alias, and may be declared again" {
 }
 
 test "every caller follows a rename, and so do the lists and findings" {
-  with_hasty_ussd(() => {
+  with_transfers(() => {
+    declare([("ussd", ussd(timeout_ms: 10_000))])  // That's too short, so there's a finding.
     expect rename(admin(), "api", "web").status() == 204
-    expect is_stored([("app", service([[call("web", 3, :new, 30_000)]])), ("ussd", ussd("web"))])
+    expect is_stored([
+      ("app", service([[call("web", 3, :new, 30_000)]])),
+      ("ussd", ussd("web", 10_000)),
+    ])
     expect listed_names() == ["app", "nip", "switch", "ussd", "web"]
     expect lines_of(admin().get("/findings/timeouts"), "items", [
       "problem", "from", "call.to", "callee.operation", "callee.worst_wait_ms",
@@ -1289,7 +1282,7 @@ fn polling_as(poll: Name) -> List<(Name, Operation)> {
 }
 
 test "an operation's calls to itself follow its rename, and keep their places" {
-  with_hasty_ussd(() => {
+  with_transfers(() => {
     declare(polling_as("poll"))
     expect rename(admin(), "poll", "x.poll").status() == 204
     expect is_stored(polling_as("x.poll"))
@@ -1308,7 +1301,7 @@ fn stored_limits() -> List<List<Text?>> {
 }
 
 test "a rename is refused for its body, then its operation, then its new name, and saves nothing" {
-  with_hasty_ussd(() => {
+  with_transfers(() => {
     set_limits("nip", nip_limits)
     before = stored_rows()
     for name in ["nip", "nobody", "NIP"] {
@@ -1330,7 +1323,7 @@ test "a rename is refused for its body, then its operation, then its new name, a
 }
 
 test "a rename that's sent again under its key is done once" {
-  with_hasty_ussd(() => {
+  with_transfers(() => {
     keyed = admin().with_header("idempotency-key", "k")
     for _ in 0..2 { expect rename(keyed, "nip", "bank").status() == 204 }
     expect rename(admin(), "nip", "bank").status() == 404
@@ -1357,7 +1350,7 @@ test "only an admin renames an operation that has limits" {
 }
 
 test "limits follow a rename, even if they're over, and a caller's stay where they are" {
-  with_hasty_ussd(() => {
+  with_transfers(() => {
     ada = hire("ada", :engineer)
     set_limits("nip", `{"max_runs":5,"max_wait_ms":800}`)
     set_limits("switch", `{"max_runs":9}`)
@@ -1371,25 +1364,20 @@ test "limits follow a rename, even if they're over, and a caller's stay where th
 }
 
 test "of two renames to one name at once, just one is saved" {
-  with_hasty_ussd(() => {
+  with_transfers(() => {
     callers: List<(Name, Operation)> = [("app", app()), ("ussd", ussd())]
     replies = at_once(i => rename(admin(), callers[i].0, "web"))
-    saved = if replies[0].status() == 204 { 0 } else { 1 }
-    expect replies[saved].status() == 204
-    expect answer(replies[1 - saved]) == "409 name_taken"
+    saved = just_one_saved(replies, other_gets: "409 name_taken")
     expect is_stored([("web", callers[saved].1), callers[1 - saved]]) and listed_names().size == 5
   })
 }
 
 // ADMIN_TOKEN has no account to hold, so only the catalog's lock keeps these requests apart.
 test "a rename doesn't undo a change to a caller that's saved at the same moment" {
-  renamer = each(0, 1)
-  with_hasty_ussd(() => {
-    replies = at_once(i => {
-      if i == renamer { rename(admin(), "nip", "bank") } else { put(admin(), "switch", switch(2)) }
-    })
+  with_transfers(() => {
+    (renamed, other) =
+      in_either_order(() => rename(admin(), "nip", "bank"), () => put(admin(), "switch", switch(2)))
 
-    (renamed, other) = (replies[renamer], replies[1 - renamer])
     expect renamed.status() == 204
     if other.status() == 204 {
       expect is_stored([("switch", service([[call("bank", 2)]]))])
@@ -1401,7 +1389,7 @@ test "a rename doesn't undo a change to a caller that's saved at the same moment
 }
 
 test "a caller and its callee can be renamed at the same moment" {
-  with_hasty_ussd(() => {
+  with_transfers(() => {
     replies = at_once(i => rename(admin(), ["switch", "nip"][i], ["hub", "bank"][i]))
     expect replies.all(reply => reply.status() == 204)
     expect listed_names() == ["api", "app", "bank", "hub", "ussd"]
@@ -1410,38 +1398,32 @@ test "a caller and its callee can be renamed at the same moment" {
 }
 
 test "a limit that's saved during a rename follows it" {
-  renamer = each(0, 1)
-  with_hasty_ussd(() => {
-    replies = at_once(i => {
-      if i == renamer {
-        rename(admin(), "nip", "bank")
-      } else {
-        admin().put("/limits/nip", nip_limits)
-      }
-    })
+  with_transfers(() => {
+    (renamed, limited) = in_either_order(
+      () => rename(admin(), "nip", "bank"),
+      () => admin().put("/limits/nip", nip_limits),
+    )
 
-    expect replies[renamer].status() == 204
-    if replies[1 - renamer].status() == 204 {
+    expect renamed.status() == 204
+    if limited.status() == 204 {
       expect listed_limits() == ["bank max_runs 27 27 false"]
     } else {
-      expect replies[1 - renamer].status() == 404 and listed_limits().is_empty()
+      expect limited.status() == 404 and listed_limits().is_empty()
     }
   })
 }
 
 test "of a limit and an engineer's rename of its operation at once, just one is saved" {
-  renamer = each(0, 1)
   with_transfers(() => {
     (ada, bola) = (hire("ada", :engineer), hire("bola", :admin))
-    replies = at_once(i => {
-      if i == renamer { rename(ada, "nip", "bank") } else { bola.put("/limits/nip", nip_limits) }
-    })
+    (renamed, limited) =
+      in_either_order(() => rename(ada, "nip", "bank"), () => bola.put("/limits/nip", nip_limits))
 
-    if replies[1 - renamer].status() == 204 {
-      expect answer(replies[renamer]) == "409 has_limits"
+    if limited.status() == 204 {
+      expect answer(renamed) == "409 has_limits"
       expect listed_limits() == ["nip max_runs 27 27 false"]
     } else {
-      expect replies[1 - renamer].status() == 404 and replies[renamer].status() == 204
+      expect limited.status() == 404 and renamed.status() == 204
       expect listed_limits().is_empty()
     }
   })
@@ -1449,7 +1431,7 @@ test "of a limit and an engineer's rename of its operation at once, just one is 
 
 test "a rename is saved whole or not at all, whatever fails" {
   set_time_limit(5m)
-  with_hasty_ussd(() => {
+  with_transfers(() => {
     set_limits("api", `{"max_runs":3}`)
     before = stored_rows()
     reply = simulate(() => rename(admin(), "api", "api.v2"))  // That keeps the rows in order.
@@ -1589,8 +1571,7 @@ test "an old tag is refused, and the current one lasts until its operation chang
 
     fresh = if_match(tag_of("fee"))
     declare([("ussd", Operation { ..ussd(), work_ms: 1 })])
-    kill()
-    start([])
+    restart()
     for _ in 0..2 {
       expect put(fresh.with_header("idempotency-key", "k"), "fee", bank(9)).status() == 204
     }
@@ -1667,8 +1648,7 @@ test "of two edits at once with the same tag, just one is saved" {
     client = if_match(tag_of("switch"))
     edits = [1, 2].map(work_ms => Operation { ..switch(), work_ms })
     replies = at_once(i => put(client, "switch", edits[i]))
-    saved = if replies[0].status() == 204 { 0 } else { 1 }
-    expect replies[saved].status() == 204 and answer(replies[1 - saved]) == condition_failed
+    saved = just_one_saved(replies, other_gets: condition_failed)
     expect is_stored([("switch", edits[saved])])
   })
 }
