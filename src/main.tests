@@ -1,52 +1,29 @@
 // These tests run the real server beside an empty database, on a simulated network and clock.
 import json
-import keys { FakeKeys }
 import sql { Sql }
 import tasks
 import server/access_test { Customer }
-import server/db { Schema }
 import server/scenarios {
-  Reply, TestClient, anonymous, as_user, becomes_true, fill_in_path, kill, served_routes, set_peer,
-  start, wait,
+  Reply, TestClient, anonymous, becomes_true, fill_in_path, served_routes, set_peer, wait,
 }
 import server/test_db
 import ./catalog { Change }
 import ./limits { Limit }
 import ./model { Drawn, DrawnCondition, DrawnLimit, Model }
-import ./operation { Attempts, KeyUse, Name, Operation, Step, Timeout }
+import ./operation { KeyUse, Name, Operation, Step }
 import ./samples { Sketch, Small, bank, call, names, service }
+import ./scenes/helpers {
+  Spelling, admin, answer, at_once, change_of, condition_failed, declare, hire, if_match,
+  if_none_match, in_either_order, is_stored, just_one_saved, lines_of, listed_limits, listed_names,
+  name_rule, over_limit, put, refused_field, rename, restart, set_limits, stored_limits,
+  stored_rows, with_server, with_stored,
+}
+import ./scenes/transfers {
+  api, app, changes_nothing, good_body, nip_limits, switch, ussd, ussd_limits, with_transfers,
+}
 
 with scenarios
-
-const admin_token: Str = "the admin's token for tests"
-
-// The test database accepts any client, so its password is empty.
-with Keys, KeyChecks =
-  FakeKeys.with_keys([("DATABASE_URL", "".bytes), ("ADMIN_TOKEN", admin_token.bytes)])
-
-fn with_server(scene: fn()) { with_stored([], scene) }
-
-// The database begins with these rows, which needn't be ones that the server would save.
-fn with_stored(inserts: [Sql], scene: fn()) {
-  test_db.run(main, database.Migrations.steps, inserts: inserts, scene)
-}
-
-fn restart() {
-  kill()
-  start([])
-}
-
-fn with_token(name: Str, token: Str) -> TestClient {
-  as_user(name).with_header("authorization", "Bearer {token}")
-}
-
-fn admin() -> TestClient { with_token("admin", admin_token) }
-
-fn hire(name: Str, role: Role) -> TestClient {
-  body = json.object().text("name", name).text("role", role.name).finish()
-  id = admin().post("/accounts", body).int_at("id")
-  with_token(name, admin().post("/accounts/{id}/token", "").text_at("token"))
-}
+with Keys, KeyChecks = helpers.test_keys()
 
 test "only admins manage accounts" {
   with_server(() => {
@@ -163,18 +140,6 @@ test "of two admins who remove each other at once, one stays" {
   })
 }
 
-fn put(client: TestClient, name: Str, declared: Operation) -> Reply {
-  client.put("/operations/{name}", json.encode(declared))
-}
-
-fn change_of(operations: [(Name, Operation)], remove: [Name] = []) -> Text {
-  json.encode(Change { put: Map.of_pairs(operations), remove: copy remove })
-}
-
-fn declare(operations: [(Name, Operation)]) {
-  expect admin().post("/changes", change_of(operations)).status() == 204
-}
-
 test "an operation reads back as it was last declared, even after a restart" {
   with_server(() => {
     ada = hire("ada", :engineer)
@@ -227,9 +192,6 @@ test "a change with one bad part saves nothing" {
   })
 }
 
-const name_rule: Str =
-  "must be 1 to 80 of a-z, 0-9, dot, hyphen and underscore, and not begin with a dot"
-
 test "declaring a bad name gets the rule for names, and reading or removing it gets 404" {
   with_server(() => {
     for name in [Text("initiateTransfer"), "a".repeat(81)] {
@@ -245,9 +207,6 @@ test "declaring a bad name gets the rule for names, and reading or removing it g
     expect listed_names().is_empty()
   })
 }
-
-// With no name at all, the path would be another one.
-type Spelling = Text where not it.is_empty()
 
 test "a name is judged alike, whether it's declared by its path or in a body" (name: Spelling) {
   set_time_limit(5m)
@@ -590,12 +549,6 @@ test "a change is saved whole or not at all, whatever fails" {
   })
 }
 
-fn is_stored(operations: [(Name, Operation)]) -> Bool {
-  operations.all(
-    ((name, declared)) => admin().get("/operations/{name}").body == json.encode(declared)
-  )
-}
-
 test "an account that the database couldn't hold is a bad request" {
   with_server(() => {
     expect admin().post("/accounts", `{"name":"a\u0000","role":"reviewer"}`).status() == 400
@@ -712,12 +665,6 @@ fn post(engineer: TestClient, edit model: Model, change: Change) {
     == model.change(change, meets_condition: true)
 }
 
-// A reply's status, and then its `code` if it has one, as in "409 has_limits".
-fn answer(reply: Reply) -> Text {
-  code = if reply.body.is_empty() { none } else { json.parse(reply.body).at("code").opt_text() }
-  if code is some(given) { "{reply.status()} {given}" } else { "{reply.status()}" }
-}
-
 // Returns a client that sends the condition, and whether the operation meets it.
 fn with_condition(
   client: TestClient,
@@ -822,54 +769,6 @@ fn set_up_team(name: Str) -> Customer {
     ],
     refused: [(reviewer, "POST PUT PATCH DELETE /*")],
   }
-}
-
-// ## Limits
-
-fn app(attempts: Attempts = 3) -> Operation { service([[call("api", attempts, :new, 30_000)]]) }
-
-fn ussd(callee: Name = "api", timeout_ms: Timeout = 15_000) -> Operation {
-  service([[call(callee, 1, :new, timeout_ms)]])
-}
-
-fn api(attempts: Attempts = 3) -> Operation {
-  service([[call("switch", attempts, :forward, 5000)]])
-}
-
-fn switch(attempts: Attempts = 3, key: KeyUse = :forward, timeout_ms: Timeout = 1000) -> Operation {
-  service([[call("nip", attempts, key, timeout_ms)]])
-}
-
-fn with_transfers(scene: fn()) {
-  with_server(() => {
-    declare([
-      ("app", app()),
-      ("ussd", ussd()),
-      ("api", api()),
-      ("switch", switch()),
-      ("nip", bank(800)),
-    ])
-
-    scene()
-  })
-}
-
-const nip_limits: Str = `{"max_runs":27}`
-const ussd_limits: Str = `{"max_wait_ms":15000,"max_busy_ms":20000}`
-
-fn set_limits(name: Str, body: Str) { expect admin().put("/limits/{name}", body).status() == 204 }
-
-// Some fields of each item in a reply's list, as one line for each.
-fn lines_of(reply: Reply, list: Str, fields: [Str]) -> List<Text> {
-  List.filled_by(reply.int_at("{list}.size"), at => {
-    fields.map(field => reply.json_at("{list}.{at}.{field}").replace("\"", "")).join(" ")
-  })
-}
-
-fn listed_limits(query: Str = "") -> List<Text> {
-  lines_of(admin().get("/limits{query}"), "items", [
-    "operation", "kind", "allowed", "figure", "over",
-  ])
 }
 
 test "limits are listed with those that are over first, then by operation and kind" {
@@ -1016,37 +915,6 @@ test "at most 100 operations have limits, even if two ask for the last place at 
     expect admin().delete("/limits/op2").status() == 204
     set_limits("op{late}", nip_limits)
   })
-}
-
-// A slow database keeps two requests in step, so that with no lock both would read the same rows.
-fn at_once(send: fn(Int) -> Reply) -> List<Reply> {
-  if each(true, false) {
-    set_peer("sql", :slow(100ms))
-    _ = tasks.map_index(2, _ => admin().get("/operations"))  // so that each has a connection
-  }
-
-  simulate(only: [], () => tasks.map_index(2, i => send(i)))
-}
-
-// Sends two different requests at once, with each of them starting first in its turn.
-fn in_either_order(first: fn() -> Reply, second: fn() -> Reply) -> (Reply, Reply) {
-  place = each(0, 1)
-  replies = at_once(i => if i == place { first() } else { second() })
-  (replies[place], replies[1 - place])
-}
-
-// Returns which of the two it was.
-fn just_one_saved(replies: [Reply], other_gets: Str) -> Int {
-  saved = if replies[0].status() == 204 { 0 } else { 1 }
-  expect answer(replies[saved]) == "204" and answer(replies[1 - saved]) == other_gets
-  saved
-}
-
-// Returns each broken limit's operation, kind, figure, figure before and circle.
-fn over_limit(reply: Reply, total: Int) -> List<Text> {
-  expect answer(reply) == "409 over_limit"
-  expect reply.int_at("total") == total
-  lines_of(reply, "broken", ["operation", "kind", "figure", "was", "circle"])
 }
 
 fn also_calling(declared: Operation, callee: Name) -> Operation {
@@ -1218,14 +1086,6 @@ test "a report of limits is of one moment, while they and the catalog are changi
   })
 }
 
-// ## Renames
-
-fn rename(client: TestClient, name: Str, to: Str) -> Reply {
-  client.post("/operations/{name}/rename", json.object().text("to", to).finish())
-}
-
-fn listed_names() -> List<Text> { lines_of(admin().get("/operations"), "items", ["name"]) }
-
 fn chain_of(name: Str) -> List<Text> {
   lines_of(admin().get("/estimates/{name}"), "chain", ["operation", "runs"])
 }
@@ -1288,16 +1148,6 @@ test "an operation's calls to itself follow its rename, and keep their places" {
     expect is_stored(polling_as("x.poll"))
     expect admin().get("/findings/circles").json_at("items") == `[{"members":["watch","x.poll"]}]`
   })
-}
-
-fn stored_rows() -> List<List<Text?>> {
-  test_db.rows("select * from operation order by 1")
-    + test_db.rows("select * from operation_call order by 1, 2, 3")
-    + stored_limits()
-}
-
-fn stored_limits() -> List<List<Text?>> {
-  test_db.rows("select * from operation_limit order by 1, 2")
 }
 
 test "a rename is refused for its body, then its operation, then its new name, and saves nothing" {
@@ -1441,8 +1291,6 @@ test "a rename is saved whole or not at all, whatever fails" {
   })
 }
 
-// ## Tokens that end during a read
-
 // An account's reports take their turns in order, so on a slow database this one waits for seconds.
 fn behind_other_reports(client: TestClient, path: Str) -> Reply {
   (_, reply) = tasks.all(
@@ -1537,14 +1385,6 @@ fn save_secret_for_every_read() {
   for name in ["pay", "secret"] { set_limits(name, nip_limits) }
   _ = hire("secret", :reviewer)
 }
-
-// ## Conditions
-
-fn if_match(tags: Str) -> TestClient { admin().with_header("if-match", tags) }
-
-fn if_none_match(tags: Str) -> TestClient { admin().with_header("if-none-match", tags) }
-
-const condition_failed: Str = "412 precondition_failed"
 
 test "an edit whose condition fails doesn't unmark money" {
   with_server(() => {
@@ -1668,38 +1508,6 @@ test "no route that changes something ignores a condition" {
   })
 }
 
-// With "1" in its path and its `good_body`, any route would succeed in this scene.
-fn changes_nothing(scene: fn()) {
-  with_transfers(() => {
-    _ = hire("ada", :engineer)
-    declare([("1", service())])
-    set_limits("1", nip_limits)
-    before = everything_stored()
-    scene()
-    expect everything_stored() == before
-  })
-}
-
-table good_body(method: Str, pattern: Str) -> Str {
-  "PUT"  | "/operations/:name"        => `{"moves_money":false,"work_ms":7,"steps":[]}`
-  "PUT"  | "/limits/:name"            => `{"max_runs":7}`
-  "POST" | "/operations/:name/rename" => `{"to":"other"}`
-  "POST" | "/changes"                 => `{"remove":["ussd"]}`
-  "POST" | "/accounts"                => `{"name":"bola","role":"admin"}`
-  _      | _                          => ""
-}
-
-fn everything_stored() -> List<List<Text?>> {
-  stored_rows() + test_db.rows("select id, name, role, token_hash::text from account order by 1")
-}
-
-// ## Queries
-
-fn refused_field(reply: Reply) -> Text {
-  expect reply.status() == 400
-  reply.text_at("field")
-}
-
 test "a query parameter that its route doesn't take gets 400, after a 401 or a 403" {
   with_transfers(() => {
     set_limits("nip", `{"max_runs":27,"max_wait_ms":1000}`)
@@ -1756,8 +1564,6 @@ test "each route refuses every query parameter but those that page it" (drawn: S
 fn paging_of(list: Reply) -> List<Text> {
   if list.body.starts_with(`{"total":`) { ["offset", "limit"] } else { ["after", "limit"] }
 }
-
-// ## Missing fields
 
 test "a declaration without steps gets 400, and an empty list removes every call" {
   with_transfers(() => {
