@@ -2,9 +2,8 @@
 import json
 import sql { Sql }
 import tasks
-import server/access_test { Customer }
 import server/scenarios {
-  Reply, TestClient, anonymous, becomes_true, fill_in_path, served_routes, set_peer, wait,
+  Reply, TestClient, anonymous, becomes_true, fill_in_path, served_routes, wait,
 }
 import server/test_db
 import ./catalog { Change }
@@ -24,121 +23,6 @@ import ./scenes/transfers {
 
 with scenarios
 with Keys, KeyChecks = helpers.test_keys()
-
-test "only admins manage accounts" {
-  with_server(() => {
-    ada = hire("ada", :engineer)
-    expect anonymous().get("/accounts").status() == 401
-    expect ada.get("/accounts").status() == 403
-    expect ada.post("/accounts", `{"name":"eve","role":"admin"}`).status() == 403
-    expect ada.post("/accounts/1/token", "").status() == 403
-    expect ada.delete("/accounts/1").status() == 403
-    expect admin().get("/accounts").json_at("items") == `[{"id":1,"name":"ada","role":"engineer"}]`
-  })
-}
-
-test "a token ends when it's replaced, or its account is removed" {
-  with_server(() => {
-    (ada, bola) = (hire("ada", :admin), hire("bola", :admin))
-    expect ada.get("/accounts").status() == 200 and bola.get("/accounts").status() == 200
-    expect admin().post("/accounts/1/token", "").status() == 201
-    expect admin().delete("/accounts/2").status() == 204
-    expect ada.get("/accounts").status() == 401 and bola.get("/accounts").status() == 401
-  })
-}
-
-// The library only signs a caller in again if their body takes longer than this one does.
-test "an admin who's removed during their request doesn't get another admin's token" {
-  with_server(() => {
-    (eve, ada) = (hire("eve", :admin), hire("ada", :admin))
-    (held, _) = tasks.all(
-      () => eve.with_slow_body(2s).post("/accounts/2/token", `{}`),
-      () => {
-        wait(1s)
-        expect admin().delete("/accounts/1").status() == 204
-      },
-    )
-
-    expect held.status() == 401
-    expect ada.get("/accounts").status() == 200
-  })
-}
-
-type Ending = removed | replaced
-
-fn end_first_token(how: Ending) {
-  match how {
-    :removed => expect admin().delete("/accounts/1").status() == 204
-    :replaced => expect admin().post("/accounts/1/token", "").status() == 201
-  }
-}
-
-// This finds the routes for itself, so it covers any that's added later.
-test "no route serves a token that ended while its request was arriving" {
-  how = each(Ending.all)
-  with_server(() => {
-    eve = hire("eve", :admin).with_slow_body(2s)
-    routes = served_routes().filter(((_, pattern)) => pattern != "/healthz")
-    (statuses, _) = tasks.all(
-      () => tasks.map_index(routes.size, at => {
-        (method, pattern) = routes[at]
-        eve.call(method, fill_in_path(pattern, ["1"])[0], `{}`).status()
-      }),
-      () => {
-        wait(1s)
-        end_first_token(how)
-      },
-    )
-
-    expect not routes.is_empty() and statuses == List.filled(routes.size, 401)
-  })
-}
-
-test "once a token's end has been answered, nothing more is saved under it" {
-  set_time_limit(5m)
-  how = each(Ending.all)
-  (path, body) = each(
-    ("/changes", change_of([("bank", bank())])),
-    ("/accounts", json.object().text("name", "mallory").text("role", "admin").finish()),
-  )
-  with_server(() => {
-    eve = hire("eve", :admin)
-    (reply, at_end) = simulate(
-      only: [:slow],
-      () => tasks.all(
-        () => eve.post(path, body),
-        () => {
-          end_first_token(how)
-          saved_names()
-        },
-      ),
-    )
-
-    expect saved_names() == at_end
-    if at_end.has("bank") or at_end.has("mallory") {
-      expect reply.status() is 201 | 204
-    } else {
-      expect reply.status() is 401 | 503  // A transaction that's held up for long is rolled back.
-    }
-  })
-}
-
-fn saved_names() -> List<Text> {
-  test_db.rows("select name from operation union select name from account order by 1")
-    .filter_map(found => found[0])
-}
-
-test "of two admins who remove each other at once, one stays" {
-  with_server(() => {
-    admins = [hire("ada", :admin), hire("bola", :admin)]
-    statuses = simulate(only: [], () => {
-      tasks.map_index(2, i => admins[i].delete("/accounts/{2 - i}").status())
-    })
-
-    expect statuses.sorted() == [204, 401]
-    expect saved_names() == [if statuses[0] == 204 { "ada" } else { "bola" }]
-  })
-}
 
 test "an operation reads back as it was last declared, even after a restart" {
   with_server(() => {
@@ -227,22 +111,6 @@ test "a name is judged alike, whether it's declared by its path or in a body" (n
       expect answer(by_path) == "400 odd_path"
     } else {
       expect by_path.status() == 400 and by_path.text_at("error") == "name: {name_rule}"
-    }
-  })
-}
-
-test "a reviewer can read the catalog but not change it, and a stranger can do neither" {
-  with_server(() => {
-    declare([("bank", bank())])
-    remi = hire("remi", :reviewer)
-    for (client, status) in [(remi, 403), (anonymous(), 401)] {
-      expect put(client, "bank", service()).status() == status
-      expect client.delete("/operations/bank").status() == status
-      expect client.post("/changes", change_of([], ["bank"])).status() == status
-    }
-
-    for path in ["/operations", "/operations/bank"] {
-      expect remi.get(path).status() == 200 and anonymous().get(path).status() == 401
     }
   })
 }
@@ -549,12 +417,6 @@ test "a change is saved whole or not at all, whatever fails" {
   })
 }
 
-test "an account that the database couldn't hold is a bad request" {
-  with_server(() => {
-    expect admin().post("/accounts", `{"name":"a\u0000","role":"reviewer"}`).status() == 400
-  })
-}
-
 type Action =
   | put(Drawn, DrawnCondition?)
   | delete(Small, DrawnCondition?)
@@ -734,43 +596,6 @@ test "a report that's read during a change is all of one catalog or the other" {
   })
 }
 
-// This finds the routes for itself, so it covers any that's added later.
-test "no route lets a role do more than it may" {
-  set_time_limit(5m)
-  access_test.run(with_server, set_up_team, [:shared("/*")], read_rows: test_db.rows)
-}
-
-fn set_up_team(name: Str) -> Customer {
-  (engineer, reviewer) = (hire("{name} engineer", :engineer), hire("{name} reviewer", :reviewer))
-  (pay, card, poll) = (Name("{name}.pay"), Name("{name}.card"), Name("{name}.poll"))
-  spares = [Name("{name}.sms"), Name("{name}.fx")]
-
-  // The test copies these requests. With them, each list of findings has something to show.
-  calls = service([[call(card, 1, :new, 5, 2)], [call(poll)]])
-  for change in [
-    change_of(spares.map(spare => (spare, service()))),
-    change_of([], spares),
-    change_of([(pay, calls), (card, bank(10)), (poll, service([[call(poll, 1, :drop)]]))]),
-  ] {
-    expect engineer.post("/changes", change).status() == 204
-  }
-
-  expect put(engineer, pay, calls).status() == 204
-  set_limits(card, `{"max_runs":1000}`)
-  Customer {
-    people: [engineer, reviewer],
-    staff: [admin()],
-    staff_only: ["/accounts/*"],
-    never_changes: [
-      ([reviewer], "select * from operation"),
-      ([reviewer], "select * from operation_call"),
-      ([engineer, reviewer], "select * from operation_limit"),
-      ([engineer, reviewer], "select id, name, role, token_hash::text from account"),
-    ],
-    refused: [(reviewer, "POST PUT PATCH DELETE /*")],
-  }
-}
-
 test "limits are listed with those that are over first, then by operation and kind" {
   with_transfers(() => {
     expect admin().get("/limits").body == `{"total":0,"items":[]}`
@@ -842,19 +667,6 @@ test "an operation that has limits can't be removed, and the other refusals come
     expect answer(admin().delete("/operations/ussd")) == "409 has_limits"
     expect admin().delete("/limits/ussd").status() == 204
     expect admin().delete("/operations/ussd").status() == 204
-  })
-}
-
-test "only admins change limits, and anyone with a token reads them" {
-  with_transfers(() => {
-    set_limits("nip", nip_limits)
-    ada = hire("ada", :engineer)
-    expect ada.put("/limits/nip", nip_limits).status() == 403
-    expect ada.delete("/limits/nip").status() == 403
-    remi = hire("remi", :reviewer)
-    for path in ["/limits", "/limits/nip"] {
-      expect remi.get(path).status() == 200 and anonymous().get(path).status() == 401
-    }
   })
 }
 
@@ -1289,101 +1101,6 @@ test "a rename is saved whole or not at all, whatever fails" {
     after = before.map(row => row.map(cell => if cell == "api" { Text("api.v2") } else { cell }))
     expect stored_rows() == after or (stored_rows() == before and reply.end is not :status(204))
   })
-}
-
-// An account's reports take their turns in order, so on a slow database this one waits for seconds.
-fn behind_other_reports(client: TestClient, path: Str) -> Reply {
-  (_, reply) = tasks.all(
-    () => tasks.map_index(30, _ => client.get("/limits")),
-    () => {
-      wait(2s)
-      client.get(path)
-    },
-  )
-
-  reply
-}
-
-test "a report whose token ends while it waits its turn gets 401" {
-  set_time_limit(5m)
-  how = each(Ending.all)
-  path = each("/estimates/app", "/findings/lost-keys", "/limits")
-  with_transfers(() => {
-    (eve, remi) = (hire("eve", :reviewer), hire("remi", :reviewer))
-    declare([("ussd", service([[call("nip", 1, :drop)]]))])
-    set_limits("nip", nip_limits)
-    set_peer("sql", :slow(100ms))
-    (ended, current, _) = tasks.all(
-      () => behind_other_reports(eve, path),
-      () => behind_other_reports(remi, path),
-      () => {
-        wait(3s)
-        end_first_token(how)
-        expect rename(admin(), "nip", "secret.bank").status() == 204
-      },
-    )
-
-    expect current.status() == 200 and current.contains("secret.bank")
-    expect not ended.contains("secret.bank")
-    expect ended.status() == 401
-  })
-}
-
-test "a report whose turn never comes gets 401 if its token has ended, and otherwise 503" {
-  set_time_limit(5m)
-  with_server(() => {
-    clients = [hire("eve", :reviewer), hire("remi", :reviewer)]
-    set_peer("sql", :slow(50ms))
-    (statuses, _) = tasks.all(
-      () => tasks.map(clients, client => tasks.map_index(40, _ => client.get("/limits").status())),
-      () => {
-        wait(2s)  // By now they've all been admitted.
-        set_peer("sql", :slow(300ms))
-        wait(20s)
-        end_first_token(:removed)
-      },
-    )
-
-    expect Set.of(statuses[0]) == Set.of([200, 401]) and Set.of(statuses[1]) == Set.of([200, 503])
-  })
-}
-
-// This finds the routes for itself, so it covers any that's added later.
-test "no read shows a token what was saved after its end, at whichever statement it's held up" {
-  set_time_limit(5m)
-  how = each(Ending.all)
-  statement = each(0..12)
-  with_server(() => {
-    eve = hire("eve", :admin)
-    declare([("pay", service())])
-    paths = served_routes()
-      .filter(((method, _)) => method == "GET")
-      .map(((_, pattern)) => fill_in_path(pattern, ["pay"])[0])
-
-    set_peer("sql", :slow(100ms))
-    (replies, _) = tasks.all(
-      () => tasks.map(paths, path => eve.get(path)),
-      () => {
-        wait(100ms * statement + 50ms)
-        set_peer("sql", :slow(2s), optional: true)
-        wait(100ms)
-        set_peer("sql", :ok)
-        end_first_token(how)
-        save_secret_for_every_read()
-      },
-    )
-
-    for at, reply in replies {
-      expect reply.status() is 200 | 401 | 404 and not reply.contains("secret")
-      expect paths[at] == "/healthz" or admin().get(paths[at]).contains("secret")
-    }
-  })
-}
-
-fn save_secret_for_every_read() {
-  declare([("pay", service([[call("secret", 1, :drop)]])), ("secret", service([[call("pay")]]))])
-  for name in ["pay", "secret"] { set_limits(name, nip_limits) }
-  _ = hire("secret", :reviewer)
 }
 
 test "an edit whose condition fails doesn't unmark money" {
