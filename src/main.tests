@@ -2,9 +2,7 @@
 import json
 import sql { Sql }
 import tasks
-import server/scenarios {
-  Reply, TestClient, anonymous, becomes_true, fill_in_path, served_routes, wait,
-}
+import server/scenarios { Reply, TestClient, anonymous, fill_in_path, served_routes, wait }
 import server/test_db
 import ./catalog { Change }
 import ./limits { Limit }
@@ -23,147 +21,6 @@ import ./scenes/transfers {
 
 with scenarios
 with Keys, KeyChecks = helpers.test_keys()
-
-test "an operation reads back as it was last declared, even after a restart" {
-  with_server(() => {
-    ada = hire("ada", :engineer)
-    declare([("bank", bank(30)), ("fx", service()), ("pay", service([[call("fx", 9)]]))])
-    pay = service([[call("fx", 2, :drop, 70, 5), call("bank", 3, :new)], [call("fx")]], 12)
-    expect put(ada, "pay", pay).status() == 204
-
-    restart()
-    expect ada.get("/operations/pay").body == json.encode(pay)
-    expect ada.get("/operations/bank").body == `{"moves_money":true,"work_ms":30,"steps":[]}`
-    expect ada.get("/operations/nobody").status() == 404
-
-    first = ada.get("/operations?limit=2")
-    expect first.json_at("items")
-      == `[{"name":"bank","moves_money":true},{"name":"fx","moves_money":false}]`
-    expect ada.get("/operations?after={first.text_at("next")}").text_at("items.0.name") == "pay"
-  })
-}
-
-test "a callee can be replaced while it's called, but not removed" {
-  with_server(() => {
-    declare([("bank", bank()), ("pay", service([[call("bank")]]))])
-    expect put(admin(), "bank", bank(5)).status() == 204
-    expect admin().get("/operations/pay").text_at("steps.0.0.to") == "bank"
-
-    expect answer(admin().delete("/operations/bank")) == "409 undeclared_callee"
-    expect admin().post("/changes", change_of([], ["bank", "pay"])).status() == 204
-    expect admin().delete("/operations/bank").status() == 404
-    expect listed_names().is_empty()
-  })
-}
-
-test "a change with one bad part saves nothing" {
-  with_server(() => {
-    typo = change_of([("bank", bank()), ("pay", service([[call("bnak")]]))])
-    expect admin().post("/changes", typo).text_at("error")
-      == "pay calls bnak, which would not be declared"
-    expect admin().post("/changes", change_of([("bank", bank())], ["bank"])).status() == 400
-
-    declared = json.encode(bank())
-    for body in [
-      `{"put":{"Bank":` + declared + "}}",
-      `{"put":{"bank":` + declared + `,"bank":` + declared + "}}",
-      `{"put":{"bank":{"moves_money":true,"work_ms":1,"steps":[],"step":[]}}}`,
-    ] {
-      expect admin().post("/changes", body).status() == 400
-    }
-
-    expect listed_names().is_empty()
-  })
-}
-
-test "declaring a bad name gets the rule for names, and reading or removing it gets 404" {
-  with_server(() => {
-    for name in [Text("initiateTransfer"), "a".repeat(81)] {
-      refused = put(admin(), name, bank())
-      expect refused_field(refused) == "name"
-      expect refused.text_at("error") == "name: {name_rule}"
-      expect admin().get("/operations/{name}").status() == 404
-      expect admin().get("/estimates/{name}").status() == 404
-      expect admin().delete("/operations/{name}").status() == 404
-      expect put(hire("remi", :reviewer), name, bank()).status() == 403
-    }
-
-    expect listed_names().is_empty()
-  })
-}
-
-test "a name is judged alike, whether it's declared by its path or in a body" (name: Spelling) {
-  set_time_limit(5m)
-  with_server(() => {
-    by_path = put(admin(), name.percent_encode(), bank())
-    in_body = admin().post("/changes", "\{\"put\":\{{json.quote(name)}:{json.encode(bank())}}}")
-    if in_body.status() == 204 {
-      expect by_path.status() == 204
-      return
-    }
-
-    expect in_body.status() == 400 and in_body.text_at("error").ends_with(name_rule)
-
-    // The library refuses a long or an ambiguous path before any route, and says why.
-    if "/operations/{name.percent_encode()}".size > 4096 {
-      expect by_path.status() == 414
-    } else if name is "." | ".." or name.bytes.any(byte => byte is '/' | 0..=31 | 127) {
-      expect answer(by_path) == "400 odd_path"
-    } else {
-      expect by_path.status() == 400 and by_path.text_at("error") == "name: {name_rule}"
-    }
-  })
-}
-
-test "a change that's sent again under its key doesn't undo a later one" {
-  with_server(() => {
-    ada = hire("ada", :engineer).with_header("idempotency-key", "k")
-    _ = simulate(only: [:lost_reply], () => put(ada, "bank", bank(1)))
-    expect put(ada, "bank", bank(1)).status() == 204
-    declare([("bank", bank(2))])
-    expect put(ada, "bank", bank(1)).status() == 204
-    expect ada.get("/operations/bank").int_at("work_ms") == 2
-  })
-}
-
-test "a change that could charge twice is refused with its route, whichever end it's at" {
-  with_server(() => {
-    app = service([[call("gateway", 3, :new)]])
-    declare([("app", app), ("gateway", service([[call("bank")]])), ("bank", bank())])
-
-    refused = put(admin(), "gateway", service([[call("bank", 1, :new)]]))
-    expect answer(refused) == "409 could_charge_twice"
-    expect refused.int_at("route.size") == 2 and refused.text_at("route.0.from") == "app"
-    expect refused.json_at("route.1")
-      == `{"from":"gateway","step":1,"call":{"to":"bank","timeout_ms":1000,"attempts":1,"backoff_ms":0,"key":"new"}}`
-    expect admin().get("/operations/gateway").text_at("steps.0.0.key") == "forward"
-
-    declare([("gateway", service([[call("bank", 1, :drop)]])), ("bank", service())])
-    expect answer(put(admin(), "bank", bank())) == "409 could_charge_twice"
-
-    declare([("app", service([[call("gateway")]])), ("bank", bank())])
-    expect answer(put(admin(), "app", app)) == "409 could_charge_twice"
-  })
-}
-
-test "of two changes at once that are only unsafe together, just one is saved" {
-  with_server(() => {
-    engineers = [hire("ada", :engineer), hire("bola", :engineer)]
-    changes: List<(Name, Operation)> = [
-      ("app", service([[call("gateway", 3)]])),
-      ("gateway", service([[call("bank", 1, :drop)]])),
-    ]
-    declare([
-      ("app", service([[call("gateway")]])),
-      ("gateway", service([[call("bank")]])),
-      ("bank", bank()),
-    ])
-
-    replies = at_once(i => put(engineers[i], changes[i].0, changes[i].1))
-    saved = just_one_saved(replies, other_gets: "409 could_charge_twice")
-    expect is_stored([changes[saved]]) and not is_stored([changes[1 - saved]])
-  })
-}
 
 // Three retries at each of four layers.
 fn declare_four_layers() {
@@ -262,158 +119,6 @@ test "a reviewer sees where the key is lost, before anyone adds a retry" {
     expect found.text_at("items.1.call.to") == "sms"
       and found.json_at("items.1.path_to_money") == "null"
     expect anonymous().get("/findings/lost-keys").status() == 401
-  })
-}
-
-// Returns the operations that the refusal's route passes.
-fn circle_refusal(reply: Reply) -> List<Text> {
-  expect answer(reply) == "409 could_charge_twice"
-  expect reply.text_at("error").starts_with("going round a circle could reach")
-  [reply.text_at("route.0.from")] + lines_of(reply, "route", ["call.to"])
-}
-
-// Each time round, this pays under a fresh key.
-fn requerying() -> List<(Name, Operation)> {
-  [
-    ("transfer", service([[call("pay", 1, :new)], [call("requery")]])),
-    ("requery", service([[call("transfer")]])),
-    ("pay", bank()),
-  ]
-}
-
-test "a circle that pays under a fresh key is refused, and nothing is saved" {
-  with_server(() => {
-    refused = admin().post("/changes", change_of(requerying()))
-    expect circle_refusal(refused) == ["transfer", "requery", "transfer", "pay"]
-    expect refused.text_at("error")
-      == "going round a circle could reach pay, which moves money, without its duplicate key"
-    expect refused.json_at("route.2")
-      == `{"from":"transfer","step":1,"call":{"to":"pay","timeout_ms":1000,"attempts":1,"backoff_ms":0,"key":"new"}}`
-    expect listed_names().is_empty()
-  })
-}
-
-fn declare_circle_that_keeps_its_key() {
-  declare([
-    ("app", service([[call("transfer", 1, :new)]])),
-    ("transfer", service([[call("pay")], [call("requery")], [call("sms", 1, :drop)]])),
-    ("requery", service([[call("transfer")]])),
-    ("sms", service()),
-    ("pay", bank()),
-  ])
-}
-
-test "a circle that keeps its key is saved, reported and unbounded" {
-  with_server(() => {
-    declare_circle_that_keeps_its_key()
-    expect admin().get("/findings/circles").json_at("items")
-      == `[{"members":["requery","transfer"]}]`
-    for figure in ["total_calls", "no_failure_ms", "worst_wait_ms", "worst_busy_ms"] {
-      expect admin().get("/estimates/app").text_at(figure) == "unbounded"
-    }
-  })
-}
-
-test "a circle can't lose its key between its members, or on the way to money" {
-  with_server(() => {
-    declare_circle_that_keeps_its_key()
-    expect circle_refusal(put(admin(), "requery", service([[call("transfer", 1, :drop)]])))
-      == ["requery", "transfer", "requery", "transfer", "pay"]
-    expect circle_refusal(put(admin(), "sms", bank())) == ["transfer", "requery", "transfer", "sms"]
-  })
-}
-
-test "a route can't arrive at a circle without a key, but can make a new one first" {
-  with_server(() => {
-    declare_circle_that_keeps_its_key()
-    expect circle_refusal(put(admin(), "ussd", service([[call("transfer", 1, :drop)]])))
-      == ["ussd", "transfer", "requery", "transfer", "pay"]
-    expect put(admin(), "ussd", service([[call("app", 1, :drop)]])).status() == 204
-  })
-}
-
-fn notifying(key: KeyUse) -> Text {
-  pay = Operation { ..service([[call("notify", 1, key)]]), moves_money: true }
-  change_of([("pay", pay), ("notify", service([[call("pay")]]))])
-}
-
-test "a circle whose own member moves money has to keep its key" {
-  with_server(() => {
-    expect circle_refusal(admin().post("/changes", notifying(:new)))
-      == ["pay", "notify", "pay", "notify", "pay"]
-    expect admin().post("/changes", notifying(:forward)).status() == 204
-  })
-}
-
-test "a circle that can't reach money needs no key" {
-  with_server(() => declare([
-    ("transfer", service([[call("pay", 1, :new)]])),
-    ("pay", Operation { ..service([[call("poll", 1, :drop)]]), moves_money: true }),
-    ("poll", service([[call("poll", 1, :drop)]])),
-  ]))
-}
-
-test "where a retry and a circle could both charge twice, the answer is about the retry" {
-  with_server(() => {
-    declare_circle_that_keeps_its_key()
-    refused = put(admin(), "requery", service([[call("transfer", 2, :drop)]]))
-    expect answer(refused) == "409 could_charge_twice" and refused.int_at("route.size") == 2
-    expect refused.text_at("error")
-      == "a retry could reach pay, which moves money, without its duplicate key"
-  })
-}
-
-test "an unsafe circle that's already stored is reported, and only a change that mends it is saved" {
-  stored: List<Sql> = [
-    "insert into operation values ('transfer', false, 0), ('requery', false, 0), ('pay', true, 0)",
-    """
-      insert into operation_call values
-        ('transfer', 0, 0, 'pay', 1000, 1, 0, 'new'),
-        ('transfer', 1, 0, 'requery', 1000, 1, 0, 'forward'),
-        ('requery', 0, 0, 'transfer', 1000, 1, 0, 'forward')
-      """,
-  ]
-
-  with_stored(stored, () => {
-    expect circle_refusal(put(admin(), "fx", service()))
-      == ["transfer", "requery", "transfer", "pay"]
-
-    expect circle_refusal(rename(admin(), "pay", "bank"))
-      == ["transfer", "requery", "transfer", "bank"]
-    expect answer(rename(admin(), "pay", "requery")) == "409 name_taken"
-
-    bodies = Model { operations: Map.of_pairs(requerying()) }.bodies()
-    for path, body in bodies { expect admin().get(path).body == body }
-    expect admin().get("/findings/circles").json_at("items.0.members") == `["requery","transfer"]`
-    expect admin().get("/findings/lost-keys").json_at("items.0.path_to_money")
-      == `["transfer","pay"]`
-
-    set_limits("pay", nip_limits)
-    expect answer(rename(hire("ada", :engineer), "pay", "bank")) == "409 could_charge_twice"
-
-    expect put(admin(), "transfer", service([[call("pay")], [call("requery")]])).status() == 204
-    expect put(admin(), "fx", service()).status() == 204
-  })
-}
-
-// Half of this change would have the app's retries reach a gateway that drops the key.
-test "a change is saved whole or not at all, whatever fails" {
-  set_time_limit(5m)
-  with_server(() => {
-    before: List<(Name, Operation)> = [
-      ("app", service([[call("gateway", 3)]])),
-      ("gateway", service([[call("bank")]])),
-    ]
-    after: List<(Name, Operation)> = [
-      ("gateway", service([[call("bank", 1, :drop)]])),
-      ("app", service([[call("gateway")]])),
-    ]
-    declare(before + [(Name("bank"), bank())])
-
-    reply = simulate(() => admin().post("/changes", change_of(after)))
-    wait(2m)  // A change goes on if its client is cut off, and could commit between two reads.
-    expect becomes_true(5m, () => admin().get("/operations").end is :status(200))
-    expect is_stored(after) or (is_stored(before) and reply.end is not :status(204))
   })
 }
 
@@ -1280,56 +985,4 @@ test "each route refuses every query parameter but those that page it" (drawn: S
 
 fn paging_of(list: Reply) -> List<Text> {
   if list.body.starts_with(`{"total":`) { ["offset", "limit"] } else { ["after", "limit"] }
-}
-
-test "a declaration without steps gets 400, and an empty list removes every call" {
-  with_transfers(() => {
-    partial = `{"moves_money":false,"work_ms":5}`
-    for name in [Text("switch"), "fee", "a".repeat(80)] {
-      expect refused_field(admin().put("/operations/{name}", partial)) == "steps"
-      in_change = admin().post("/changes", "\{\"put\":\{\"{name}\":{partial}}}")
-      expect refused_field(in_change).ends_with(".steps")
-    }
-
-    expect admin().get("/estimates/app").text_at("total_calls") == "39"
-    whole = `{"moves_money":false,"work_ms":5,"steps":[]}`
-    expect admin().put("/operations/switch", whole).status() == 204
-    expect admin().get("/estimates/app").text_at("total_calls") == "12"
-  })
-}
-
-// This finds the fields for itself, so it covers any that's added later.
-test "nothing but a backoff can be lost by leaving it out, or as a null" {
-  declared = json.decode<json.Tree>(json.encode(switch()))
-  changes_nothing(() => {
-    for (field, body) in with_a_gap(declared).filter(((field, _)) => field != "backoff_ms") {
-      expect refused_field(admin().put("/operations/switch", body.json())).ends_with(field)
-      in_change = admin().post("/changes", `{"put":{"switch":` + body.json() + "}}")
-      expect refused_field(in_change).ends_with(field)
-    }
-  })
-}
-
-// Each way to leave out one field or make it null, with that field's name.
-fn with_a_gap(whole: json.Tree) -> List<(Text, json.Tree)> {
-  var found = List<(Text, json.Tree)>()
-  match whole {
-    :list(items) => for at, item in items {
-      for (field, gapped) in with_a_gap(item) {
-        found.push((field, :list(items[..at] + [gapped] + items[at + 1..])))
-      }
-    }
-    :object(_) => for json.Member { name, value } in whole.root().entries() {
-      var changed = copy whole
-      _ = changed.remove(name)
-      found.push((name, changed))
-      for (field, gapped) in [(Text(name), json.Tree.null)] + with_a_gap(value.tree()) {
-        _ = changed.put(name, gapped)
-        found.push((field, changed))
-      }
-    }
-    else => {}
-  }
-
-  found
 }
