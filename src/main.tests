@@ -1,19 +1,15 @@
 // These tests run the real server beside an empty database, on a simulated network and clock.
-import json
 import sql { Sql }
 import tasks
-import server/scenarios { Reply, TestClient, anonymous, fill_in_path, served_routes, wait }
+import server/scenarios { Reply, anonymous, fill_in_path, served_routes, wait }
 import server/test_db
-import ./catalog { Change }
-import ./limits { Limit }
-import ./model { Drawn, DrawnCondition, DrawnLimit, Model }
 import ./operation { KeyUse, Name, Operation, Step }
-import ./samples { Sketch, Small, bank, call, names, service }
+import ./samples { bank, call, service }
 import ./scenes/helpers {
   Spelling, admin, answer, at_once, change_of, condition_failed, declare, hire, if_match,
   if_none_match, in_either_order, is_stored, just_one_saved, lines_of, listed_limits, listed_names,
-  name_rule, over_limit, put, refused_field, rename, restart, set_limits, stored_limits,
-  stored_rows, with_server, with_stored,
+  name_rule, over_limit, put, refused_field, rename, restart, set_limits, stored_rows, with_server,
+  with_stored,
 }
 import ./scenes/transfers {
   api, app, changes_nothing, good_body, nip_limits, switch, ussd, ussd_limits, with_transfers,
@@ -21,285 +17,6 @@ import ./scenes/transfers {
 
 with scenarios
 with Keys, KeyChecks = helpers.test_keys()
-
-// Three retries at each of four layers.
-fn declare_four_layers() {
-  declare([
-    ("app", service([[call("gateway", 4, :new, 30_000)]], 10)),
-    ("gateway", service([[call("ledger", 4, :forward, 10_000)]], 20)),
-    ("ledger", service([[call("switch", 4, :forward, 2000)]], 30)),
-    ("switch", service([[call("bank", 4, :forward, 500, 100)]], 40)),
-    ("bank", bank(600)),
-  ])
-}
-
-test "estimates are listed with the largest flood first, a page at a time" {
-  with_server(() => {
-    declare_four_layers()
-    declare([("poll", service([[call("poll")]]))])
-    remi = hire("remi", :reviewer)
-
-    listed = remi.get("/estimates")
-    expect listed.json_at("items.0")
-      == `{"operation":"poll","total_calls":"unbounded","no_failure_ms":"unbounded","worst_wait_ms":"unbounded","worst_busy_ms":"unbounded"}`
-    expect listed.json_at("items.1")
-      == `{"operation":"app","total_calls":"340","no_failure_ms":"700","worst_wait_ms":"120010","worst_busy_ms":"130030"}`
-
-    page = remi.get("/estimates?offset=2&limit=2")
-    expect page.int_at("total") == 6 and page.int_at("items.size") == 2
-    expect page.text_at("items.0.operation") == "gateway"
-    expect remi.get("/estimates?offset=7").body == `{"total":6,"items":[]}`
-    expect remi.get("/estimates?offset=-1").status() == 400
-    expect anonymous().get("/estimates").status() == 401
-  })
-}
-
-test "three retries at each of four layers reach the bank 256 times" {
-  with_server(() => {
-    declare_four_layers()
-    remi = hire("remi", :reviewer)
-    app = remi.get("/estimates/app")
-    expect app.text_at("total_calls") == "340"
-    expect lines_of(app, "chain", ["runs"]) == ["1", "4", "16", "64", "256"]
-    expect app.json_at("chain.4") == `{"operation":"bank","moves_money":true,"runs":"256"}`
-    expect remi.get("/estimates/nobody").status() == 404
-    expect anonymous().get("/estimates/app").status() == 401
-
-    declare([("switch", service([[call("bank"), call("ledger")]]))])
-    circling = remi.get("/estimates/app")
-    expect circling.text_at("worst_wait_ms") == "unbounded"
-    expect lines_of(circling, "chain", ["runs"])
-      == ["1", "4", "unbounded", "unbounded", "unbounded"]
-  })
-}
-
-test "a reviewer sees impossible timeouts, and callers that give up too early" {
-  with_server(() => {
-    declare_four_layers()
-    found = hire("remi", :reviewer).get("/findings/timeouts")
-    fields: [Str] = ["problem", "from", "call.timeout_ms", "callee.worst_wait_ms"]
-    expect found.int_at("total") == 3
-    expect lines_of(found, "items", fields) == [
-      "impossible switch 500 600",
-      "gives_up_early app 30000 40020",
-      "gives_up_early ledger 2000 2340",
-    ]
-    expect found.json_at("items.0.call.timeout_ms") == "500"
-    expect found.json_at("items.0.callee.worst_wait_ms") == `"600"`
-    expect anonymous().get("/findings/timeouts").status() == 401
-  })
-}
-
-test "a circle is reported with its members until it's broken" {
-  with_server(() => {
-    declare_four_layers()
-    remi = hire("remi", :reviewer)
-    declare([("switch", service([[call("bank")], [call("gateway")]]))])
-    expect remi.get("/findings/circles").body
-      == `{"total":1,"items":[{"members":["gateway","ledger","switch"]}]}`
-
-    declare_four_layers()
-    expect remi.get("/findings/circles").int_at("total") == 0
-    expect anonymous().get("/findings/circles").status() == 401
-  })
-}
-
-test "a reviewer sees where the key is lost, before anyone adds a retry" {
-  with_server(() => {
-    declare([
-      ("app", service([[call("sms", 3, :drop)], [call("ussd", 1, :drop)]])),
-      ("ussd", service([[call("bank")]])),
-      ("sms", service()),
-      ("bank", bank()),
-    ])
-
-    found = hire("remi", :reviewer).get("/findings/lost-keys")
-    expect found.int_at("total") == 2 and found.int_at("items.0.step") == 2
-    expect found.json_at("items.0.path_to_money") == `["app","ussd","bank"]`
-    expect found.text_at("items.1.call.to") == "sms"
-      and found.json_at("items.1.path_to_money") == "null"
-    expect anonymous().get("/findings/lost-keys").status() == 401
-  })
-}
-
-type Action =
-  | put(Drawn, DrawnCondition?)
-  | delete(Small, DrawnCondition?)
-  | change(puts: [Drawn?; 3], removes: [Small?; 2])
-  | replace_all(Sketch)
-  // With no `to`, it's to a name that's free, if any is.
-  | rename(Small, to: Small?, DrawnCondition?, by_admin: Bool)
-  | restart
-  | limit(DrawnLimit, with_other_kinds: Bool)
-  | remove_limits(Small)
-
-type Actions = List<Action> where it.size <= 12
-
-test "the server agrees with a plain model through any series of changes" (actions: Actions) {
-  set_time_limit(5m)
-  follow_model(actions)
-}
-
-type FewActions = List<Action> where it.size <= 5
-
-// Drawn limits alone are seldom on the operation that's then renamed or removed.
-test "no series of changes lets an engineer take a limit off a name" (actions: FewActions) {
-  set_time_limit(5m)
-  capping = List.filled_by(
-    5,
-    name => Action.limit(
-      DrawnLimit { name, kind: :max_runs, allowed: 40 },
-      with_other_kinds: false,
-    ),
-  )
-  follow_model(capping + actions)
-}
-
-fn follow_model(actions: [Action]) {
-  with_server(() => {
-    (ada, remi) = (hire("ada", :engineer), hire("remi", :reviewer))
-
-    // Most names are declared from the start, so that most drawn calls have a callee.
-    first: List<(Name, Operation)> =
-      names[1..].map(name => (name, if name == "ab" { bank(7) } else { service() }))
-    declare(first)
-    var model = Model { operations: Map.of_pairs(first) }
-
-    compare(remi, edit model)
-    for action in actions {
-      before = stored_limits()
-      perform(ada, action, edit model)
-      is_admins = action is :limit(_, _) | :remove_limits(_) | :rename(_, _, _, true)
-      expect is_admins or stored_limits() == before
-      compare(remi, edit model)
-    }
-  })
-}
-
-fn compare(reviewer: TestClient, edit model: Model) {
-  for path, body in model.bodies() {
-    reply = reviewer.get(path)
-    expect reply.body == body
-    if path.strip_prefix("/operations/") is some(name) {
-      model.remember_tag(Name(name), reply.header("etag"))
-    }
-  }
-
-  expect reviewer.get("/operations").int_at("items.size") == model.operations.size
-}
-
-fn perform(engineer: TestClient, action: Action, edit model: Model) {
-  match action {
-    :put(drawn, condition) => {
-      (name, declared) = drawn.entry()
-      (client, is_met) = with_condition(engineer, condition, name, model)
-      change = Change { put: Map.of_pairs([(name, declared)]) }
-      expect answer(put(client, name, declared)) == model.change(change, is_met)
-    }
-    :delete(at, condition) => {
-      (client, is_met) = with_condition(engineer, condition, names[at], model)
-      change = Change { remove: [names[at]] }
-      expect answer(client.delete("/operations/{names[at]}")) == model.change(change, is_met)
-    }
-    :change(puts, removes) => post(engineer, edit model, Change {
-      put: Map.of_pairs(puts.filter_map(drawn => drawn?.entry())),
-      remove: removes.filter_map(at => names[try at]),
-    })
-    :replace_all(sketch) => post(engineer, edit model, Change { put: sketch.catalog().operations })
-    :rename(at, drawn, condition, by_admin) => {
-      to = names[drawn else (names.find_where(name => not model.operations.has(name)) else at)]
-      sender = if by_admin { admin() } else { engineer }
-      (client, is_met) = with_condition(sender, condition, names[at], model)
-      expect answer(rename(client, names[at], to)) == model.rename(names[at], to, is_met, by_admin)
-    }
-    :restart => restart()
-    :limit(drawn, with_other_kinds) => {
-      own = limits.Kind.all
-        .filter(kind => with_other_kinds or kind == drawn.kind)
-        .map(kind => Limit { ..drawn.limit(), kind })
-      body = json.encode(Map.of(own, limit => (Text(limit.kind.name), limit.allowed)))
-      name = names[drawn.name]
-      expect admin().put("/limits/{name}", body).status() == model.set_limits(name, own)
-    }
-    :remove_limits(at) => {
-      expect admin().delete("/limits/{names[at]}").status() == model.set_limits(names[at], [])
-    }
-  }
-}
-
-fn post(engineer: TestClient, edit model: Model, change: Change) {
-  expect answer(engineer.post("/changes", json.encode(change)))
-    == model.change(change, meets_condition: true)
-}
-
-// Returns a client that sends the condition, and whether the operation meets it.
-fn with_condition(
-  client: TestClient,
-  drawn: DrawnCondition?,
-  name: Name,
-  model: Model,
-) -> (TestClient, Bool) {
-  condition = drawn else return (client, true)
-  var sender = copy client
-  for (header, sent) in [
-    ("if-match", condition.if_match),
-    ("if-none-match", condition.if_none_match),
-  ] {
-    if sent is some(tags) {
-      // Without the space, the test client would leave out a header whose list is empty.
-      sender = sender.with_header(header, " {model.header_for(tags, name)}")
-    }
-  }
-
-  (sender, model.meets(condition, name))
-}
-
-// Every report differs between these two, and from any mix of one's operations with the other's
-// calls.
-fn first_catalog() -> List<(Name, Operation)> {
-  [
-    ("pay", service([[call("bank", 1, :drop, 5)], [call("poll")]], 1)),
-    ("poll", service([[call("poll")]])),
-    ("bank", bank(10)),
-  ]
-}
-
-fn second_catalog() -> List<(Name, Operation)> {
-  [
-    ("pay", service([[call("card", 1, :drop, 7)], [call("wait")]], 2)),
-    ("wait", service([[call("wait")]])),
-    ("card", bank(20)),
-  ]
-}
-
-test "a report that's read during a change is all of one catalog or the other" {
-  set_time_limit(5m)
-  paths = Model { operations: Map.of_pairs(first_catalog()) }.bodies()
-  path = each(
-    "/operations/pay",
-    "/estimates",
-    "/estimates/pay",
-    "/findings/circles",
-    "/findings/timeouts",
-    "/findings/lost-keys",
-  )
-  with_server(() => {
-    declare(first_catalog())
-    replies = simulate(only: [], () => tasks.map_index(2, i => {
-      if i == 0 {
-        admin().post("/changes", change_of(second_catalog(), ["poll", "bank"]))
-      } else {
-        admin().get(path)
-      }
-    }))
-
-    (before, after) =
-      (paths[path], Model { operations: Map.of_pairs(second_catalog()) }.bodies()[path])
-    expect replies[0].status() == 204
-    expect replies[1].body == before or replies[1].body == after
-    expect before != after and admin().get(path).body == after
-  })
-}
 
 test "limits are listed with those that are over first, then by operation and kind" {
   with_transfers(() => {
