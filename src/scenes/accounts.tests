@@ -5,7 +5,10 @@ import server/scenarios { anonymous }
 import server/test_db
 import ../operation { Name }
 import ../samples { bank, call, service }
-import ./helpers { admin, change_of, declare, hire, put, set_limits, with_server }
+import ./helpers {
+  add_account, admin, change_of, declare, hire, put, refused_field, set_limits, with_server,
+  with_token,
+}
 import ./transfers { nip_limits, with_transfers }
 
 with scenarios
@@ -23,11 +26,45 @@ test "only admins manage accounts" {
   })
 }
 
+test "an account needs a role and a name of 1 to 100 characters, which another may share" {
+  with_server(() => {
+    for name in [Text(""), "é".repeat(101)] {
+      expect refused_field(add_account(name, "reviewer")) == "name"
+    }
+
+    expect refused_field(add_account("ada", "owner")) == "role"
+    for _ in 0..2 {
+      expect add_account("é".repeat(100), "reviewer").status() == 201
+    }
+  })
+}
+
+test "an account that doesn't exist has no token to replace, and can't be removed" {
+  with_server(() => {
+    expect admin().post("/accounts/1/token", "").status() == 404
+    expect admin().delete("/accounts/1").status() == 404
+  })
+}
+
+test "a request for a token that's sent again under its key gets a new one, and ends the first" {
+  with_server(() => {
+    id = add_account("remi", "reviewer").int_at("id")
+    keyed = admin().with_header("idempotency-key", "k")
+    replies = List.filled_by(2, _ => keyed.post("/accounts/{id}/token", ""))
+    expect replies.map(reply => reply.status()) == [201, 201]
+
+    clients = replies.map(reply => with_token("remi", reply.text_at("token")))
+    expect clients.map(client => client.get("/operations").status()) == [401, 200]
+  })
+}
+
 test "an account that the database couldn't hold is a bad request" {
   with_server(() => {
     expect admin().post("/accounts", `{"name":"a\u0000","role":"reviewer"}`).status() == 400
   })
 }
+
+// ## Roles
 
 test "a reviewer can read the catalog but not change it, and a stranger can do neither" {
   with_server(() => {

@@ -25,6 +25,19 @@ test "an edit whose condition fails doesn't unmark money" {
   })
 }
 
+// Clients may hold these across a new release.
+test "a tag depends on the declaration alone, and not on the build or how it was written" {
+  with_transfers(() => {
+    switch_tag = `"12fbd21ede6791d2d31ae43658b6552292e6cea568363c7c2cfc363df438bb3c"`
+    expect tag_of("nip") == `"b39c34e466f844d27f4fb6577e9eb9c34ca3232261de5622414d61aeb983c5b8"`
+    expect tag_of("switch") == switch_tag
+
+    reversed = `{"steps":[[{"key":"forward","attempts":3,"timeout_ms":1000,"to":"nip"}]],"work_ms":0,"moves_money":false}`
+    expect if_match(switch_tag).put("/operations/switch", reversed).status() == 204
+    expect tag_of("switch") == switch_tag
+  })
+}
+
 test "an old tag is refused, and the current one lasts until its operation changes" {
   with_transfers(() => {
     declare([("fee", service(work_ms: 5))])

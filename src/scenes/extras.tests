@@ -2,7 +2,7 @@
 import keys
 import server/scenarios { Reply, anonymous, fill_in_path, served_routes }
 import ./helpers {
-  Spelling, admin, answer, change_of, condition_failed, hire, if_match, if_none_match,
+  Spelling, admin, answer, change_of, condition_failed, hire, if_match, if_none_match, listed_names,
   refused_field, set_limits, stored_rows,
 }
 import ./transfers { changes_nothing, good_body, with_transfers }
@@ -79,5 +79,35 @@ test "no route that changes something ignores a condition" {
         expect refused_field(reply) == client.headers.last()?.0
       }
     }
+  })
+}
+
+test "a query is refused before a condition, and that before a bad body" {
+  with_transfers(() => {
+    (stale, body) = (if_match(`"stale"`), `{"puts":{}}`)
+    expect refused_field(stale.post("/changes?x=1", body)) == "x"
+    expect refused_field(stale.post("/changes", body)) == "if-match"
+    expect refused_field(admin().post("/changes", body)) == "puts"
+  })
+}
+
+test "a change that's sent again under its key is still refused for what's added to it" {
+  with_transfers(() => {
+    (keyed, removal) = (admin().with_header("idempotency-key", "k"), `{"remove":["ussd"]}`)
+    expect keyed.post("/changes", removal).status() == 204
+    expect refused_field(keyed.post("/changes?x=1", removal)) == "x"
+    expect refused_field(keyed.with_header("if-match", `"stale"`).post("/changes", removal))
+      == "if-match"
+    expect keyed.post("/changes", removal).status() == 204
+
+    expect answer(keyed.post("/changes", `{"remove":["app"]}`)) == "409 key_reused"
+    expect listed_names() == ["api", "app", "nip", "switch"]
+  })
+}
+
+test "a HEAD takes what its GET does" {
+  with_transfers(() => {
+    expect admin().call("HEAD", "/estimates?offset=1", "").status() == 200
+    expect admin().call("HEAD", "/estimates?after=app", "").status() == 400
   })
 }

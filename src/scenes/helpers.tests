@@ -43,8 +43,7 @@ pub fn with_token(name: Str, token: Str) -> TestClient {
 pub fn admin() -> TestClient { with_token("admin", admin_token) }
 
 pub fn hire(name: Str, role: Role) -> TestClient {
-  body = json.object().text("name", name).text("role", role.name).finish()
-  id = admin().post("/accounts", body).int_at("id")
+  id = add_account(name, role.name).int_at("id")
   with_token(name, admin().post("/accounts/{id}/token", "").text_at("token"))
 }
 
@@ -53,6 +52,10 @@ pub fn if_match(tags: Str) -> TestClient { admin().with_header("if-match", tags)
 pub fn if_none_match(tags: Str) -> TestClient { admin().with_header("if-none-match", tags) }
 
 // ## Requests
+
+pub fn add_account(name: Str, role: Str) -> Reply {
+  admin().post("/accounts", json.object().text("name", name).text("role", role).finish())
+}
 
 pub fn put(client: TestClient, name: Str, declared: Operation) -> Reply {
   client.put("/operations/{name}", json.encode(declared))
@@ -123,6 +126,10 @@ pub fn listed_limits(query: Str = "") -> List<Text> {
   lines_of(admin().get("/limits{query}"), "items", [
     "operation", "kind", "allowed", "figure", "over",
   ])
+}
+
+pub fn chain_of(name: Str) -> List<Text> {
+  lines_of(admin().get("/estimates/{name}"), "chain", ["operation", "runs"])
 }
 
 pub fn stored_rows() -> List<List<Text?>> {

@@ -4,7 +4,7 @@ import server/scenarios { anonymous, wait }
 import ../operation { Name, Operation, Step }
 import ../samples { bank, call, service }
 import ./helpers {
-  admin, answer, at_once, condition_failed, declare, hire, in_either_order, is_stored,
+  admin, answer, at_once, chain_of, condition_failed, declare, hire, in_either_order, is_stored,
   just_one_saved, lines_of, listed_limits, listed_names, name_rule, over_limit, put, rename,
   restart, set_limits, stored_rows,
 }
@@ -12,10 +12,6 @@ import ./transfers { app, nip_limits, switch, ussd, with_transfers }
 
 with scenarios
 with Keys, keys.KeyChecks = helpers.test_keys()
-
-fn chain_of(name: Str) -> List<Text> {
-  lines_of(admin().get("/estimates/{name}"), "chain", ["operation", "runs"])
-}
 
 test "a renamed operation keeps its declaration, its calls and its figures, after a restart too" {
   with_transfers(() => {
@@ -123,6 +119,28 @@ test "only an admin renames an operation that has limits" {
 
     expect rename(each(admin(), hire("bola", :admin)), "nip", "nip.old").status() == 204
     expect listed_limits() == ["nip.old max_runs 27 27 false"]
+  })
+}
+
+test "a removal and a rename are each refused in their own words" {
+  with_transfers(() => {
+    set_limits("ussd", `{"max_runs":1}`)
+    ada = hire("ada", :engineer)
+    replies = [
+      ada.delete("/operations/ussd"),
+      rename(ada, "ussd", "web"),
+      rename(ada, "ussd", "app"),
+      ada.delete("/operations/nobody"),
+      rename(ada, "nobody", "web"),
+    ]
+
+    expect replies.map(reply => Text("{answer(reply)}: {reply.text_at("error")}")) == [
+      "409 has_limits: ussd has limits, which an admin has to remove first",
+      "409 has_limits: ussd has limits, so only an admin can rename it",
+      "409 name_taken: app is already declared",
+      "404 nothing_to_remove: nobody isn't declared",
+      "404: it wasn't found",
+    ]
   })
 }
 

@@ -5,8 +5,9 @@ import server/scenarios { anonymous }
 import ../model { Model }
 import ../operation { Name, Operation }
 import ../samples { bank, call, service }
-import ./helpers { admin, change_of, declare, hire, lines_of, with_server }
+import ./helpers { admin, chain_of, change_of, declare, hire, lines_of, with_server }
 import ./transfers { app }
+import ./transfers { with_transfers }
 
 with scenarios
 with Keys, keys.KeyChecks = helpers.test_keys()
@@ -59,6 +60,14 @@ test "three retries at each of four layers reach the bank 256 times" {
     expect circling.text_at("worst_wait_ms") == "unbounded"
     expect lines_of(circling, "chain", ["runs"])
       == ["1", "4", "unbounded", "unbounded", "unbounded"]
+  })
+}
+
+test "a chain lists the nearest operations first, in the order that they're called" {
+  with_transfers(() => {
+    declare([("app", service([[call("switch"), call("api")], [call("nip")]]))])
+    expect chain_of("app") == ["app 1", "switch 4", "api 1", "nip 13"]
+    expect admin().get("/estimates/app").text_at("total_calls") == "18"
   })
 }
 
