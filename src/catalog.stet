@@ -39,6 +39,9 @@ pub type Invalid =
   | put_and_removed(Name)
   | too_large
 
+// The operation that a request is about isn't in the catalog.
+pub data Undeclared {}
+
 // The limits are written out, so that a slip in a constant can't change the claims too.
 spec fn is_valid(operations: Map<Name, Operation>) -> Bool {
   operations.size <= 2_000
@@ -141,22 +144,24 @@ pub spec fn Catalog.is_circle(self, route: [Link]) -> Bool {
 }
 
 pub spec fn Catalog.allows(self, change: Change) -> Bool {
-  (every name in change.remove { @operations.has(name) and not change.put.has(name) })
-    and is_valid(change.applied_to(@operations))
+  @allows_removals(change) and is_valid(change.applied_to(@operations))
+}
+
+pub spec fn Catalog.allows_removals(self, change: Change) -> Bool {
+  every name in change.remove { @operations.has(name) and not change.put.has(name) }
 }
 
 pub fn Catalog.after(self, change: Change) -> Catalog {
+  proved require @allows_removals(change)
   claim succeeds == @allows(change)
   claim if succeeds { change.applied_to(@operations) returns _ }
   claim if succeeds { identical(result.operations, change.applied_to(@operations)) }
 
-  @check_removals(change)
   Catalog.of(change.applied_to(@operations))
 }
 
 pub fn Catalog.check_removals(self, change: Change) {
-  claim succeeds
-    == every name in change.remove { @operations.has(name) and not change.put.has(name) }
+  claim succeeds == @allows_removals(change)
 
   for name in change.remove {
     if change.put.has(name) { fail Invalid.put_and_removed(name) }

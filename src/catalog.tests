@@ -25,10 +25,9 @@ test "one change can swap a callee for another" {
 }
 
 test "a removal has to make sense" {
-  expect shop().after(Change { remove: ["nobody"] }) fails :nothing_to_remove("nobody")
-  expect shop().after(Change { put: shop().operations, remove: ["pay"] }) fails :put_and_removed(
-    "pay"
-  )
+  both = Change { put: shop().operations, remove: ["pay"] }
+  expect shop().check_removals(Change { remove: ["nobody"] }) fails :nothing_to_remove("nobody")
+  expect shop().check_removals(both) fails :put_and_removed("pay")
 }
 
 test "a catalog can be filled to its limits, and no further" {

@@ -33,8 +33,13 @@ fn read_tags(header: Str) -> Tags {
   :listed(tags)
 }
 
-pub type Condition { operation: Name, if_match: Tags?, if_none_match: Tags? }
+pub type Condition { operation: Name?, if_match: Tags?, if_none_match: Tags? }
 pub data ConditionFailed {}
+
+// This one is about no operation, and always holds.
+pub fn Condition.empty() -> Condition {
+  Condition { operation: none, if_match: none, if_none_match: none }
+}
 
 pub fn Condition.of(request: http.Request, operation: Name) -> Condition {
   Condition {
@@ -45,7 +50,8 @@ pub fn Condition.of(request: http.Request, operation: Name) -> Condition {
 }
 
 pub fn Condition.holds(self, catalog: Catalog) -> Bool {
-  current = catalog.operations.get(@operation).map(declared => tag_of(declared))
+  name = @operation else return true
+  current = catalog.operations.get(name).map(declared => tag_of(declared))
   matches = match @if_match {
     none => true
     some(:star) => current is not none

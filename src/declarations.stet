@@ -7,12 +7,13 @@ import server/http { Request }
 import server/owned
 import server/verbs { Verbs }
 import ./access { Admin, Bearer, Engineer, MaybeAdmin, Reader }
-import ./catalog { Change, Invalid, Link }
+import ./catalog { Change, Invalid, Link, Undeclared }
 import ./conditions { Condition, ConditionFailed }
 import ./duplicate_key { CouldChargeTwice }
+import ./edits { Edit, Rename }
 import ./limits { HasLimits, OverLimit }
 import ./operation { Name, Operation }
-import ./renames { CannotRename }
+import ./renames { NameTaken }
 import ./reports
 import ./storage
 
@@ -52,7 +53,7 @@ fn put_operation(
 ) -> http.Response {
   checked = error.check_field("name", Name.of(name), operation.name_rule)
   change = Change { put: Map.of_pairs([(checked, declared)]) }
-  make_change(engineer, edit tx, change, Condition.of(request, checked))
+  save(engineer, edit tx, :change(change), Condition.of(request, checked))
 }
 
 fn remove_operation(
@@ -61,11 +62,11 @@ fn remove_operation(
   request: Request,
   name: Name,
 ) -> http.Response {
-  make_change(engineer, edit tx, Change { remove: [name] }, Condition.of(request, name))
+  save(engineer, edit tx, :change(Change { remove: [name] }), Condition.of(request, name))
 }
 
-fn post_change(engineer: Engineer, edit tx: Tx, change: Change) -> http.Response {
-  make_change(engineer, edit tx, change, condition: none)
+fn post_change(engineer: Engineer, edit tx: Tx, take change: Change) -> http.Response {
+  save(engineer, edit tx, :change(change), Condition.empty())
 }
 
 data NewName is Json { to: Name }
@@ -78,29 +79,22 @@ fn rename_operation(
   name: Str,
   new: NewName,
 ) -> http.Response {
-  claim before storage.rename(_, _, from, to, _) { from == name and to == new.to }
-  claim if storage.rename returned _ {
+  claim before storage.apply(_, _, wanted, _) {
+    wanted is :rename(rename)
+      and rename.from == name
+      and rename.to == new.to
+      and (rename.admin is none) == (caller.admin is none)
+  }
+
+  claim if storage.apply returned _ {
     succeeds and result.status == 204
   } else {
     fails or result.status >= 400
   }
 
-  checked = error.found(Name.of(name))
-  condition = Condition.of(request, checked)
-  storage.rename(edit tx, caller, checked, new.to, condition) catch e {
-    return match e {
-      CannotRename(:undeclared) => fail error.not_found()
-      ConditionFailed(_) => refuse_condition()
-      CannotRename(:name_taken) => refuse(409, "name_taken", "{new.to} is already declared")
-      Invalid(reason) => refuse_invalid(reason)
-      CouldChargeTwice(found) => refuse_unsafe(found)
-      HasLimits(_) =>
-        refuse(409, "has_limits", "{checked} has limits, so only an admin can rename it")
-      error.Error(other) => fail other
-    }
-  }
-
-  http.empty(204)
+  from = error.found(Name.of(name))
+  rename = Rename { from, to: new.to, admin: caller.admin }
+  save(caller.engineer, edit tx, :rename(rename), Condition.of(request, from))
 }
 
 fn put_limits(admin: Admin, edit tx: Tx, name: Name, declared: limits.Declared) {
@@ -115,14 +109,9 @@ fn remove_limits(admin: Admin, edit tx: Tx, name: Name) {
   storage.remove_limits(edit tx, admin, name)
 }
 
-fn make_change(
-  engineer: Engineer,
-  edit tx: Tx,
-  change: Change,
-  condition: Condition?,
-) -> http.Response {
+fn save(engineer: Engineer, edit tx: Tx, take wanted: Edit, condition: Condition) -> http.Response {
   claim before storage.apply(_, _, applied, sent) {
-    identical(applied, change) and sent == condition
+    identical(applied, old wanted) and sent == condition
   }
 
   claim storage.apply called
@@ -132,16 +121,15 @@ fn make_change(
     fails or result.status >= 400
   }
 
-  storage.apply(edit tx, engineer, change, condition) catch e {
+  is_rename = wanted is :rename(_)
+  storage.apply(edit tx, engineer, wanted, condition) catch e {
     return match e {
+      Undeclared(_) => fail error.not_found()
+      NameTaken(taken) => refuse(409, "name_taken", "{taken.name} is already declared")
       ConditionFailed(_) => refuse_condition()
       Invalid(reason) => refuse_invalid(reason)
       CouldChargeTwice(found) => refuse_unsafe(found)
-      HasLimits(found) => refuse(
-        409,
-        "has_limits",
-        "{found.operation} has limits, which an admin has to remove first",
-      )
+      HasLimits(found) => refuse_has_limits(found, is_rename)
       OverLimit(found) => refuse_over_limit(found)
       error.Error(other) => fail other
     }
@@ -192,6 +180,16 @@ fn refuse_unsafe(found: CouldChargeTwice) -> http.Response {
     code: "could_charge_twice",
     route: found.route,
   }))
+}
+
+fn refuse_has_limits(found: HasLimits, is_rename: Bool) -> http.Response {
+  remedy = if is_rename {
+    "so only an admin can rename it"
+  } else {
+    "which an admin has to remove first"
+  }
+
+  refuse(409, "has_limits", "{found.operation} has limits, {remedy}")
 }
 
 data RefusedAsOver is Json { error: Text, code: Text, total: Int, broken: List<reports.BrokenView> }

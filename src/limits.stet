@@ -47,7 +47,7 @@ pub spec fn are_removed_by(limits: [Limit], change: Change) -> Bool {
 
 // Otherwise an engineer could shed a limit, by removing or renaming its operation and declaring it
 // again.
-pub fn check_removals(limits: [Limit], change: Change) {
+pub fn check_none_are_shed(limits: [Limit], change: Change) {
   claim fails == are_removed_by(limits, change)
 
   limited = Set.of(limits.map(limit => limit.operation))

@@ -17,19 +17,20 @@ import ./declarations
 import ./reports
 import ./storage
 
-// No route can write to the catalog without the checks that `apply` or `rename` makes.
-claim never uses access.writable_operations except [storage.apply, storage.rename]
-claim never uses access.writable_calls except [storage.apply, storage.rename]
+// No route can write to the catalog without the checks that `apply` makes.
+claim never uses access.writable_operations except [storage.apply]
+claim never uses access.writable_calls except [storage.apply]
 
 claim never uses access.writable_limits except [
-  storage.rename,
+  storage.move_limits,
   storage.replace_limits,
   storage.remove_limits,
 ]
 
+claim never uses storage.move_limits except [storage.apply]
+
 claim never uses Db.write except [
   storage.apply,
-  storage.rename,
   storage.replace_limits,
   storage.remove_limits,
   accounts.add_account,
@@ -38,14 +39,9 @@ claim never uses Db.write except [
 ]
 
 // A report loads the catalog once, from one snapshot, so it can't mix two.
-claim never uses storage.load except [storage.apply, storage.rename, reports.current]
+claim never uses storage.load except [storage.apply, reports.current]
 
-claim never uses storage.load_limits except [
-  storage.apply,
-  storage.rename,
-  storage.replace_limits,
-  reports.current,
-]
+claim never uses storage.load_limits except [storage.apply, storage.replace_limits, reports.current]
 
 claim before reports.current(_, _) inside http.run_route { not reports.current called }
 

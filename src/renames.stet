@@ -2,7 +2,7 @@
 import ./catalog { Catalog, Change }
 import ./operation { Call, Name, Operation, Step }
 
-pub type CannotRename = undeclared | name_taken
+pub data NameTaken { name: Name }
 
 // Whether the two catalogs differ in just this name, wherever it's written.
 pub spec fn is_renamed(
@@ -39,16 +39,17 @@ spec fn step_follows(was: [Call], now: [Call], from: Name, to: Name) -> Bool {
 
 // The change puts only the operation and its callers.
 pub fn change_for(catalog: Catalog, from: Name, to: Name) -> Change {
-  claim if not catalog.operations.has(from) {
-    fails CannotRename.undeclared
-  } else if catalog.operations.has(to) {
-    fails CannotRename.name_taken
+  proved require catalog.operations.has(from)
+  claim if catalog.operations.has(to) {
+    fails NameTaken { name: to }
   } else {
-    succeeds and is_renamed(catalog.operations, result.applied_to(catalog.operations), from, to)
+    succeeds
+      and result.remove == [from]
+      and not result.put.has(from)
+      and is_renamed(catalog.operations, result.applied_to(catalog.operations), from, to)
   }
 
-  renamed = catalog.operations.get(from) else fail CannotRename.undeclared
-  if catalog.operations.has(to) { fail CannotRename.name_taken }
+  if catalog.operations.has(to) { fail NameTaken { name: to } }
 
   var put = Map<Name, Operation>()
   for name, declared in catalog.operations {
@@ -63,7 +64,7 @@ pub fn change_for(catalog: Catalog, from: Name, to: Name) -> Change {
     if name != from and calls(declared, from) { put[name] = redirected(declared, from, to) }
   }
 
-  put[to] = redirected(renamed, from, to)
+  put[to] = redirected(catalog.operations[from], from, to)
   Change { put, remove: [from] }
 }
 

@@ -23,12 +23,6 @@ test "a rename puts just the operation and its callers, with each call in its pl
   expect change_for(before, "nip", "bank") == Change { put: Map.of_pairs(put), remove: ["nip"] }
 }
 
-test "the old name has to be declared, and then the new one mustn't be" {
-  before = catalog_of([("pay", service()), ("nip", bank())])
-  expect change_for(before, "nobody", each("pay", "nobody", "bank")) fails :undeclared
-  expect change_for(before, "nip", each("pay", "nip")) fails :name_taken
-}
-
 // A line for each thing that the reports say, with every name in quotes. These leave out which of
 // several shortest paths is shown, since that goes by name.
 fn facts_of(stored: Map<Name, Operation>) -> List<Text> {

@@ -1,15 +1,16 @@
 // Keeps the catalog and its limits in the database. Every change to the catalog goes through
-// `apply` or `rename`.
+// `apply`.
 import error
 import server/db { Tx }
 import server/row
-import ./access { Admin, Engineer, MaybeAdmin, Reader }
-import ./catalog { Catalog, Change, Invalid }
+import ./access { Admin, Engineer, Reader }
+import ./catalog { Catalog, Change, Invalid, Undeclared }
 import ./conditions { Condition, ConditionFailed }
 import ./duplicate_key { CouldChargeTwice }
+import ./edits { Edit, Rename }
 import ./limits { HasLimits, Limit, OverLimit }
 import ./operation { Name, Operation }
-import ./renames { CannotRename }
+import ./renames { NameTaken }
 import ./rows { CallRow, OperationRow, Rows }
 
 // Returns the catalog, with its operations in order of their names. This reads two tables, so it
@@ -35,44 +36,61 @@ pub fn load_limits(edit tx: Tx, reader: Reader) -> List<Limit> {
   tx.all<Limit>("select * from {access.limits(reader)}")
 }
 
-// Saves the change, or fails with the reason that it's refused.
-pub fn apply(edit tx: Tx, engineer: Engineer, change: Change, condition: Condition?) {
+// Saves the edit, or fails with the reason that it's refused. The refusals come in the order of the
+// lines that make them.
+pub fn apply(edit tx: Tx, engineer: Engineer, take wanted: Edit, condition: Condition) {
+  spec asked = old wanted
+
+  // What's written has been judged by the catalog and the limits that were read under the lock.
   claim before load(_, _) { lock returned _ }
   claim before load_limits(_, _) { lock returned _ }
   claim before write(_, _, saved) {
     last load returned current
       and last Catalog.after(current, saved) returned checked
       and last duplicate_key.unsafe_route(checked) returned none
-  }
-
-  claim before write(_, _, saved) {
-    last load returned current
-      and last Catalog.after(current, saved) returned checked
       and last load_limits returned held
-      and not limits.are_removed_by(held, saved)
-      and every limit in held { limits.is_kept(limit, current, checked) }
+      and condition.holds(current)
+      and not sheds_limits(asked, held)
+      and match asked {
+        :change(change) => identical(saved, change)
+          and every limit in held { limits.is_kept(limit, current, checked) }
+
+        // A rename never replaces an operation or merges two.
+        :rename(rename) => current.operations.has(rename.from)
+          and not current.operations.has(rename.to)
+          and renames.is_renamed(current.operations, checked.operations, rename.from, rename.to)
+      }
   }
 
-  claim before write(_, _, _) {
-    last load returned current and if condition is some(sent) { sent.holds(current) }
+  // Success isn't reported until it's written, and any limits have followed a rename.
+  claim before move_limits(_, _, was, now) {
+    write returned _ and asked is :rename(rename) and was == rename.from and now == rename.to
   }
 
-  // It's this change that's written, and success isn't reported without that.
-  claim before write(_, _, saved) { identical(saved, change) }
-  claim succeeds == write returned _
+  claim succeeds == (write returned _ and (not is_admins_rename(asked) or move_limits returned _))
 
-  // A refusal comes before anything is written.
-  claim if fails Invalid(_) or fails CouldChargeTwice(_) { write never called }
-  claim if fails HasLimits(_) or fails OverLimit(_) or fails ConditionFailed(_) {
-    write never called
+  // A refusal comes before anything is written, and is for a true reason. Otherwise only the
+  // database can stop an edit.
+  claim if fails and not fails error.Error(_) { write never called }
+  claim if fails Invalid(_) and asked is :change(change) {
+    last load returned current and not current.allows(change)
   }
 
-  // A change is only refused for a true reason. Otherwise only the database can stop it.
-  claim if fails Invalid(_) { last load returned current and not current.allows(change) }
-  claim if fails ConditionFailed(_) {
-    last load returned current and condition is some(sent) and not sent.holds(current)
+  claim if fails Undeclared(_) {
+    last load returned current
+      and asked is :rename(rename)
+      and not current.operations.has(rename.from)
   }
 
+  claim if fails NameTaken(taken) {
+    last load returned current
+      and asked is :rename(rename)
+      and taken.name == rename.to
+      and current.operations.has(rename.from)
+      and current.operations.has(rename.to)
+  }
+
+  claim if fails ConditionFailed(_) { last load returned current and not condition.holds(current) }
   claim if fails CouldChargeTwice(found) {
     last Catalog.after returned checked and found.is_true_of(checked)
   }
@@ -80,15 +98,16 @@ pub fn apply(edit tx: Tx, engineer: Engineer, change: Change, condition: Conditi
   claim if fails HasLimits(_) {
     last duplicate_key.unsafe_route returned none
       and last load_limits returned held
-      and limits.are_removed_by(held, change)
+      and sheds_limits(asked, held)
   }
 
   claim if fails OverLimit(refusal) {
-    last load returned current
+    asked is :change(change)
+      and last load returned current
       and last Catalog.after(current, change) returned checked
       and last duplicate_key.unsafe_route(checked) returned none
       and last load_limits returned held
-      and not limits.are_removed_by(held, change)
+      and not sheds_limits(asked, held)
       and refusal.broken.size > 0
       and (every limit in held {
         limits.is_kept(limit, current, checked)
@@ -107,22 +126,41 @@ pub fn apply(edit tx: Tx, engineer: Engineer, change: Change, condition: Conditi
       or write failed _
   }
 
+  renaming: Rename? = if wanted is :rename(rename) { rename } else { none }
   lock(edit tx, engineer)
   stored = load(edit tx, engineer.reader)
-  if condition is some(sent) and not sent.holds(stored) {
-    stored.check_removals(change)  // Of the other refusals, only these come first.
-    fail ConditionFailed {}
-  }
 
-  changed = stored.after(change)
+  wanted.check_names(stored)
+  if not condition.holds(stored) { fail ConditionFailed {} }
+  change = wanted.into_change(stored)  // A new name may be taken.
+  changed = stored.after(change)       // It may be too large, or leave a callee undeclared.
   if duplicate_key.unsafe_route(changed) is some(found) { fail found }
 
+  // Only an admin's rename takes limits along, and no rename alters a figure.
   declared = load_limits(edit tx, engineer.reader)
-  limits.check_removals(declared, change)
-  if not declared.is_empty() { allow_time_to_judge(edit tx) }
-  broken = limits.broken_by(stored, changed, declared)
-  if not broken.is_empty() { fail OverLimit { after: changed, broken } }
+  if renaming?.admin is none { limits.check_none_are_shed(declared, change) }
+  if renaming is none and not declared.is_empty() {
+    allow_time_to_judge(edit tx)
+    broken = limits.broken_by(stored, changed, declared)
+    if not broken.is_empty() { fail OverLimit { after: changed, broken } }
+  }
+
   write(edit tx, engineer, change)
+  if renaming is some(Rename { from, to, admin: some(admin) }) {
+    move_limits(edit tx, admin, from, to)
+  }
+}
+
+spec fn is_admins_rename(asked: Edit) -> Bool {
+  asked is :rename(rename) and rename.admin is not none
+}
+
+// Whether the edit would take a limit off a name, which only an admin may do.
+spec fn sheds_limits(asked: Edit, held: [Limit]) -> Bool {
+  match asked {
+    :change(change) => limits.are_removed_by(held, change)
+    :rename(rename) => rename.admin is none and any limit in held { limit.operation == rename.from }
+  }
 }
 
 // Judging a change against the most limits takes about 2 s. This leaves room for a slow machine.
@@ -132,76 +170,6 @@ pub const judging_time = 20s
 fn allow_time_to_judge(edit tx: Tx) {
   idle_ms = "{judging_time.ms()}"
   _ = tx.one<Text>("select set_config('idle_in_transaction_session_timeout', {idle_ms}, true)")
-}
-
-// Saves the rename, or fails with the reason that it's refused. It alters no figure, so it isn't
-// judged against the limits.
-pub fn rename(edit tx: Tx, caller: MaybeAdmin, from: Name, to: Name, condition: Condition) {
-  claim before load(_, _) { lock returned _ }
-  claim before write(_, _, saved) {
-    last load returned current
-      and last Catalog.after(current, saved) returned checked
-      and last duplicate_key.unsafe_route(checked) returned none
-      and renames.is_renamed(current.operations, checked.operations, from, to)
-  }
-
-  claim before write(_, _, _) { last load returned current and condition.holds(current) }
-
-  // A rename never replaces an operation or merges two.
-  claim before write(_, _, _) {
-    last load returned current and current.operations.has(from) and not current.operations.has(to)
-  }
-
-  // Only an admin takes a limit off a name.
-  claim before load_limits(_, _) { lock returned _ }
-  claim before write(_, _, _) {
-    last load_limits returned held
-      and (caller.admin is not none or every limit in held { limit.operation != from })
-  }
-
-  // Success isn't reported until any limits have followed too.
-  claim before move_limits(_, _, was, now) { write returned _ and was == from and now == to }
-  claim succeeds == (write returned _ and (caller.admin is none or move_limits returned _))
-
-  // A refusal comes before anything is written, and is for a true reason.
-  claim if fails and not fails error.Error(_) { write never called }
-  claim if fails ConditionFailed(_) { last load returned current and not condition.holds(current) }
-  claim if fails CannotRename(reason) {
-    last load returned current and match reason {
-      :undeclared => not current.operations.has(from)
-      :name_taken => current.operations.has(from) and current.operations.has(to)
-    }
-  }
-
-  claim if fails CouldChargeTwice(found) {
-    last Catalog.after returned checked and found.is_true_of(checked)
-  }
-
-  claim if fails HasLimits(_) {
-    caller.admin is none
-      and last duplicate_key.unsafe_route returned none
-      and last load_limits returned held
-      and any limit in held { limit.operation == from }
-  }
-
-  claim if fails error.Error(_) {
-    lock failed _ or load failed _ or load_limits failed _ or write failed _
-  }
-
-  engineer = caller.engineer
-  lock(edit tx, engineer)
-  stored = load(edit tx, engineer.reader)
-  if stored.operations.has(from) and not condition.holds(stored) { fail ConditionFailed {} }
-  change = renames.change_for(stored, from, to)
-
-  // No change is saved that leaves the catalog unsafe, even if it was so already.
-  if duplicate_key.unsafe_route(stored.after(change)) is some(found) { fail found }
-
-  declared = load_limits(edit tx, engineer.reader)
-  if caller.admin is none { limits.check_removals(declared, change) }
-
-  write(edit tx, engineer, change)
-  if caller.admin is some(admin) { move_limits(edit tx, admin, from, to) }
 }
 
 fn move_limits(edit tx: Tx, admin: Admin, from: Name, to: Name) {
