@@ -7,14 +7,14 @@ import server/http { Request }
 import server/owned
 import server/verbs { Verbs }
 import ./access { Admin, Bearer, Engineer, MaybeAdmin, Reader }
-import ./catalog { Change, Invalid, Link, Undeclared }
+import ./catalog { Change, Invalid, Undeclared }
 import ./conditions { Condition, ConditionFailed }
 import ./duplicate_key { CouldChargeTwice }
 import ./edits { Edit, Rename }
-import ./limits { HasLimits, OverLimit }
+import ./limits { HasLimits, OverLimit, TooManyLimited }
 import ./operation { Name, Operation }
+import ./refusals
 import ./renames { NameTaken }
-import ./reports
 import ./storage
 
 pub fn add_routes(edit router: http.Router<Bearer>) {
@@ -102,7 +102,13 @@ fn put_limits(admin: Admin, edit tx: Tx, name: Name, declared: limits.Declared) 
     fail error.bad_request("give at least one of max_runs, max_wait_ms and max_busy_ms")
   }
 
-  storage.replace_limits(edit tx, admin, name, declared)
+  storage.replace_limits(edit tx, admin, name, declared) catch e {
+    match e {
+      Undeclared(_) => fail error.not_found()
+      TooManyLimited(_) => fail refusals.too_many_limited()
+      error.Error(other) => fail other
+    }
+  }
 }
 
 fn remove_limits(admin: Admin, edit tx: Tx, name: Name) {
@@ -125,81 +131,15 @@ fn save(engineer: Engineer, edit tx: Tx, take wanted: Edit, condition: Condition
   storage.apply(edit tx, engineer, wanted, condition) catch e {
     return match e {
       Undeclared(_) => fail error.not_found()
-      NameTaken(taken) => refuse(409, "name_taken", "{taken.name} is already declared")
-      ConditionFailed(_) => refuse_condition()
-      Invalid(reason) => refuse_invalid(reason)
-      CouldChargeTwice(found) => refuse_unsafe(found)
-      HasLimits(found) => refuse_has_limits(found, is_rename)
-      OverLimit(found) => refuse_over_limit(found)
+      ConditionFailed(_) => refusals.failed_condition()
+      NameTaken(found) => refusals.name_taken(found)
+      Invalid(reason) => refusals.invalid(reason)
+      CouldChargeTwice(found) => refusals.could_charge_twice(found)
+      HasLimits(found) => refusals.has_limits(found, is_rename)
+      OverLimit(found) => refusals.over_limit(found)
       error.Error(other) => fail other
     }
   }
 
   http.empty(204)
-}
-
-// The library's errors have the same two fields.
-data Refused is Json { error: Text, code: Text }
-
-fn refuse(status: u16, code: Str, message: Str) -> http.Response {
-  http.json(status, json.encode(Refused { error: message, code }))
-}
-
-fn refuse_condition() -> http.Response {
-  refuse(412, "precondition_failed", "the operation doesn't meet If-Match or If-None-Match")
-}
-
-fn refuse_invalid(reason: Invalid) -> http.Response {
-  match reason {
-    :undeclared_callee(link) => refuse(
-      409,
-      "undeclared_callee",
-      "{link.from} calls {link.call.to}, which would not be declared",
-    )
-    :nothing_to_remove(name) => refuse(404, "nothing_to_remove", "{name} isn't declared")
-    :put_and_removed(name) => refuse(400, "put_and_removed", "{name} can't be both put and removed")
-    :too_large => refuse(
-      409,
-      "too_large",
-      "the catalog can hold {catalog.max_operations} operations and {catalog.max_calls} calls",
-    )
-  }
-}
-
-data RefusedAsUnsafe is Json { error: Text, code: Text, route: List<Link> }
-
-fn refuse_unsafe(found: CouldChargeTwice) -> http.Response {
-  cause = match found.cause {
-    :retry => "a retry"
-    :circle => "going round a circle"
-  }
-
-  end = found.route[found.route.size - 1].call.to
-  http.json(409, json.encode(RefusedAsUnsafe {
-    error: "{cause} could reach {end}, which moves money, without its duplicate key",
-    code: "could_charge_twice",
-    route: found.route,
-  }))
-}
-
-fn refuse_has_limits(found: HasLimits, is_rename: Bool) -> http.Response {
-  remedy = if is_rename {
-    "so only an admin can rename it"
-  } else {
-    "which an admin has to remove first"
-  }
-
-  refuse(409, "has_limits", "{found.operation} has limits, {remedy}")
-}
-
-data RefusedAsOver is Json { error: Text, code: Text, total: Int, broken: List<reports.BrokenView> }
-
-fn refuse_over_limit(found: OverLimit) -> http.Response {
-  first = found.broken[0].now.limit
-  http.json(409, json.encode(RefusedAsOver {
-    error: "{first.operation} would be over its {first.kind.name} of {first.allowed}, and worse than it is now",
-    code: "over_limit",
-    total: found.broken.size,
-    broken: found.broken.first_items(10).map(item => reports.broken_view(found.after, item)),
-  }))
 }

@@ -34,6 +34,8 @@ fn Declared.allowed(self, kind: Kind) -> Allowed? {
   }
 }
 
+pub data TooManyLimited {}
+
 pub fn has_room_for(limits: [Limit], name: Name) -> Bool {
   limited = Set.of(limits.map(limit => limit.operation))
   limited.has(name) or limited.size < max_limited_operations

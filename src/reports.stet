@@ -1,6 +1,5 @@
 // The routes that show reviewers what the catalog adds up to. Nothing here is stored, so a report
 // is always of the catalog as it is.
-import big { Integer }
 import error
 import format
 import json { Json }
@@ -13,12 +12,12 @@ import ./catalog { Catalog, Link }
 import ./circles
 import ./counts
 import ./estimates { Estimate }
-import ./explanations { Explanation }
-import ./limits { Broken, Limit, Measured }
+import ./limits { Limit }
 import ./lost_keys
 import ./operation { Name }
 import ./storage
 import ./timeouts
+import ./views { ExplainedView, LimitView, Listing, Paging, explained_view, figure, limit_view }
 
 pub fn add_routes(edit router: http.Router<Bearer>) {
   router.read("GET /estimates", list_estimates)
@@ -66,20 +65,6 @@ fn take_turn<View: Copy + Owned>(
     db.snapshot(tx => access.check_token(edit tx, reader))  // A 401 comes first.
     fail error.new(503, "too many reports are waiting")
   }
-}
-
-data Paging is http.Query { offset: Size = 0, limit: Int where 1 <= it <= 100 = 100 }
-data Listing<T> { total: Int, items: List<T> }
-Listing<T: Json> is Json
-
-// Only the page's items are shown, since one can be large.
-fn Paging.of<T, View>(self, all: [T], show: fn(T) -> View) -> Listing<View> {
-  Listing { total: all.size, items: all[min(@offset, all.size)..].first_items(@limit).map(show) }
-}
-
-// A figure is sent as text, since many JSON readers would round a large number.
-fn figure(amount: Integer?) -> Text {
-  if amount is some(exact) { exact.decimal() } else { "unbounded" }
 }
 
 data EstimateView is Json {
@@ -173,25 +158,10 @@ fn list_lost_keys(reader: Reader, request: Request, paging: Paging) -> Listing<L
   })
 }
 
-data LimitView is Json { limit: format.Flat<Limit>, figure: Text, over: Bool }
-
-fn limit_view(item: Measured) -> LimitView {
-  LimitView { limit: format.Flat(item.limit), figure: figure(item.figure), over: item.is_over() }
-}
-
 fn list_limits(reader: Reader, request: Request, paging: Paging) -> Listing<LimitView> {
   take_turn(reader, request, with_limits: true, (catalog, declared) => {
     paging.of(limits.measure(catalog, declared), limit_view)
   })
-}
-
-data ExplainedView is Json { item: format.Flat<LimitView>, why: format.Flat<Explanation> }
-
-fn explained_view(catalog: Catalog, item: Measured) -> ExplainedView {
-  ExplainedView {
-    item: format.Flat(limit_view(item)),
-    why: format.Flat(explanations.explain(catalog, item)),
-  }
 }
 
 data LimitsView is Json { items: List<ExplainedView> }
@@ -202,10 +172,4 @@ fn show_limits(reader: Reader, request: Request, name: Name) -> LimitsView {
     if own.is_empty() { fail error.not_found() }
     LimitsView { items: limits.measure(catalog, own).map(item => explained_view(catalog, item)) }
   })
-}
-
-pub data BrokenView is Json { item: format.Flat<ExplainedView>, was: Text }
-
-pub fn broken_view(after: Catalog, found: Broken) -> BrokenView {
-  BrokenView { item: format.Flat(explained_view(after, found.now)), was: figure(found.was) }
 }

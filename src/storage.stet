@@ -8,7 +8,7 @@ import ./catalog { Catalog, Change, Invalid, Undeclared }
 import ./conditions { Condition, ConditionFailed }
 import ./duplicate_key { CouldChargeTwice }
 import ./edits { Edit, Rename }
-import ./limits { HasLimits, Limit, OverLimit }
+import ./limits { HasLimits, Limit, OverLimit, TooManyLimited }
 import ./operation { Name, Operation }
 import ./renames { NameTaken }
 import ./rows { CallRow, OperationRow, Rows }
@@ -192,19 +192,16 @@ fn write(edit tx: Tx, engineer: Engineer, change: Change) {
   _ = tx.insert_all(access.writable_calls(engineer), added.calls)
 }
 
+// Saves the limits, or fails with the reason that they're refused.
 pub fn replace_limits(edit tx: Tx, admin: Admin, name: Name, declared: limits.Declared) {
   claim before load_limits(_, _) { lock returned _ }
   claim before access.writable_limits(_) { lock returned _ }
 
   reader = admin.engineer.reader
   lock(edit tx, admin.engineer)
-  _ = error.found(tx.one<Name>("select name from {access.operations(reader)} where name = {name}"))
-  if not limits.has_room_for(load_limits(edit tx, reader), name) {
-    fail error.conflict(
-      "at most {limits.max_limited_operations} operations can have limits",
-      code: "too_large",
-    )
-  }
+  found = tx.one<Name>("select name from {access.operations(reader)} where name = {name}")
+  if found is none { fail Undeclared {} }
+  if not limits.has_room_for(load_limits(edit tx, reader), name) { fail TooManyLimited {} }
 
   tx.execute("delete from {access.writable_limits(admin)} where operation = {name}")
   _ = tx.insert_all(access.writable_limits(admin), declared.on(name))
