@@ -24,7 +24,7 @@ pub fn add_routes(edit router: http.Router<Bearer>) {
   router.change("DELETE /limits/:name", remove_limits)
 
   // A body can hold the largest catalog. The fullest takes about 0.1 s to read.
-  router.with(http.Options { max_body: 8 << 20, cpu: storage.judging_time }, group => {
+  router.with(http.Options { max_body: 8 << 20, cpu: limits.measuring_time }, group => {
     group.change("PUT /operations/:name", put_operation)
     group.change("DELETE /operations/:name", remove_operation)
     group.change("POST /operations/:name/rename", rename_operation)

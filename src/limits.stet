@@ -9,6 +9,10 @@ import ./operation { Name }
 
 pub const max_limited_operations = 100
 
+// The time that a request is allowed for working out limits' figures, whether to judge a change or
+// for a report. With the most limits that takes about 2 s, and this leaves room for a slow machine.
+pub const measuring_time = 20s
+
 // In the order that they're listed in.
 pub type Kind = max_runs | max_wait_ms | max_busy_ms
 pub Kind is Json

@@ -16,6 +16,7 @@ import ./database
 import ./declarations
 import ./reports
 import ./storage
+import ./turns
 
 // No route can write to the catalog without the checks that `apply` makes.
 claim never uses access.writable_operations except [storage.apply]
@@ -39,14 +40,16 @@ claim never uses Db.write except [
 ]
 
 // A report loads the catalog once, from one snapshot, so it can't mix two.
-claim never uses storage.load except [storage.apply, reports.current]
+claim before storage.load(_, _) inside storage.apply, turns.current { true }
 
-claim never uses storage.load_limits except [storage.apply, storage.replace_limits, reports.current]
+claim before storage.load_limits(_, _) inside storage.apply, storage.replace_limits, turns.current {
+  true
+}
 
-claim before reports.current(_, _) inside http.run_route { not reports.current called }
+claim before turns.current(_, _) inside http.run_route { not turns.current called }
 
 // Each report holds its own catalog, so it has to wait for a turn before it loads one.
-claim before reports.current(_, _) inside slots.run_when_free { true }
+claim before turns.current(_, _) inside slots.run_when_free { true }
 
 // Rows are only read in a transaction that has itself found the caller's token. So nothing that's
 // saved after a token's end is shown to it.

@@ -3,20 +3,18 @@
 import error
 import format
 import json { Json }
-import server/db
 import server/http { Request }
-import server/slots
 import server/verbs { Verbs }
 import ./access { Bearer, Reader }
-import ./catalog { Catalog, Link }
+import ./catalog { Link }
 import ./circles
 import ./counts
 import ./estimates { Estimate }
-import ./limits { Limit }
+import ./limits
 import ./lost_keys
 import ./operation { Name }
-import ./storage
 import ./timeouts
+import ./turns
 import ./views { ExplainedView, LimitView, Listing, Paging, explained_view, figure, limit_view }
 
 pub fn add_routes(edit router: http.Router<Bearer>) {
@@ -27,44 +25,10 @@ pub fn add_routes(edit router: http.Router<Bearer>) {
   router.read("GET /findings/lost-keys", list_lost_keys)
 
   // These can take a second, and a busy server wouldn't let them go past the usual limit.
-  router.with(http.Options { cpu: storage.judging_time }, group => {
+  router.with(http.Options { cpu: limits.measuring_time }, group => {
     group.read("GET /limits", list_limits)
     group.read("GET /limits/:name", show_limits)
   })
-}
-
-fn current(reader: Reader, with_limits: Bool) -> (Catalog, List<Limit>) {
-  db.snapshot(tx => {
-    access.check_token(edit tx, reader)  // It may have ended while the report waited.
-    catalog = storage.load(edit tx, reader)
-    (catalog, if with_limits { storage.load_limits(edit tx, reader) } else { List<Limit>() })
-  })
-}
-
-// A report of the largest catalog takes tens of MB, so the others wait, and accounts take turns.
-const max_reports_at_once = 4
-
-fn report<View: Copy + Owned>(
-  reader: Reader,
-  request: Request,
-  view: pure fn(Catalog) -> View fails error.Error,
-) -> View {
-  take_turn(reader, request, with_limits: false, (catalog, _) => view(catalog))
-}
-
-fn take_turn<View: Copy + Owned>(
-  reader: Reader,
-  request: Request,
-  with_limits: Bool,
-  view: pure fn(Catalog, [Limit]) -> View fails error.Error,
-) -> View {
-  slots.run_when_free("reports", () => max_reports_at_once, 25s, () => {
-    (catalog, declared) = current(reader, with_limits)
-    request.compute(() => view(catalog, declared))
-  }) else {
-    db.snapshot(tx => access.check_token(edit tx, reader))  // A 401 comes first.
-    fail error.new(503, "too many reports are waiting")
-  }
 }
 
 data EstimateView is Json {
@@ -88,7 +52,7 @@ fn estimate_view(name: Name, known: Map<Name, Estimate>) -> EstimateView {
 
 // The largest floods come first.
 fn list_estimates(reader: Reader, request: Request, paging: Paging) -> Listing<EstimateView> {
-  report(reader, request, catalog => {
+  turns.with_catalog(reader, request, catalog => {
     known = estimates.estimate_all(catalog)
     var names = catalog.operations.keys()
     names.sort_with((a, b) => makes_more_calls(a, b, known))
@@ -106,7 +70,7 @@ data Reached is Json { operation: Name, moves_money: Bool, runs: Text }
 data ChainView is Json { estimate: format.Flat<EstimateView>, chain: List<Reached> }
 
 fn show_chain(reader: Reader, request: Request, name: Name) -> ChainView {
-  report(reader, request, catalog => {
+  turns.with_catalog(reader, request, catalog => {
     if not catalog.operations.has(name) { fail error.not_found() }
     found = counts.count_from(catalog, name)
     ChainView {
@@ -123,9 +87,11 @@ fn show_chain(reader: Reader, request: Request, name: Name) -> ChainView {
 data CircleView is Json { members: List<Name> }
 
 fn list_circles(reader: Reader, request: Request, paging: Paging) -> Listing<CircleView> {
-  report(reader, request, catalog => paging.of(circles.find(catalog), members => CircleView {
-    members,
-  }))
+  turns.with_catalog(
+    reader,
+    request,
+    catalog => paging.of(circles.find(catalog), members => CircleView { members }),
+  )
 }
 
 data TimeoutView is Json {
@@ -135,7 +101,7 @@ data TimeoutView is Json {
 }
 
 fn list_timeouts(reader: Reader, request: Request, paging: Paging) -> Listing<TimeoutView> {
-  report(reader, request, catalog => {
+  turns.with_catalog(reader, request, catalog => {
     known = estimates.estimate_all(catalog)
     paging.of(timeouts.find(catalog, known), found => TimeoutView {
       problem: found.problem,
@@ -149,7 +115,7 @@ data LostKeyView { link: format.Flat<Link>, path_to_money: List<Name>? }
 LostKeyView is Json { writes_null = true }
 
 fn list_lost_keys(reader: Reader, request: Request, paging: Paging) -> Listing<LostKeyView> {
-  report(reader, request, catalog => {
+  turns.with_catalog(reader, request, catalog => {
     lost = lost_keys.find(catalog)
     paging.of(lost.links, link => LostKeyView {
       link: format.Flat(link),
@@ -159,7 +125,7 @@ fn list_lost_keys(reader: Reader, request: Request, paging: Paging) -> Listing<L
 }
 
 fn list_limits(reader: Reader, request: Request, paging: Paging) -> Listing<LimitView> {
-  take_turn(reader, request, with_limits: true, (catalog, declared) => {
+  turns.with_limits(reader, request, (catalog, declared) => {
     paging.of(limits.measure(catalog, declared), limit_view)
   })
 }
@@ -167,7 +133,7 @@ fn list_limits(reader: Reader, request: Request, paging: Paging) -> Listing<Limi
 data LimitsView is Json { items: List<ExplainedView> }
 
 fn show_limits(reader: Reader, request: Request, name: Name) -> LimitsView {
-  take_turn(reader, request, with_limits: true, (catalog, declared) => {
+  turns.with_limits(reader, request, (catalog, declared) => {
     own = declared.filter(limit => limit.operation == name)
     if own.is_empty() { fail error.not_found() }
     LimitsView { items: limits.measure(catalog, own).map(item => explained_view(catalog, item)) }

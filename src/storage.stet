@@ -163,12 +163,9 @@ spec fn sheds_limits(asked: Edit, held: [Limit]) -> Bool {
   }
 }
 
-// Judging a change against the most limits takes about 2 s. This leaves room for a slow machine.
-pub const judging_time = 20s
-
 // Postgres would end a transaction that's idle for 3 s, as this one is while it's judged.
 fn allow_time_to_judge(edit tx: Tx) {
-  idle_ms = "{judging_time.ms()}"
+  idle_ms = "{limits.measuring_time.ms()}"
   _ = tx.one<Text>("select set_config('idle_in_transaction_session_timeout', {idle_ms}, true)")
 }
 
