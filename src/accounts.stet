@@ -6,28 +6,18 @@ import server/db { Page, Tx }
 import server/http { Created }
 import server/owned
 import server/row
-import server/verbs { Verbs }
-import ./access { Admin, Bearer, Role }
+import ./access { Admin, Role }
 
-pub fn add_routes(edit router: http.Router<Bearer>) {
-  router.query("GET /accounts", list_accounts)
-  router.change("POST /accounts", add_account)
-  router.change("DELETE /accounts/:id", remove_account)
+pub data Account is Json, Row { id: Int, name: Text, role: Role }
 
-  // A token is never stored, so a retry can't be sent the same one. It gets a new one.
-  router.change("POST /accounts/:id/token", replace_token, key: :ignored)
-}
-
-data Account is Json, Row { id: Int, name: Text, role: Role }
-
-fn list_accounts(admin: Admin, edit tx: Tx, paging: owned.Wanted<100>) -> Page<Account> {
+pub fn list_accounts(admin: Admin, edit tx: Tx, paging: owned.Wanted<100>) -> Page<Account> {
   tx.page<Account>(access.accounts(admin), "id", paging.page())
 }
 
 type Name = Text where 1 <= it.char_count() <= 100
 
-data NewAccount is Json { name: Name, role: Role }
-data Added is Json, Row { id: Int }
+pub data NewAccount is Json { name: Name, role: Role }
+pub data Added is Json, Row { id: Int }
 
 pub fn add_account(admin: Admin, edit tx: Tx, new: NewAccount) -> Created<Added> {
   Created(row.required(tx.execute_one<Added>("""

@@ -1,50 +1,34 @@
-// The routes that declare operations and their limits, and read operations back.
+// The handlers that declare, rename and remove operations, and read them back.
 import error
 import json { Json }
 import sql { Row }
 import server/db { Page, Tx }
 import server/http { Request }
 import server/owned
-import server/verbs { Verbs }
-import ./access { Admin, Bearer, Engineer, MaybeAdmin, Reader }
+import ./access { Engineer, MaybeAdmin, Reader }
 import ./catalog { Change, Invalid, Undeclared }
 import ./conditions { Condition, ConditionFailed }
 import ./duplicate_key { CouldChargeTwice }
 import ./edits { Edit, Rename }
-import ./limits { HasLimits, OverLimit, TooManyLimited }
+import ./limits { HasLimits, OverLimit }
 import ./operation { Name, Operation }
 import ./refusals
 import ./renames { NameTaken }
 import ./storage
 
-pub fn add_routes(edit router: http.Router<Bearer>) {
-  router.query("GET /operations", list_operations)
-  router.query("GET /operations/:name", show_operation)
-  router.change("PUT /limits/:name", put_limits)
-  router.change("DELETE /limits/:name", remove_limits)
+pub data Listed is Json, Row { name: Text, moves_money: Bool }
 
-  // A body can hold the largest catalog. The fullest takes about 0.1 s to read.
-  router.with(http.Options { max_body: 8 << 20, cpu: limits.measuring_time }, group => {
-    group.change("PUT /operations/:name", put_operation)
-    group.change("DELETE /operations/:name", remove_operation)
-    group.change("POST /operations/:name/rename", rename_operation)
-    group.change("POST /changes", post_change)
-  })
-}
-
-data Listed is Json, Row { name: Text, moves_money: Bool }
-
-fn list_operations(reader: Reader, edit tx: Tx, paging: owned.Wanted<100>) -> Page<Listed> {
+pub fn list_operations(reader: Reader, edit tx: Tx, paging: owned.Wanted<100>) -> Page<Listed> {
   tx.page<Listed>(access.operations(reader), "name", paging.page())
 }
 
-fn show_operation(reader: Reader, edit tx: Tx, name: Name) -> http.Response {
+pub fn show_operation(reader: Reader, edit tx: Tx, name: Name) -> http.Response {
   declared = error.found(storage.find(edit tx, reader, name))
   http.json(200, json.encode(declared)).header("etag", conditions.etag(declared))
 }
 
 // If this took a Name, a bad one would get 404, which doesn't say what's wrong with it.
-fn put_operation(
+pub fn put_operation(
   engineer: Engineer,
   edit tx: Tx,
   request: Request,
@@ -56,7 +40,7 @@ fn put_operation(
   save(engineer, edit tx, :change(change), Condition.of(request, checked))
 }
 
-fn remove_operation(
+pub fn remove_operation(
   engineer: Engineer,
   edit tx: Tx,
   request: Request,
@@ -65,14 +49,14 @@ fn remove_operation(
   save(engineer, edit tx, :change(Change { remove: [name] }), Condition.of(request, name))
 }
 
-fn post_change(engineer: Engineer, edit tx: Tx, take change: Change) -> http.Response {
+pub fn post_change(engineer: Engineer, edit tx: Tx, take change: Change) -> http.Response {
   save(engineer, edit tx, :change(change), Condition.empty())
 }
 
-data NewName is Json { to: Name }
+pub data NewName is Json { to: Name }
 
 // If this took a Name, a bad one's 404 would come before a bad body's 400.
-fn rename_operation(
+pub fn rename_operation(
   caller: MaybeAdmin,
   edit tx: Tx,
   request: Request,
@@ -95,24 +79,6 @@ fn rename_operation(
   from = error.found(Name.of(name))
   rename = Rename { from, to: new.to, admin: caller.admin }
   save(caller.engineer, edit tx, :rename(rename), Condition.of(request, from))
-}
-
-fn put_limits(admin: Admin, edit tx: Tx, name: Name, declared: limits.Declared) {
-  if declared.on(name).is_empty() {
-    fail error.bad_request("give at least one of max_runs, max_wait_ms and max_busy_ms")
-  }
-
-  storage.replace_limits(edit tx, admin, name, declared) catch e {
-    match e {
-      Undeclared(_) => fail error.not_found()
-      TooManyLimited(_) => fail refusals.too_many_limited()
-      error.Error(other) => fail other
-    }
-  }
-}
-
-fn remove_limits(admin: Admin, edit tx: Tx, name: Name) {
-  storage.remove_limits(edit tx, admin, name)
 }
 
 fn save(engineer: Engineer, edit tx: Tx, take wanted: Edit, condition: Condition) -> http.Response {

@@ -10,11 +10,10 @@ import server/config
 import server/db { Db }
 import server/http
 import server/slots
-import ./access { Bearer, Role }
+import ./access { Role }
 import ./accounts
 import ./database
-import ./declarations
-import ./reports
+import ./routes
 import ./storage
 import ./turns
 
@@ -58,18 +57,6 @@ claim before access.calls(_) inside db.snapshot, db.change { access.check_token 
 claim before access.limits(_) inside db.snapshot, db.change { access.check_token returned _ }
 claim before access.accounts(_) inside db.snapshot, db.change { access.check_token returned _ }
 
-fn add_routes(edit router: http.Router<Bearer>) {
-  // Only the health check can be called without a token.
-  claim before http.Router.adds(_, route, _) {
-    route.entry is :credential | :maybe_staff | :staff or route.text == "GET /healthz"
-  }
-
-  accounts.add_routes(edit router)
-  declarations.add_routes(edit router)
-  reports.add_routes(edit router)
-  router.health("/healthz", () => true)
-}
-
 // HOSTS lists the names that the server answers to, and DATABASE_URL names the database.
 pub fn main() {
   system.private_file_modes()  // so that this machine's other users can't read what it saves
@@ -98,7 +85,7 @@ pub fn main() {
         http_config,
         request => access.sign_in(request, admin_token),
         http.json_errors,
-        add_routes,
+        routes.add_all,
       )
     }
   })
