@@ -1,5 +1,6 @@
 // Who is calling, and which rows they may reach. A statement takes each table from one of these
 // functions.
+part admission
 
 import error
 import json { Json }
@@ -11,7 +12,7 @@ import server/http { SignedIn, Staff }
 import server/row
 import server/tables
 import server/verbs
-import ./unexpected
+import ./routes
 
 // In order of rank, since the library knows a role by its number. Its `Staff` is an admin.
 pub type Role = reviewer | engineer | admin
@@ -46,60 +47,17 @@ fn find_bearer(take token_hash: [u8; 32]) -> auth.LookupResult<Bearer> {
 }
 
 // ## Callers
-// A token can end while its request's body is arriving, so each of these looks it up again. A
-// handler that reads in a later snapshot has to call `check_token` there too.
-
-data Given { request: http.Request }
+// Only admission.stet makes these.
 
 pub check Reader { by: SignedIn<Bearer> }
-
-pub Reader is verbs.Caller<Bearer> {
-  checks = ["current token"]
-  may_write = false
-  fn admit(take by: SignedIn<Bearer>, given: Given, edit tx: Tx) -> Reader {
-    admit_reader(edit tx, by, given.request)
-  }
-}
 
 // An engineer or an admin.
 pub check Engineer { pub reader: Reader }
 
-pub Engineer is verbs.Caller<Bearer> {
-  checks = ["current token"]
-  role = Int(Role.engineer)
-  fn admit(take by: SignedIn<Bearer>, given: Given, edit tx: Tx) -> Engineer {
-    Engineer { reader: admit_reader(edit tx, by, given.request) }
-  }
-}
-
 pub check Admin { staff: Staff<Bearer>, pub engineer: Engineer }
-
-pub Admin is verbs.Caller<Bearer> {
-  checks = ["current token"]
-  fn admit(take staff: Staff<Bearer>, given: Given, edit tx: Tx) -> Admin {
-    reader = admit_reader(edit tx, http.caller_of_staff(staff), given.request)
-    Admin { staff, engineer: Engineer { reader } }
-  }
-}
 
 // An engineer or an admin, on a route where an admin may do more.
 pub check MaybeAdmin { pub engineer: Engineer, pub admin: Admin? }
-
-pub MaybeAdmin is verbs.Caller<Bearer> {
-  checks = ["current token"]
-  role = Int(Role.engineer)
-  fn admit(take by: http.MaybeStaff<Bearer>, given: Given, edit tx: Tx) -> MaybeAdmin {
-    engineer = Engineer { reader: admit_reader(edit tx, by.caller, given.request) }
-    MaybeAdmin { engineer, admin: by.staff.map(staff => Admin { staff, engineer }) }
-  }
-}
-
-fn admit_reader(edit tx: Tx, take by: SignedIn<Bearer>, request: http.Request) -> Reader {
-  reader = Reader { by }
-  check_token(edit tx, reader)
-  unexpected.refuse(request)  // Here it comes after a 401 or a 403, and before any handler.
-  reader
-}
 
 // In a change, this also holds the account until the commit, so nothing is saved after its token's
 // end is answered. A shared lock would let overlapping changes put off that end for good.
