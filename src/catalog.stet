@@ -139,10 +139,6 @@ pub spec fn Catalog.is_route(self, route: [Link]) -> Bool {
     and every at in 1..route.size { route[at].from == route[at - 1].call.to }
 }
 
-pub spec fn Catalog.is_circle(self, route: [Link]) -> Bool {
-  route.size > 0 and @is_route(route) and route[route.size - 1].call.to == route[0].from
-}
-
 pub spec fn Catalog.allows(self, change: Change) -> Bool {
   @allows_removals(change) and is_valid(change.applied_to(@operations))
 }

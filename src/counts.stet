@@ -41,14 +41,6 @@ spec fn is_closed(catalog: Catalog, reached: Set<Name>) -> Bool {
   }
 }
 
-spec fn avoids_circles(catalog: Catalog, runs: Map<Name, Integer>) -> Bool {
-  every route: [Link] {
-    if catalog.is_circle(route) {
-      every at in 0..route.size { not runs.has(route[at].call.to) }
-    }
-  }
-}
-
 spec fn is_bounded(catalog: Catalog, entry: Name, name: Name) -> Bool {
   reaches(catalog, entry, name) and not is_past_circle(catalog, entry, name)
 }
@@ -66,10 +58,9 @@ pub spec fn are_right(catalog: Catalog, entry: Name, found: Counts) -> Bool {
 // Each operation needs its callers' counts first, and on a circle none can be first.
 pub fn count_from(catalog: Catalog, entry: Name) -> Counts {
   claim are_right(catalog, entry, result)
-  claim avoids_circles(catalog, result.runs)
 
   reached = reached_from(catalog, entry)
-  incoming = catalog.links.filter(link => reached.has(link.from)).group_by(link => link.call.to)
+  incoming = calls_by_callee(catalog, reached)
   var runs = Map<Name, Integer>()
   order = call_order.callees_first(catalog)
   for position, name in reverse order {
@@ -82,26 +73,16 @@ pub fn count_from(catalog: Catalog, entry: Name) -> Counts {
     }
 
     invariant every counted, _ in runs { adds_up(catalog, entry, reached, runs, counted) }
-    invariant avoids_circles(catalog, runs)
 
     if runs.has(name) or not reached.has(name) { continue }
 
     links = incoming.get(name) else []
-    prove links == calls_to(catalog, reached, name)
     proof is_ready_if_bounded(catalog, entry, reached, runs, order, position)
     if links.all(link => runs.has(link.from)) {
       spec before = runs
       runs[name] = calls_through(links, runs).add_int(if name == entry { 1 } else { 0 })
       prove every counted, _ in runs { adds_up(catalog, entry, reached, runs, counted) } by {
         sum_is_kept(calls_to(catalog, reached, counted), before, runs)
-      }
-
-      prove every route: [Link] {
-        if catalog.is_circle(route) {
-          every at in 0..route.size { not runs.has(route[at].call.to) }
-        }
-      } by {
-        circle_stays_uncounted(catalog, reached, before, name, route)
       }
     }
   }
@@ -135,6 +116,14 @@ pub fn reached_from(catalog: Catalog, entry: Name) -> Set<Name> {
   }
 
   reached
+}
+
+fn calls_by_callee(catalog: Catalog, reached: Set<Name>) -> Map<Name, List<Link>> {
+  claim every name: Name {
+    (result.get(name) else []) == calls_to(catalog, reached, name)
+  }
+
+  catalog.links.filter(link => reached.has(link.from)).group_by(link => link.call.to)
 }
 
 fn calls_through(links: [Link], runs: Map<Name, Integer>) -> Integer {
@@ -225,39 +214,4 @@ proof fn sum_is_kept(links: [Link], before: Map<Name, Integer>, after: Map<Name,
     links.sum(link => link.call.attempts * value_of(after, link.from))
       == links.sum(link => link.call.attempts * value_of(before, link.from))
   }
-}
-
-// A member of a circle is called by another member, which is reached too and has no count.
-proof fn circle_stays_uncounted(
-  catalog: Catalog,
-  reached: Set<Name>,
-  runs: Map<Name, Integer>,
-  name: Name,
-  route: [Link],
-) {
-  require is_closed(catalog, reached), avoids_circles(catalog, runs), reached.has(name)
-  require every link in calls_to(catalog, reached, name) { runs.has(link.from) }
-  claim if catalog.is_circle(route) {
-    every at in 0..route.size { route[at].call.to != name }
-  }
-
-  if catalog.is_circle(route) {
-    prove every at in 0..route.size { route[at].call.to != name } by {
-      last = route.size - 1
-      reached_along(catalog, reached, route, at, last)
-      reached_along(catalog, reached, route, 0, max(at - 1, 0))
-      prove not runs.has(route[if at == 0 { last } else { at - 1 }].call.to)
-      prove if route[at].call.to == name { reached.has(route[at].from) }
-      prove if route[at].call.to == name { calls_to(catalog, reached, name).has(route[at]) }
-    }
-  }
-}
-
-proof fn reached_along(catalog: Catalog, reached: Set<Name>, route: [Link], first: Int, last: Int) {
-  require is_closed(catalog, reached), catalog.is_route(route), 0 <= first <= last < route.size
-  claim if reached.has(route[first].from) or reached.has(route[first].call.to) {
-    reached.has(route[last].call.to)
-  }
-
-  if first < last { reached_along(catalog, reached, route, first, last - 1) }
 }

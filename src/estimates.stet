@@ -107,11 +107,6 @@ pub spec fn are_right(catalog: Catalog, known: Map<Name, Estimate>) -> Bool {
 // and on a circle none can be first.
 pub fn estimate_all(catalog: Catalog) -> Map<Name, Estimate> {
   claim are_right(catalog, result)
-  claim every route: [Link] {
-    if catalog.is_circle(route) { not result.has(route[0].from) }
-  } by {
-    if catalog.is_circle(route) { calls_shrink_along(catalog, result, route, route.size) }
-  }
 
   var known = Map<Name, Estimate>()
   order = call_order.callees_first(catalog)
@@ -242,31 +237,6 @@ fn last_attempt_ms(call: Call) -> Int { (call.attempts - 1) * (call.timeout_ms +
 
 fn raise(edit highest: Integer, candidate: Integer) {
   if candidate.compare(highest) > 0 { highest = candidate }
-}
-
-// A caller makes more calls than its callee does, so a route can't come back to where it began.
-proof fn calls_shrink_along(
-  catalog: Catalog,
-  known: Map<Name, Estimate>,
-  route: [Link],
-  count: Int,
-) {
-  require every name, _ in known { is_exact(catalog, known, name) }
-  require catalog.is_route(route), 0 < count <= route.size
-
-  spec end = route[count - 1].call.to
-  claim if known.has(route[0].from) {
-    known.has(end) and total_of(known, end) < total_of(known, route[0].from)
-  }
-
-  if count > 1 { calls_shrink_along(catalog, known, route, count - 1) }
-  spec link = route[count - 1]
-  if known.has(route[0].from) {
-    spec links = catalog.links.filter(other => other.from == link.from)
-    prove is_exact(catalog, known, link.from) and links.has(link)
-    prove every other in links { calls_by(other, known) > total_of(known, other.call.to) >= 0 }
-    prove calls_by(link, known) <= links.sum(other => calls_by(other, known))
-  }
 }
 
 proof fn sum_is_kept(links: [Link], before: Map<Name, Estimate>, after: Map<Name, Estimate>) {

@@ -90,7 +90,7 @@ pub proof fn nothing_is_left_running(catalog: Catalog, known: Map<Name, Estimate
   prove every link in catalog.links {
     if link.from == name { busy_of(known, link.call.to) <= link.call.timeout_ms }
   } by {
-    calls_shrink_along(catalog, known, [link], 1)
+    callee_makes_fewer_calls(catalog, known, link)
     nothing_is_left_running(catalog, known, link.call.to)
   }
 
@@ -104,6 +104,17 @@ pub proof fn nothing_is_left_running(catalog: Catalog, known: Map<Name, Estimate
   }
 
   busy_is_wait(declared, declared.steps.size, known)
+}
+
+proof fn callee_makes_fewer_calls(catalog: Catalog, known: Map<Name, Estimate>, link: Link) {
+  require every name, _ in known { is_exact(catalog, known, name) }
+  require catalog.links.has(link), known.has(link.from)
+  claim known.has(link.call.to) and total_of(known, link.call.to) < total_of(known, link.from)
+
+  spec links = catalog.links.filter(other => other.from == link.from)
+  prove is_exact(catalog, known, link.from) and links.has(link)
+  prove every other in links { calls_by(other, known) > total_of(known, other.call.to) >= 0 }
+  prove calls_by(link, known) <= links.sum(other => calls_by(other, known))
 }
 
 proof fn callees_end_with_step(calls: [Call], known: Map<Name, Estimate>) {
