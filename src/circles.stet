@@ -4,6 +4,7 @@ import ./call_order
 import ./catalog { Catalog, Link }
 import ./operation { Name }
 import ./reach { is_on_circle, reaches }
+import ./walks { Incoming }
 
 spec fn reach_each_other(catalog: Catalog, a: Name, b: Name) -> Bool {
   reaches(catalog, a, b) and reaches(catalog, b, a)
@@ -26,7 +27,7 @@ pub fn find(catalog: Catalog) -> List<List<Name>> {
     result.count(members => members.has(name)) == if is_on_circle(catalog, name) { 1 } else { 0 }
   }
 
-  incoming = catalog.links.group_by(link => link.call.to)
+  incoming = Incoming.of(catalog)
   var circles = List<List<Name>>(), grouped = Set<Name>()
 
   // Any order is right. In this one no search strays outside its group, so the time is linear.
@@ -42,7 +43,7 @@ pub fn find(catalog: Catalog) -> List<List<Name>> {
 
     if grouped.has(name) { continue }
 
-    group = group_of(catalog, incoming, grouped, name)
+    group = group_of(incoming, grouped, name)
     proof group_is_new(catalog, grouped, group, name)
     if catalog.links_from(name).any(link => group.has(link.call.to)) {
       members = sorted_members(group)
@@ -76,24 +77,16 @@ fn sorted_members(group: Set<Name>) -> List<Name> {
 }
 
 // Searches back from the operation, and then forward among those that it found.
-fn group_of(
-  catalog: Catalog,
-  incoming: Map<Name, List<Link>>,
-  grouped: Set<Name>,
-  name: Name,
-) -> Set<Name> {
-  proved require has_whole_groups(catalog, grouped) and not grouped.has(name)
-  proved require every callee: Name {
-    (incoming.get(callee) else []) == catalog.links.filter(link => link.call.to == callee)
-  }
+fn group_of(incoming: Incoming, grouped: Set<Name>, name: Name) -> Set<Name> {
+  proved require has_whole_groups(incoming.catalog, grouped) and not grouped.has(name)
+  claim is_group(incoming.catalog, result, name)
 
-  claim is_group(catalog, result, name)
-
-  above = callers_of(catalog, incoming, grouped, name)
+  catalog = incoming.catalog
+  above = callers_of(incoming, grouped, name)
   group = graph.reachable([name], caller => callees_among(catalog, caller, above))
 
   prove every other in group.keys() { above.has(other) and reaches(catalog, name, other) } by {
-    reach.all_are_reached(catalog, name, group.keys(), group.size)
+    reach.all_are_reached(catalog, [name], group.keys(), group.size)
   }
 
   prove every link in catalog.links {
@@ -122,46 +115,32 @@ fn callees_among(catalog: Catalog, caller: Name, among: Set<Name>) -> List<Name>
   }
 
   claim every callee in result { among.has(callee) and reaches(catalog, caller, callee) } by {
-    prove every link in catalog.links { reaches(catalog, link.from, link.call.to) } by {
-      reach.link_reaches(catalog, link)
-    }
+    reach.every_link_reaches(catalog)
   }
 
   catalog.links_from(caller).map(link => link.call.to).filter(callee => among.has(callee))
 }
 
 // The operations that lead to this one without going through any that's grouped.
-fn callers_of(
-  catalog: Catalog,
-  incoming: Map<Name, List<Link>>,
-  grouped: Set<Name>,
-  name: Name,
-) -> Set<Name> {
-  proved require has_whole_groups(catalog, grouped) and not grouped.has(name)
-  proved require every callee: Name {
-    (incoming.get(callee) else []) == catalog.links.filter(link => link.call.to == callee)
-  }
-
-  claim result.has(name) and every other in result { reaches(catalog, other, name) }
+fn callers_of(incoming: Incoming, grouped: Set<Name>, name: Name) -> Set<Name> {
+  proved require has_whole_groups(incoming.catalog, grouped) and not grouped.has(name)
+  claim result.has(name) and every other in result { reaches(incoming.catalog, other, name) }
   claim every other: Name {
-    if reach_each_other(catalog, name, other) { result.has(other) }
+    if reach_each_other(incoming.catalog, name, other) { result.has(other) }
   }
 
-  above =
-    graph.reachable([name], callee => ungrouped_callers(incoming.get(callee) else [], grouped))
+  spec catalog = incoming.catalog
+  above = graph.reachable([name], callee => ungrouped_callers(incoming.links_to(callee), grouped))
 
   prove every other in above.keys() { reaches(catalog, other, name) } by {
-    prove every link in catalog.links { reaches(catalog, link.from, link.call.to) } by {
-      reach.link_reaches(catalog, link)
-    }
-
+    reach.every_link_reaches(catalog)
     reach.all_reach(catalog, name, above.keys(), above.size)
   }
 
   prove every link in catalog.links {
     if above.has(link.call.to) and not grouped.has(link.from) { above.has(link.from) }
   } by {
-    prove (incoming.get(link.call.to) else []).has(link)
+    prove incoming.links_to(link.call.to).has(link)
   }
 
   prove every other: Name {
@@ -246,9 +225,7 @@ proof fn group_is_new(catalog: Catalog, grouped: Set<Name>, group: Set<Name>, na
   }
 
   reach.reaches_itself(catalog, name)
-  prove every link in catalog.links { reaches(catalog, link.from, link.call.to) } by {
-    reach.link_reaches(catalog, link)
-  }
+  reach.every_link_reaches(catalog)
 }
 
 proof fn members_are_a_circle(catalog: Catalog, group: Set<Name>, members: [Name], name: Name) {

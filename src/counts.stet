@@ -1,10 +1,10 @@
 // How many times one request can make each operation in its chain run.
 import big { Integer }
-import graph
 import ./call_order
 import ./catalog { Catalog, Link }
 import ./operation { Name }
-import ./reach { is_past_circle, reaches }
+import ./reach { is_closed, is_past_circle, reaches }
+import ./walks
 
 pub data Counts {
   reached: Set<Name>,        // the entry and all that it leads to, nearest first
@@ -35,12 +35,6 @@ pub spec fn value_of(runs: Map<Name, Integer>, name: Name) -> Int {
   if runs.get(name) is some(count) { count.value() } else { 0 }
 }
 
-spec fn is_closed(catalog: Catalog, reached: Set<Name>) -> Bool {
-  every link in catalog.links {
-    if reached.has(link.from) { reached.has(link.call.to) }
-  }
-}
-
 spec fn is_bounded(catalog: Catalog, entry: Name, name: Name) -> Bool {
   reaches(catalog, entry, name) and not is_past_circle(catalog, entry, name)
 }
@@ -59,7 +53,7 @@ pub spec fn are_right(catalog: Catalog, entry: Name, found: Counts) -> Bool {
 pub fn count_from(catalog: Catalog, entry: Name) -> Counts {
   claim are_right(catalog, entry, result)
 
-  reached = reached_from(catalog, entry)
+  reached = walks.reached_from(catalog, [entry])
   incoming = calls_by_callee(catalog, reached)
   var runs = Map<Name, Integer>()
   order = call_order.callees_first(catalog)
@@ -88,34 +82,6 @@ pub fn count_from(catalog: Catalog, entry: Name) -> Counts {
   }
 
   Counts { reached, runs }
-}
-
-pub fn reached_from(catalog: Catalog, entry: Name) -> Set<Name> {
-  claim result.has(entry) and is_closed(catalog, result)
-  claim every name: Name { result.has(name) == reaches(catalog, entry, name) }
-
-  reached = graph.reachable([entry], name => catalog.links_from(name).map(link => link.call.to))
-  prove every link in catalog.links {
-    if reached.has(link.from) { reached.has(link.call.to) }
-  } by {
-    prove catalog.links_from(link.from).has(link)
-  }
-
-  prove every name in reached.keys() { reaches(catalog, entry, name) } by {
-    prove every link in catalog.links { reaches(catalog, link.from, link.call.to) } by {
-      reach.link_reaches(catalog, link)
-    }
-
-    reach.all_are_reached(catalog, entry, reached.keys(), reached.size)
-  }
-
-  prove every name: Name {
-    if reaches(catalog, entry, name) { reached.has(name) }
-  } by {
-    reach.crosses_edge(catalog, reached, entry, name)
-  }
-
-  reached
 }
 
 fn calls_by_callee(catalog: Catalog, reached: Set<Name>) -> Map<Name, List<Link>> {

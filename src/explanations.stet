@@ -1,14 +1,13 @@
 // Shows what makes a figure what it is: the route with the most attempts, or a circle.
 import big { Integer }
-import graph
 import json { Json }
 import ./call_order
 import ./catalog { Catalog, Link }
 import ./circles
-import ./counts
 import ./limits { Limit, Measured }
 import ./most_runs
 import ./operation { Name }
+import ./walks
 
 pub data Explanation { route: List<Link>? = none, circle: List<Name>? = none }
 pub Explanation is Json { writes_null = true }
@@ -28,17 +27,12 @@ pub fn explain(catalog: Catalog, item: Measured) -> Explanation {
 // A circle above an operation multiplies its runs, and one below it keeps it waiting.
 fn circle_behind(catalog: Catalog, limit: Limit) -> List<Name> {
   related = match limit.kind {
-    :max_runs => leading_to(catalog, limit.operation)
-    :max_wait_ms | :max_busy_ms => counts.reached_from(catalog, limit.operation)
+    :max_runs => walks.leading_to(catalog, limit.operation)
+    :max_wait_ms | :max_busy_ms => walks.reached_from(catalog, [limit.operation])
   }
 
   circles.find(catalog).first_where(members => related.has(members[0]))
     else panic("only a circle makes a figure unbounded")
-}
-
-fn leading_to(catalog: Catalog, target: Name) -> Set<Name> {
-  incoming = catalog.links.group_by(link => link.call.to)
-  graph.reachable([target], name => (incoming.get(name) else []).map(link => link.from))
 }
 
 // The route with the largest product of attempts. No circle may lead to the target.

@@ -3,6 +3,7 @@
 import ./catalog { Catalog, Link }
 import ./operation { Name }
 import ./reach { Route, joins, leads_to_money, reaches }
+import ./walks { Incoming }
 
 // A call has to forward the key, though it may make one if nothing calls its operation.
 spec fn loses_key(catalog: Catalog, link: Link) -> Bool {
@@ -29,16 +30,16 @@ pub fn find(catalog: Catalog) -> LostKeys {
     }
   }
 
-  incoming = catalog.links.group_by(link => link.call.to)
-  toward_money = ways_to_money(catalog, incoming)
+  incoming = Incoming.of(catalog)
+  toward_money = ways_to_money(incoming)
   var links = catalog.links.filter(link => match link.call.key {
     :forward => false
-    :new => incoming.has(link.from)  // At the top of a chain, this is where the key begins.
+    :new => not incoming.links_to(link.from).is_empty()  // Otherwise the key begins here.
     :drop => true
   })
 
   prove every name: Name {
-    incoming.has(name) == any above in catalog.links { above.call.to == name }
+    (incoming.links_to(name).size > 0) == any above in catalog.links { above.call.to == name }
   }
 
   prove links == catalog.links.filter(link => loses_key(catalog, link))
@@ -51,13 +52,10 @@ pub fn find(catalog: Catalog) -> LostKeys {
 }
 
 // Searches back from the operations that move money, one call further in each round.
-fn ways_to_money(catalog: Catalog, incoming: Map<Name, List<Link>>) -> Map<Name, Way> {
-  proved require every callee: Name {
-    (incoming.get(callee) else []) == catalog.links.filter(link => link.call.to == callee)
-  }
+fn ways_to_money(incoming: Incoming) -> Map<Name, Way> {
+  claim are_shortest(incoming.catalog, result)
 
-  claim are_shortest(catalog, result)
-
+  catalog = incoming.catalog
   var ways = Map<Name, Way>()
   for name, declared in catalog.operations {
     invariant every found, way in ways {
@@ -78,12 +76,12 @@ fn ways_to_money(catalog: Catalog, incoming: Map<Name, List<Link>>) -> Map<Name,
       if is_within(ways, link.call.to, calls - 1) { is_no_shortcut(ways, link) }
     }
 
-    links = farthest.flat_map(name => incoming.get(name) else [])
+    links = farthest.flat_map(name => incoming.links_to(name))
     prove every link in links { catalog.links.has(link) and farthest.has(link.call.to) }
     prove every link in catalog.links {
       if farthest.has(link.call.to) { links.has(link) }
     } by {
-      prove (incoming.get(link.call.to) else []).has(link)
+      prove incoming.links_to(link.call.to).has(link)
     }
 
     farthest = add_callers(catalog, edit ways, links, calls + 1)

@@ -3,13 +3,13 @@
 part most_runs_agree
 
 import big { Integer }
-import graph
 import ./call_order
 import ./catalog { Catalog, Link }
 import ./circles
 import ./counts { Counts, value_of }
 import ./operation { Name }
 import ./reach { is_on_circle, reaches }
+import ./walks
 
 spec fn is_below_circle(catalog: Catalog, name: Name) -> Bool {
   any member: Name {
@@ -96,34 +96,7 @@ pub fn busiest_entry(catalog: Catalog, target: Name) -> Name {
 fn below_circles(catalog: Catalog) -> Set<Name> {
   claim every name: Name { result.has(name) == is_below_circle(catalog, name) }
 
-  below = graph.reachable(
-    circles.all_members(catalog),
-    name => catalog.links_from(name).map(link => link.call.to),
-  )
-
-  prove every link in catalog.links {
-    if below.has(link.from) { below.has(link.call.to) }
-  } by {
-    prove catalog.links_from(link.from).has(link)
-  }
-
-  prove every name in below.keys() { is_below_circle(catalog, name) } by {
-    prove every link in catalog.links { reaches(catalog, link.from, link.call.to) } by {
-      reach.link_reaches(catalog, link)
-    }
-
-    all_are_below(catalog, below.keys(), below.size)
-  }
-
-  prove every member: Name {
-    every name: Name {
-      if is_on_circle(catalog, member) and reaches(catalog, member, name) { below.has(name) }
-    }
-  } by {
-    reach.crosses_edge(catalog, below, member, name)
-  }
-
-  below
+  walks.reached_from(catalog, circles.all_members(catalog))
 }
 
 // The target's runs in the chain of each operation that leads to it. No circle may lead to it.
@@ -266,30 +239,6 @@ proof fn total_leads_to_target(
     prove every link in links { link.call.attempts * value_of(runs, link.call.to) == 0 } by {
       reach.link_reaches(catalog, link)
       reach.reaches_through(catalog, name, link.call.to, target)
-    }
-  }
-}
-
-proof fn all_are_below(catalog: Catalog, found: [Name], count: Int) {
-  require 0 <= count <= found.size
-  require every at, name in found {
-    is_on_circle(catalog, name) or any earlier in 0..at { reaches(catalog, found[earlier], name) }
-  }
-
-  claim every at in 0..count { is_below_circle(catalog, found[at]) }
-
-  if count > 0 {
-    all_are_below(catalog, found, count - 1)
-    spec name = found[count - 1]
-    reach.reaches_itself(catalog, name)
-    prove every earlier in 0..count - 1 {
-      every member: Name {
-        if reaches(catalog, member, found[earlier]) and reaches(catalog, found[earlier], name) {
-          reaches(catalog, member, name)
-        }
-      }
-    } by {
-      reach.reaches_through(catalog, member, found[earlier], name)
     }
   }
 }

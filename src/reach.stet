@@ -20,6 +20,17 @@ pub spec fn reaches(catalog: Catalog, from: Name, to: Name) -> Bool {
   any route: Route { joins(catalog, route.links, from, to) }
 }
 
+pub spec fn is_reached(catalog: Catalog, starts: [Name], name: Name) -> Bool {
+  any start in starts { reaches(catalog, start, name) }
+}
+
+// Whether no call leaves the set.
+pub spec fn is_closed(catalog: Catalog, reached: Set<Name>) -> Bool {
+  every link in catalog.links {
+    if reached.has(link.from) { reached.has(link.call.to) }
+  }
+}
+
 pub spec fn leads_to_money(catalog: Catalog, name: Name) -> Bool {
   any end: Name { reaches(catalog, name, end) and catalog.moves_money(end) }
 }
@@ -61,6 +72,12 @@ pub proof fn link_reaches(catalog: Catalog, link: Link) {
 
   if catalog.links.has(link) {
     route_reaches(catalog, Route { links: [link] }, link.from, link.call.to)
+  }
+}
+
+pub proof fn every_link_reaches(catalog: Catalog) {
+  claim every link in catalog.links { reaches(catalog, link.from, link.call.to) } by {
+    link_reaches(catalog, link)
   }
 }
 
@@ -205,21 +222,25 @@ proof fn is_called_from_its_circle(catalog: Catalog, name: Name) {
   }
 }
 
-// A search that only follows calls finds nothing that its start doesn't reach.
-pub proof fn all_are_reached(catalog: Catalog, start: Name, found: [Name], count: Int) {
+// A search that only follows calls finds nothing that its starts don't reach.
+pub proof fn all_are_reached(catalog: Catalog, starts: [Name], found: [Name], count: Int) {
   require 0 <= count <= found.size
   require every at, name in found {
-    name == start or any earlier in 0..at { reaches(catalog, found[earlier], name) }
+    starts.has(name) or any earlier in 0..at { reaches(catalog, found[earlier], name) }
   }
 
-  claim every at in 0..count { reaches(catalog, start, found[at]) }
+  claim every at in 0..count { is_reached(catalog, starts, found[at]) }
 
   if count > 0 {
-    all_are_reached(catalog, start, found, count - 1)
-    reaches_itself(catalog, start)
+    all_are_reached(catalog, starts, found, count - 1)
     spec name = found[count - 1]
+    reaches_itself(catalog, name)
     prove every earlier in 0..count - 1 {
-      if reaches(catalog, found[earlier], name) { reaches(catalog, start, name) }
+      every start in starts {
+        if reaches(catalog, start, found[earlier]) and reaches(catalog, found[earlier], name) {
+          reaches(catalog, start, name)
+        }
+      }
     } by {
       reaches_through(catalog, start, found[earlier], name)
     }
