@@ -1,4 +1,4 @@
-import ./samples { bank, call, catalog_of, service }
+import ./samples { bank, call, catalog_of, layers, service }
 
 test "each operation is listed once, after its callees, and a circle doesn't hold the search up" {
   order = callees_first(catalog_of([
@@ -12,7 +12,6 @@ test "each operation is listed once, after its callees, and a circle doesn't hol
 }
 
 test "the deepest chain is followed to its end" {
-  layers = List.filled_by(1999, at => (Name("op{at}"), service([[call(Name("op{at + 1}"))]])))
-  order = callees_first(catalog_of(layers + [(Name("op1999"), bank())]))
+  order = callees_first(layers(1999, (_, next) => [[call(next)]]))
   expect order == List.filled_by(2000, at => Name("op{1999 - at}"))
 }

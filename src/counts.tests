@@ -1,4 +1,4 @@
-import ./samples { Sketch, bank, call, catalog_of, service }
+import ./samples { Sketch, bank, call, catalog_of, layers, product_of, routes, service }
 
 test "attempts multiply along a path and add across paths" {
   catalog = catalog_of([
@@ -13,8 +13,7 @@ test "attempts multiply along a path and add across paths" {
 }
 
 test "a count stays exact beyond 64 bits" {
-  layers = List.filled_by(50, at => (Name("op{at}"), service([[call(Name("op{at + 1}"), 3)]])))
-  counts = count_from(catalog_of(layers + [(Name("op50"), bank())]), "op0")
+  counts = count_from(layers(50, (_, next) => [[call(next, 3)]]), "op0")
   expect "{counts.runs["op50"]}" == "717897987691852588770249"  // 3^50
 }
 
@@ -31,20 +30,6 @@ test "a circle only takes away the counts on it and below it, and only if it's r
   expect count_from(catalog, "refund").runs["bank"].to_int() == 3
 }
 
-// A model that lists the paths one by one. None that avoids circles is longer than the catalog.
-fn sum_of_paths(catalog: Catalog, path: [Link], at: Name, target: Name) -> Int {
-  if at == target {
-    var product = 1
-    for link in path { product *= link.call.attempts }
-    return product
-  }
-
-  if path.size == catalog.operations.size { return 0 }
-  catalog.links
-    .filter(link => link.from == at)
-    .sum(link => sum_of_paths(catalog, path + [link], link.call.to, target))
-}
-
 test "counts agree with listing the paths" (sketch: Sketch) {
   catalog = sketch.catalog()
   for entry, _ in catalog.operations {
@@ -54,7 +39,7 @@ test "counts agree with listing the paths" (sketch: Sketch) {
     expect counts.reached == called.union(Set.of([entry]))
     for name in counts.reached {
       is_endless = circling.any(member => samples.called_from(catalog, member).has(name))
-      expected: Int? = if is_endless { none } else { sum_of_paths(catalog, [], entry, name) }
+      expected: Int? = if is_endless { none } else { routes(catalog, entry, name).sum(product_of) }
       expect counts.runs.get(name) == expected.map(n => Integer.from_int(n))
     }
   }

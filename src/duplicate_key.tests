@@ -1,14 +1,9 @@
 import ./lost_keys
 import ./operation { Attempts }
-import ./samples { Sketch, bank, call, catalog_of, service }
+import ./samples { Sketch, bank, call, catalog_of, layers, service }
 
-// op0 calls op1, and so on, and the last one moves money.
 fn chain(calls: [(Attempts, KeyUse)]) -> Catalog {
-  callers = List.filled_by(calls.size, at => {
-    (Name("op{at}"), service([[call(Name("op{at + 1}"), calls[at].0, calls[at].1)]]))
-  })
-
-  catalog_of(callers + [(Name("op{calls.size}"), bank())])
+  layers(calls.size, (at, next) => [[call(next, calls[at].0, calls[at].1)]])
 }
 
 fn is_safe(calls: [(Attempts, KeyUse)]) -> Bool { unsafe_route(chain(calls)) is none }

@@ -1,4 +1,4 @@
-import ./samples { Sketch, bank, call, catalog_of, service }
+import ./samples { Sketch, bank, call, catalog_of, layers, service }
 
 fn figures(found: Estimate) -> List<Text> {
   [found.total_calls, found.no_failure_ms, found.worst_wait_ms, found.worst_busy_ms].map(n => "{n}")
@@ -19,12 +19,7 @@ test "steps add up, and parallel calls take as long as the slowest" {
 }
 
 test "figures stay exact beyond 64 bits" {
-  layers = List.filled_by(100, at => {
-    next = call(Name("op{at + 1}"))
-    (Name("op{at}"), service([[next], [next]]))
-  })
-
-  top = estimate_all(catalog_of(layers + [(Name("op100"), bank(1))]))["op0"]
+  top = estimate_all(layers(100, (_, next) => [[call(next)], [call(next)]]))["op0"]
   expect "{top.no_failure_ms}" == "1267650600228229401496703205376"  // 2^100
   expect "{top.total_calls}" == "2535301200456458802993406410750"
 }

@@ -1,5 +1,5 @@
 import ./limits { Kind }
-import ./samples { Sketch, bank, call, catalog_of, service }
+import ./samples { Sketch, bank, call, catalog_of, product_of, routes, service }
 
 fn explained(catalog: Catalog, operation: Name, kind: Kind) -> Explanation {
   explain(catalog, limits.measure(catalog, [Limit { operation, kind, allowed: 1 }])[0])
@@ -39,21 +39,6 @@ test "runs are blamed on the first circle above, and times on the first below" {
     == Explanation { circle: ["b"] }
 }
 
-// A model that lists the routes one by one. None that avoids circles is longer than the catalog.
-fn routes(catalog: Catalog, path: [Link], at: Name, target: Name) -> List<List<Link>> {
-  if at == target { return [copy path] }
-  if path.size == catalog.operations.size { return [] }
-  catalog.links
-    .filter(link => link.from == at)
-    .flat_map(link => routes(catalog, path + [link], link.call.to, target))
-}
-
-fn product_of(route: [Link]) -> Int {
-  var product = 1
-  for link in route { product *= link.call.attempts }
-  product
-}
-
 test "a route agrees with listing them all" (sketch: Sketch) {
   catalog = sketch.catalog()
   uncalled = samples.names.sorted().filter(name => catalog.links.all(link => link.call.to != name))
@@ -64,7 +49,7 @@ test "a route agrees with listing them all" (sketch: Sketch) {
     route = found else continue
 
     choices = uncalled
-      .map(entry => routes(catalog, [], entry, name))
+      .map(entry => routes(catalog, entry, name))
       .filter(from_entry => from_entry.sum(product_of) == figure)[0]
     expect choices.has(route) and choices.all(other => product_of(other) <= product_of(route))
   }

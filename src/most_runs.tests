@@ -1,4 +1,4 @@
-import ./samples { Sketch, bank, call, catalog_of, service }
+import ./samples { Sketch, bank, call, catalog_of, layers, service }
 
 test "paths in one chain add up, and separate chains don't" {
   catalog = catalog_of([
@@ -25,8 +25,7 @@ test "a circle above a target takes its count away, and one beside or below it d
 }
 
 test "the most runs stay exact beyond 64 bits" {
-  layers = List.filled_by(50, at => (Name("op{at}"), service([[call(Name("op{at + 1}"), 3)]])))
-  most = of_each(catalog_of(layers + [(Name("op50"), bank())]), ["op50"])
+  most = of_each(layers(50, (_, next) => [[call(next, 3)]]), ["op50"])
   expect "{most["op50"]}" == "717897987691852588770249"  // 3^50
 }
 

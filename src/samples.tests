@@ -1,6 +1,6 @@
 // Short ways for tests to declare operations.
 import big { Integer }
-import ./catalog { Catalog }
+import ./catalog { Catalog, Link }
 import ./counts
 import ./operation { Attempts, Call, KeyUse, Milliseconds, Name, Operation, Step, Timeout }
 
@@ -24,6 +24,13 @@ pub fn bank(work_ms: Milliseconds = 0) -> Operation {
 
 pub fn catalog_of(operations: [(Name, Operation)]) -> Catalog {
   Catalog.of(Map.of_pairs(operations))
+}
+
+// op0 calls op1, and so on to op{depth}, which moves money after 1 ms of work. `steps` is given a
+// caller's number, and its callee.
+pub fn layers(depth: Size, steps: fn(Int, Name) -> List<Step>) -> Catalog {
+  callers = List.filled_by(depth, at => (Name("op{at}"), service(steps(at, Name("op{at + 1}")))))
+  catalog_of(callers + [(Name("op{depth}"), bank(1))])
 }
 
 // Many databases would sort these in another order than their bytes have.
@@ -80,6 +87,21 @@ pub fn called_from(catalog: Catalog, name: Name) -> Set<Name> {
   }
 
   found
+}
+
+// Lists the routes one by one. None that avoids circles is longer than the catalog.
+pub fn routes(catalog: Catalog, from: Name, to: Name, so_far: [Link] = []) -> List<List<Link>> {
+  if from == to { return [copy so_far] }
+  if so_far.size == catalog.operations.size { return [] }
+  catalog.links
+    .filter(link => link.from == from)
+    .flat_map(link => routes(catalog, link.call.to, to, so_far + [link]))
+}
+
+pub fn product_of(route: [Link]) -> Int {
+  var product = 1
+  for link in route { product *= link.call.attempts }
+  product
 }
 
 pub fn is_on_circle(catalog: Catalog, name: Name) -> Bool { called_from(catalog, name).has(name) }
