@@ -1,5 +1,11 @@
 #!/usr/bin/env python3
-"""Sends the largest catalogs through every route of two copies of the built server."""
+"""Runs two copies of the built server on one database. The second has only 384 MB.
+
+The largest catalogs and bodies go through the routes for operations, reports and limits. Then
+changes race each other, reports, and the removal of a reviewer, across the two copies.
+
+Each check begins with `start_with`, so it can be run alone or in any order.
+"""
 import json
 import os
 import subprocess
@@ -8,6 +14,7 @@ import time
 import urllib.error
 import urllib.request
 from concurrent.futures import FIRST_COMPLETED, ThreadPoolExecutor, wait
+from contextlib import contextmanager
 
 TOKEN = "a token that's only for this test"
 PORTS = [int(os.environ["PORT"]), int(os.environ["PORT"]) + 1]
@@ -16,6 +23,9 @@ NAMES = [f"{at:04}".rjust(80, "x") for at in range(OPERATIONS)]
 
 if hasattr(sys, "set_int_max_str_digits"):
     sys.set_int_max_str_digits(0)
+
+
+# Requests
 
 
 def send(*request, **options):
@@ -54,6 +64,45 @@ def declare(operations):
     assert status == 204, (status, body)
 
 
+def in_ten_seconds(*request, **options):
+    began = time.monotonic()
+    reply = send(*request, port=PORTS[1], **options)
+    assert time.monotonic() - began < 10, request[:2]
+    return reply
+
+
+def rename(name, to, headers={}):
+    assert in_ten_seconds("POST", f"/operations/{name}/rename", {"to": to}, headers=headers)[0] == 204
+
+
+def stored_names():
+    page = get("/operations")
+    names = [item["name"] for item in page["items"]]
+    while page.get("next"):
+        page = get(f"/operations?after={page['next']}")
+        names += [item["name"] for item in page["items"]]
+    return names
+
+
+def start_with(operations):
+    """Replaces the whole catalog with these operations."""
+    others = [name for name in stored_names() if name not in operations]
+    status, body = send("POST", "/changes", {"put": operations, "remove": others})
+    assert status == 204, (status, body)
+
+
+@contextmanager
+def lowest_limits_on(names):
+    for name in names:
+        assert send("PUT", f"/limits/{name}", {"max_runs": 1, "max_wait_ms": 1, "max_busy_ms": 1})[0] == 204
+    yield
+    for name in names:
+        assert send("DELETE", f"/limits/{name}")[0] == 204
+
+
+# Catalogs
+
+
 def call(to, attempts=1, key="forward"):
     return {"to": to, "timeout_ms": LONGEST_MS, "attempts": attempts, "backoff_ms": LONGEST_MS, "key": key}
 
@@ -68,9 +117,24 @@ def chain(width, attempts, key):
     return {**callers, NAMES[-1]: operation([], moves_money=True)}
 
 
+def flood():
+    return chain(10, ATTEMPTS, "forward")
+
+
+def braid(top_attempts):
+    """Each operation calls the next ten, so no two calls can be counted as one."""
+    def calls_of(at):
+        return [call(to, ATTEMPTS if at else top_attempts) for to in NAMES[at + 1:at + 11]]
+
+    return {name: operation(calls_of(at)) for at, name in enumerate(NAMES)}
+
+
+# The largest catalogs and bodies
+
+
 def deepest_flood():
-    operations = chain(10, ATTEMPTS, "forward")
-    declare(operations)
+    operations = flood()
+    start_with(operations)
     runs = [(10 * ATTEMPTS) ** depth for depth in range(OPERATIONS)]
     top = get(f"/estimates/{NAMES[0]}")
     assert [int(reached["runs"]) for reached in top["chain"]] == runs
@@ -88,27 +152,8 @@ def deepest_flood():
         assert all(found == top for found in pool.map(get, [f"/estimates/{NAMES[0]}"] * 8))
 
 
-def many_writers():
-    """The catalog is full, so each holds the lock for as long as any small change can."""
-    def rewrite(at):
-        return send("PUT", f"/operations/{NAMES[at]}", operation([call(NAMES[at + 1], 2)] * 10), PORTS[at % 2])[0]
-
-    with ThreadPoolExecutor(40) as pool:
-        assert list(pool.map(rewrite, range(40))) == [204] * 40
-
-
-def many_readers():
-    """The small copy couldn't hold a catalog for each of these reports at once."""
-    path = "/estimates?limit=1"
-    report = get(path)
-    with ThreadPoolExecutor(100) as pool:
-        replies = pool.map(lambda _: send("GET", path, port=PORTS[1]), range(100))
-        changes = [send("POST", "/changes", {}, PORTS[1])[0] for _ in range(5)]
-        failures = [reply[0] for reply in replies if reply != (200, report)]
-    assert changes == [204] * 5 and not failures, (changes, failures)
-
-
 def longest_circle():
+    start_with(flood())
     declare({NAMES[-1]: operation([call(NAMES[0])] * 10, moves_money=True)})
     assert get("/findings/circles")["items"] == [{"members": NAMES}]
     assert {reached["runs"] for reached in get(f"/estimates/{NAMES[0]}")["chain"]} == {"unbounded"}
@@ -119,7 +164,7 @@ def most_circles():
     def calls_of(at):
         return [call(NAMES[at ^ 1])] + ([call(NAMES[at + 2])] * 9 if at + 2 < OPERATIONS else [])
 
-    declare({name: operation(calls_of(at)) for at, name in enumerate(NAMES)})
+    start_with({name: operation(calls_of(at)) for at, name in enumerate(NAMES)})
     last = get(f"/findings/circles?offset={OPERATIONS // 2 - 1}")
     assert last == {"total": OPERATIONS // 2, "items": [{"members": NAMES[-2:]}]}
 
@@ -131,6 +176,7 @@ def longest_unsafe_circles():
         assert status == 409 and "circle" in refusal["error"], (status, refusal)
         return [refusal["route"][0]["from"]] + [link["call"]["to"] for link in refusal["route"]]
 
+    start_with(chain(10, 1, "forward"))
     assert refused_route({NAMES[-1]: operation([call(NAMES[0], key="new")] * 10, True)}) == NAMES[-1:] + NAMES * 2
     assert refused_route({
         NAMES[0]: operation([call(NAMES[1], key="drop")] * 10),
@@ -142,51 +188,17 @@ def longest_unsafe_circles():
     }) == NAMES[:1] + NAMES
 
 
-def braid(top_attempts):
-    """Each operation calls the next ten, so no two calls can be counted as one."""
-    def calls_of(at):
-        return [call(to, ATTEMPTS if at else top_attempts) for to in NAMES[at + 1:at + 11]]
-
-    return {name: operation(calls_of(at)) for at, name in enumerate(NAMES)}
-
-
-def in_ten_seconds(*request, **options):
-    began = time.monotonic()
-    reply = send(*request, port=PORTS[1], **options)
-    assert time.monotonic() - began < 10, request[:2]
-    return reply
-
-
-def rename(name, to, headers={}):
-    assert in_ten_seconds("POST", f"/operations/{name}/rename", {"to": to}, headers=headers)[0] == 204
-
-
 def most_callers():
     """The catalog is full, and every call in it is to the operation that's renamed."""
     def star(hub):
         return {name: operation([call(hub, ATTEMPTS)] * 10, name == hub) for name in [hub] + NAMES[1:]}
 
     to = "z" * 80
-    declare(star(NAMES[0]))
+    start_with(star(NAMES[0]))
     rename(NAMES[0], to, if_unchanged(f"/operations/{NAMES[0]}"))
     assert get("/findings/timeouts")["total"] == CALLS
     assert all(get(f"/operations/{name}") == star(to)[name] for name in [NAMES[1], NAMES[-1], to])
     rename(to, NAMES[0])
-
-
-def rename_behind_a_removed_reviewer(name, to):
-    """The reviewer's reports are still waiting on one copy when the other removes the account."""
-    account = f"/accounts/{send('POST', '/accounts', {'name': 'eve', 'role': 'reviewer'})[1]['id']}"
-    token = send("POST", f"{account}/token")[1]["token"]
-    before = get("/limits")
-    with ThreadPoolExecutor(30) as pool:
-        reports = [pool.submit(send, "GET", "/limits", token=token) for _ in range(30)]
-        wait(reports, return_when=FIRST_COMPLETED)
-        assert send("DELETE", account, port=PORTS[1])[0] == 204
-        rename(name, to)
-    replies = [report.result() for report in reports]
-    assert {status for status, _ in replies} == {200, 401}
-    assert all(body == before for status, body in replies if status == 200)
 
 
 def most_limits():
@@ -198,45 +210,42 @@ def most_limits():
             runs.append(sum(runs[caller] * (ATTEMPTS if caller else top_attempts) for caller in callers))
         return runs[-100:]
 
-    limited, top = NAMES[-100:], f"/operations/{NAMES[0]}"
-    declare(braid(3))
-    for name in limited:
-        assert send("PUT", f"/limits/{name}", {"max_runs": 1, "max_wait_ms": 1, "max_busy_ms": 1})[0] == 204
-    assert send("PUT", f"/limits/{NAMES[0]}", {"max_runs": 1})[1]["code"] == "too_large"
+    top = f"/operations/{NAMES[0]}"
+    start_with(braid(3))
+    with lowest_limits_on(NAMES[-100:]):
+        assert send("PUT", f"/limits/{NAMES[0]}", {"max_runs": 1})[1]["code"] == "too_large"
 
-    assert in_ten_seconds("POST", "/changes", {"put": braid(2)})[0] == 204
-    status, refusal = in_ten_seconds("PUT", top, braid(3)[NAMES[0]])
-    assert status == 409 and refusal["total"] == 100, (status, refusal)
-    assert [int(item["figure"]) for item in refusal["broken"]] == runs_from_top(3)[:10]
-    assert [int(item["was"]) for item in refusal["broken"]] == runs_from_top(2)[:10]
+        assert in_ten_seconds("POST", "/changes", {"put": braid(2)})[0] == 204
+        status, refusal = in_ten_seconds("PUT", top, braid(3)[NAMES[0]])
+        assert status == 409 and refusal["total"] == 100, (status, refusal)
+        assert [int(item["figure"]) for item in refusal["broken"]] == runs_from_top(3)[:10]
+        assert [int(item["was"]) for item in refusal["broken"]] == runs_from_top(2)[:10]
 
-    status, listed = in_ten_seconds("GET", "/limits")
-    assert listed["total"] == 300 and [int(item["figure"]) for item in listed["items"][::3]] == runs_from_top(2)[:34]
-    with ThreadPoolExecutor(16) as pool:
-        reports = pool.map(lambda _: send("GET", "/limits", port=PORTS[1]), range(16))
-        assert send("PUT", top, braid(3)[NAMES[0]], PORTS[1]) == (409, refusal)
-        assert list(reports) == [(200, listed)] * 16
+        status, listed = in_ten_seconds("GET", "/limits")
+        assert listed["total"] == 300
+        assert [int(item["figure"]) for item in listed["items"][::3]] == runs_from_top(2)[:34]
+        with ThreadPoolExecutor(16) as pool:
+            reports = pool.map(lambda _: send("GET", "/limits", port=PORTS[1]), range(16))
+            assert send("PUT", top, braid(3)[NAMES[0]], PORTS[1]) == (409, refusal)
+            assert list(reports) == [(200, listed)] * 16
 
-    rename_behind_a_removed_reviewer(limited[0], "0")
-    moved = [{**item, "operation": "0"} for item in listed["items"][:3]]
-    assert get("/limits") == {"total": 300, "items": moved + listed["items"][3:]}
-    rename("0", limited[0])
+        rename(NAMES[-100], "0")
+        moved = [{**item, "operation": "0"} for item in listed["items"][:3]]
+        assert get("/limits") == {"total": 300, "items": moved + listed["items"][3:]}
+        rename("0", NAMES[-100])
 
-    status, shown = in_ten_seconds("GET", f"/limits/{NAMES[-1]}")
-    assert [link["from"] for link in shown["items"][0]["route"]] == NAMES[:-1]
+        status, shown = in_ten_seconds("GET", f"/limits/{NAMES[-1]}")
+        assert [link["from"] for link in shown["items"][0]["route"]] == NAMES[:-1]
 
-    status, refusal = in_ten_seconds("PUT", f"/operations/{NAMES[-1]}", operation([call(NAMES[0])]))
-    assert refusal["total"] == 300 and [item["circle"] for item in refusal["broken"]] == [NAMES] * 10
+        status, refusal = in_ten_seconds("PUT", f"/operations/{NAMES[-1]}", operation([call(NAMES[0])]))
+        assert refusal["total"] == 300 and [item["circle"] for item in refusal["broken"]] == [NAMES] * 10
 
-    status, refusal = in_ten_seconds("POST", "/changes", {"put": chain(10, ATTEMPTS, "forward")})
-    assert int(refusal["broken"][0]["figure"]) == (10 * ATTEMPTS) ** (OPERATIONS - 100)
-
-    for name in limited:
-        assert send("DELETE", f"/limits/{name}")[0] == 204
+        status, refusal = in_ten_seconds("POST", "/changes", {"put": flood()})
+        assert int(refusal["broken"][0]["figure"]) == (10 * ATTEMPTS) ** (OPERATIONS - 100)
 
 
 def longest_lost_key():
-    declare(chain(10, 1, "drop"))
+    start_with(chain(10, 1, "drop"))
     lost = get("/findings/lost-keys")
     assert lost["total"] == 10 * (OPERATIONS - 1) and lost["items"][0]["path_to_money"] == NAMES
 
@@ -246,7 +255,7 @@ def longest_lost_key():
 
 def widest_operation():
     hub = operation([call(NAMES[1 + at % (OPERATIONS - 1)], ATTEMPTS) for at in range(CALLS)])
-    declare({NAMES[0]: hub, **{name: operation([], moves_money=True) for name in NAMES[1:]}})
+    start_with({NAMES[0]: hub, **{name: operation([], moves_money=True) for name in NAMES[1:]}})
     path = f"/operations/{NAMES[0]}"
     condition = if_unchanged(path, PORTS[1])
     assert send("PUT", path, {**hub, "steps": hub["steps"][:-1]}, headers=condition)[0] == 204
@@ -262,6 +271,7 @@ def widest_operation():
 
 def fullest_bodies():
     """Small items fill a body with far more than a catalog can hold."""
+    start_with({})
     tiny = {"to": "a", "timeout_ms": 1, "attempts": 1, "key": "new"}
     leaf = {"moves_money": False, "work_ms": 0, "steps": []}
     for change in [{"a": operation([tiny] * 135_000)}, {f"{at}": leaf for at in range(135_000)}]:
@@ -272,6 +282,49 @@ def fullest_bodies():
     assert send("POST", "/changes", {"remove": ["a"] * 1_600_000})[0] == 204
 
 
+# Races
+
+
+def many_writers():
+    """The catalog is full, so each holds the lock for as long as any small change can."""
+    def rewrite(at):
+        return send("PUT", f"/operations/{NAMES[at]}", operation([call(NAMES[at + 1], 2)] * 10), PORTS[at % 2])[0]
+
+    start_with(flood())
+    with ThreadPoolExecutor(40) as pool:
+        assert list(pool.map(rewrite, range(40))) == [204] * 40
+
+
+def many_readers():
+    """The small copy couldn't hold a catalog for each of these reports at once."""
+    start_with(flood())
+    path = "/estimates?limit=1"
+    report = get(path)
+    with ThreadPoolExecutor(100) as pool:
+        replies = pool.map(lambda _: send("GET", path, port=PORTS[1]), range(100))
+        changes = [send("POST", "/changes", {}, PORTS[1])[0] for _ in range(5)]
+        failures = [reply[0] for reply in replies if reply != (200, report)]
+    assert changes == [204] * 5 and not failures, (changes, failures)
+
+
+def rename_behind_a_removed_reviewer():
+    """The reviewer's slow reports are still waiting on one copy when the other removes the account."""
+    start_with(braid(2))
+    with lowest_limits_on(NAMES[-100:]):
+        account = f"/accounts/{send('POST', '/accounts', {'name': 'eve', 'role': 'reviewer'})[1]['id']}"
+        token = send("POST", f"{account}/token")[1]["token"]
+        before = get("/limits")
+        with ThreadPoolExecutor(30) as pool:
+            reports = [pool.submit(send, "GET", "/limits", token=token) for _ in range(30)]
+            wait(reports, return_when=FIRST_COMPLETED)
+            assert send("DELETE", account, port=PORTS[1])[0] == 204
+            rename(NAMES[-100], "0")
+        replies = [report.result() for report in reports]
+        assert {status for status, _ in replies} == {200, 401}
+        assert all(body == before for status, body in replies if status == 200)
+        rename("0", NAMES[-100])
+
+
 def race_between_copies():
     """Each copy gets a change that's only unsafe along with the other's."""
     changes = [
@@ -279,7 +332,7 @@ def race_between_copies():
         ("/operations/gateway", operation([call("bank", key="drop")]), PORTS[1]),
     ]
     for _ in range(10):
-        declare({"app": operation([call("gateway")]), "gateway": operation([call("bank")]), "bank": operation([], True)})
+        start_with({"app": operation([call("gateway")]), "gateway": operation([call("bank")]), "bank": operation([], True)})
         with ThreadPoolExecutor(2) as pool:
             assert sorted(pool.map(lambda change: send("PUT", *change)[0], changes)) == [204, 409]
 
@@ -289,7 +342,7 @@ def edits_with_one_tag():
         return send("PUT", "/operations/fee", {**operation([]), "work_ms": at}, PORTS[at % 2], condition)[0]
 
     for _ in range(10):
-        declare({"fee": operation([])})
+        start_with({"fee": operation([])})
         condition = if_unchanged("/operations/fee")
         with ThreadPoolExecutor(4) as pool:
             statuses = list(pool.map(edit, range(4)))
@@ -303,7 +356,7 @@ def read_during_changes():
 
     reports = []
     for n in [2, 1]:
-        declare(catalog(n))
+        start_with(catalog(n))
         reports.append(get("/estimates/app"))
 
     with ThreadPoolExecutor(5) as pool:
@@ -311,6 +364,9 @@ def read_during_changes():
         for status, report in pool.map(lambda _: send("GET", "/estimates/app", port=PORTS[1]), range(400)):
             assert status == 200 and report in reports, report
         changing.result()
+
+
+# Running them
 
 
 def wait_for(port):
@@ -332,8 +388,6 @@ try:
     for port in PORTS:
         wait_for(port)
     deepest_flood()
-    many_writers()
-    many_readers()
     longest_circle()
     most_circles()
     longest_unsafe_circles()
@@ -342,6 +396,9 @@ try:
     longest_lost_key()
     widest_operation()
     fullest_bodies()
+    many_writers()
+    many_readers()
+    rename_behind_a_removed_reviewer()
     race_between_copies()
     edits_with_one_tag()
     read_during_changes()
