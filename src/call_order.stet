@@ -58,6 +58,7 @@ fn visit(catalog: Catalog, name: Name, edit seen: Set<Name>, edit order: List<Na
       is_open(seen, order, other) == (other == name or is_open(old seen, old order, other))
     }
 
+    // Each callee so far has been visited.
     invariant every done in links[..at] { seen.has(done.call.to) }
 
     proof reach.link_reaches(catalog, link)

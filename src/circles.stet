@@ -33,8 +33,11 @@ pub fn find(catalog: Catalog) -> List<List<Name>> {
   // Any order is right. In this one no search strays outside its group, so the time is linear.
   order = call_order.callees_first(catalog)
   for at, name in reverse order {
+    // No group is ever split between two turns.
     invariant has_whole_groups(catalog, grouped)
     invariant every done in order[at..] { grouped.has(done) }
+
+    // Each circle so far is whole, and each grouped operation that's on one is in just one.
     invariant every members in circles { is_whole_circle(catalog, members) }
     invariant every other: Name {
       circles.count(members => members.has(other))

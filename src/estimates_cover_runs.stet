@@ -112,7 +112,6 @@ proof fn callee_makes_fewer_calls(catalog: Catalog, known: Map<Name, Estimate>, 
   claim known.has(link.call.to) and total_of(known, link.call.to) < total_of(known, link.from)
 
   spec links = catalog.links.filter(other => other.from == link.from)
-  prove is_exact(catalog, known, link.from) and links.has(link)
   prove every other in links { calls_by(other, known) > total_of(known, other.call.to) >= 0 }
   prove calls_by(link, known) <= links.sum(other => calls_by(other, known))
 }

@@ -201,6 +201,7 @@ proof fn parts_show_unsafe_circle(
     safe_circle_keeps_key(catalog, Route { links: approach }, round, onward, member, end)
   }
 
+  // The way round begins where the approach ends.
   prove round_loses_key(route, approach.size)
 }
 
@@ -254,8 +255,9 @@ proof fn circle_is_safe(
         not reaches(catalog, link.call.to, member) and not leads_to_money(catalog, link.call.to)
       }
     } by {
-      // Copies reach this call, which makes duplicates of them.
       copies_spread(catalog, visited, member, link.from)
+
+      // Copies reach this call, which makes duplicates of them.
       prove gets_duplicates(visited, link.call.to)
       copies_spread(catalog, visited, link.call.to, member)
       duplicates_miss_money(catalog, visited, link.call.to)

@@ -42,7 +42,6 @@ pub fn find(catalog: Catalog) -> LostKeys {
     (incoming.links_to(name).size > 0) == any above in catalog.links { above.call.to == name }
   }
 
-  prove links == catalog.links.filter(link => loses_key(catalog, link))
   prove every name: Name { toward_money.has(name) == leads_to_money(catalog, name) } by {
     has_way_if_it_leads_to_money(catalog, toward_money, name)
   }

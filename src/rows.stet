@@ -123,7 +123,6 @@ pub fn Rows.read(self) -> Map<Name, Operation> {
   }
 
   calls_by_caller = @calls.group_by(call => call.caller)
-  prove every name: Name { (calls_by_caller.get(name) else []) == @calls_by(name) }
   var operations = Map<Name, Operation>()
   for at, found in @operations {
     // Each row so far has become an operation, with just its own calls.
