@@ -36,6 +36,7 @@ A request is refused for the first of these that applies.
    gets that one's answer here, whatever has changed since.
 5. Its body is bad (400), and then what it's about isn't there (404). A name that no operation could
    have gets 404, under /limits even with a bad body, but declaring one gets 400 with the rule for names.
+   A `remove` list is refused for its first bad name, with 400 if that's also put, or else 404.
 6. Its condition fails (412).
 7. It conflicts with what's stored (409), in the order `name_taken`, `too_large`, `undeclared_callee`,
    `could_charge_twice`, `has_limits` and `over_limit`.

@@ -130,8 +130,11 @@ pub fn apply(edit tx: Tx, engineer: Engineer, take wanted: Edit, condition: Cond
   lock(edit tx, engineer)
   stored = load(edit tx, engineer.reader)
 
+  // A 400 or a 404 comes first, and then a 412.
   wanted.check_names(stored)
   if not condition.holds(stored) { fail ConditionFailed {} }
+
+  // The rest are conflicts, with 409.
   change = wanted.into_change(stored)  // A new name may be taken.
   changed = stored.after(change)       // It may be too large, or leave a callee undeclared.
   if duplicate_key.unsafe_route(changed) is some(found) { fail found }
